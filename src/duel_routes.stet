@@ -1,0 +1,51 @@
+// The routes that set up duels and show where they stand.
+import error
+import json { Json }
+import server/http { Created, Reply, Request, Response, SignedIn }
+import server/members { Members }
+import server/private_rows { Private }
+import server/verbs { Verbs }
+import ./access { Viewer }
+import ./duel { Duel, Hours, Role, Seats }
+import ./state { database }
+
+pub fn add_routes(edit router: http.Router<Text>) { router.write("POST /duels", create) }
+
+// A name is null once that member has left.
+data DuelView {
+  id: Text,
+  your_role: Role,
+  trainer: Text?,
+  planter: Text?,
+  auditor: Text?,
+  hours: Int,
+}
+
+DuelView is Json { writes_null = true }
+
+fn view(viewer: Viewer, people: Members) -> DuelView {
+  duel = viewer.duel
+  DuelView {
+    id: viewer.duel_id(),
+    your_role: viewer.role,
+    trainer: people.get(duel.seats.trainer)?.name,
+    planter: people.get(duel.seats.planter)?.name,
+    auditor: people.get(duel.seats.auditor)?.name,
+    hours: duel.hours,
+  }
+}
+
+data NewDuel is Json { planter: Text, auditor: Text, hours: Hours = 30 }
+
+fn create(caller: SignedIn<Text>, request: Request, new: NewDuel) -> Response {
+  database.write(request, caller, (state, tx) => {
+    planter = error.check_field("planter", tx.members.by_name(new.planter), "isn't a member")
+    auditor = error.check_field("auditor", tx.members.by_name(new.auditor), "isn't a member")
+    seats = Seats.for_members(tx.user_id, planter.id, auditor.id)
+      else fail error.bad_request("a duel takes three different people", code: "same_person")
+
+    id = tx.new_id()
+    state.duels.insert(id, Private(id, Duel(seats, new.hours)))
+    Created(view(access.viewer_for(state, tx.user_id, id), tx.members)).respond()
+  })
+}

@@ -1,0 +1,83 @@
+// These tests run the real server on a simulated network, disk and clock.
+import json
+import server/access_test { Customer }
+import server/request_search
+import server/scenarios { Reply, TestClient, anonymous, as_user, day, kill, start, wait }
+
+fn with_server(scenario: fn()) { scenarios.run(main, scenario) }
+
+fn sign_up(name: Str) -> TestClient {
+  as_user(name).with_login(anonymous().post("/join", "name={name}&password={name}+password", :form))
+}
+
+fn new_duel(planter: Str, auditor: Str) -> Text {
+  json.object().put("planter", planter).put("auditor", auditor).finish()
+}
+
+// The three people in a duel, and its path.
+data Table { trainer: TestClient, planter: TestClient, auditor: TestClient, path: Text }
+
+fn set_up_duel(name: Str) -> Table {
+  trainer = sign_up("{name}_trainer")
+  planter = sign_up("{name}_planter")
+  auditor = sign_up("{name}_auditor")
+  id = trainer.post("/duels", new_duel("{name}_planter", "{name}_auditor")).text_at("id")
+  Table { trainer, planter, auditor, path: "/duels/{id}" }
+}
+
+test "a duel takes three different members" with scenarios {
+  with_server(() => {
+    tess = sign_up("tess")
+    for name in ["pia", "ada"] { _ = sign_up(name) }
+    expect tess.post("/duels", new_duel("pia", "nobody")).text_at("field") == "auditor"
+    for (planter, auditor) in [("pia", "PIA"), ("tess", "ada"), ("pia", "tess")] {
+      expect tess.post("/duels", new_duel(planter, auditor)).text_at("error") == "same_person"
+    }
+
+    made = tess.post("/duels", new_duel("pia", "ada"))
+    expect made.status() == 201 and made.text_at("your_role") == "trainer"
+    expect made.text_at("planter") == "pia" and made.text_at("auditor") == "ada"
+  })
+}
+
+test "a duel is set up once for each idempotency key, even across a crash" with scenarios {
+  with_server(() => {
+    tess = sign_up("tess").with_header("idempotency-key", "k")
+    for name in ["pia", "ada"] { _ = sign_up(name) }
+    id = tess.post("/duels", new_duel("pia", "ada")).text_at("id")
+    kill()
+    start([])
+    expect tess.post("/duels", new_duel("pia", "ada")).text_at("id") == id
+  })
+}
+
+// A customer is the three people in a duel. The next two tests find each route by themselves.
+fn set_up_customer(name: Str) -> Customer {
+  Table { trainer, planter, auditor, .. } = set_up_duel(name)
+  Customer { people: [trainer, planter, auditor] }
+}
+
+test "each route keeps duels apart" with scenarios {
+  set_time_limit(5m)
+
+  // A trainer may name any member as a player.
+  names: List<access_test.Exception> = [
+    :shared_input("POST /duels", "planter"),
+    :shared_input("POST /duels", "auditor"),
+  ]
+  access_test.run(with_server, set_up_customer, names)
+}
+
+// This fails if a request breaks a rule in state.stet, causes a panic or gets a 500.
+test "no sequence of requests breaks a rule" (seed: request_search.Seed) with scenarios {
+  request_search.run(with_server, seed, set_up_customer)
+}
+
+test "an old session needs the password to delete the account" with scenarios {
+  with_server(() => {
+    ann = sign_up("ann")
+    wait(day)
+    expect ann.delete("/me").status() == 403
+    expect ann.call("DELETE", "/me", `{"password":"ann password"}`).status() == 204
+  })
+}

@@ -1,0 +1,56 @@
+// The stored data, and the rules that every change to it has to pass.
+import server/private_rows { Private }
+import server/saved_state { Tx }
+import server/store
+import ./duel { Duel }
+
+pub const max_duels_per_trainer = 500
+
+pub data DuelIndexes { trainer: store.Index<Text> }
+
+pub DuelIndexes is store.Indexes<Text, Private<Duel>> {
+  fn add_keys(edit self, _id: Text, stored: Private<Duel>) {
+    @trainer.add(stored.read_for_index(@trainer).seats.trainer)
+  }
+}
+
+// A row's key is its duel's id, and so is its owner. Only access.stet can look inside one.
+pub type State {
+  pub duels: store.Table<Text, Private<Duel>, store.InMemory, DuelIndexes> = store.Table(),
+}
+
+pub State is store.Tables
+
+pub const database = saved_state.Database<State>.new()
+
+// A trainer's duels go with their account. A player's stay, as the other two still need them.
+pub fn State.remove_member(edit self, edit tx: Tx, _member_id: Str) {
+  State { duels: _ } = self  // A new table won't compile until it's listed here.
+  for id in @duels.all_with_key(it => it.trainer, tx.user_id).keys() { @duels.remove(id) }
+}
+
+pub State is saved_state.Stored {
+  keeps_members = true
+
+  // This runs after every change, whichever route or job made it. If a rule is broken, nothing is
+  // saved.
+  fn rules(before: State, after: State, edit tx: Tx) {
+    State { duels } = after  // A new table won't compile until it's listed here.
+
+    by_its_trainer = duels.all_changes(before.duels, (id, old_row, new_row) => {
+      reader = private_rows.read_as(id)
+      match (old_row, new_row) {
+        (none, some(row)) | (some(row), none) => row.read(reader)?.seats.trainer == tx.user_id
+        _ => true
+      }
+    })
+
+    tx.guard_rule("only its trainer sets up or deletes a duel", by_its_trainer)
+
+    tx.guard_rule(
+      "a trainer has at most 500 duels",
+      duels.count_by(it => it.trainer, tx.user_id) <= max_duels_per_trainer,
+      message: "You have too many duels. Delete an old one first.",
+    )
+  }
+}

@@ -1,0 +1,41 @@
+// These tests break each rule in `State.rules` on purpose. The routes never do, so nothing else
+// would notice if a rule were weakened or removed.
+import ./duel { Seats }
+
+// Returns whether the rules let `user_id` make this edit, starting from a State with the duel "d",
+// which Tess set up for Pia to plant and Ada to audit.
+fn is_allowed(user_id: Str, make_edit: fn(edit State)) -> Bool {
+  var before = State {}
+  add_duel(edit before, "d", "tess")
+  var after = copy before, tx = saved_state.fake_tx(user_id, Moment.epoch())
+  make_edit(edit after)
+  saved_state.run_rules(before, after, edit tx)
+  tx.broken_rule is none
+}
+
+fn add_duel(edit state: State, id: Str, trainer: Str) {
+  state.duels.put(id, Private(id, Duel(Seats { trainer, planter: "pia", auditor: "ada" }, 30)))
+}
+
+test "only its trainer sets up or deletes a duel" {
+  expect is_allowed("tess", state => add_duel(edit state, "e", "tess"))
+  expect not is_allowed("pia", state => add_duel(edit state, "e", "tess"))
+  expect is_allowed("tess", state => state.duels.remove("d"))
+  expect not is_allowed("ada", state => state.duels.remove("d"))
+}
+
+test "a trainer has at most 500 duels" {
+  expect is_allowed("tess", state => for i in 1..500 { add_duel(edit state, "{i}", "tess") })
+  expect not is_allowed("tess", state => for i in 1..501 { add_duel(edit state, "{i}", "tess") })
+}
+
+test "a removed trainer's duels are deleted, and a removed player's aren't" {
+  var state = State {}
+  for trainer in ["tess", "tom"] { add_duel(edit state, trainer, trainer) }
+  for member in ["tess", "pia"] {
+    var tx = saved_state.fake_tx(member, Moment.epoch())
+    state.remove_member(edit tx, member)
+  }
+
+  expect state.duels.all().keys() == ["tom"]
+}
