@@ -22,3 +22,11 @@ pub fn viewer_for(state: State, member_id: Str, duel_id: Str) -> Viewer {
 }
 
 pub fn Viewer.duel_id(self) -> Str { @reader.owner }
+
+pub fn Viewer.must_be(self, role: Role) {
+  claim succeeds == (@role == role)
+
+  if @role != role {
+    fail error.forbidden("only the {role} may do that", code: "wrong_role")
+  }
+}

@@ -9,7 +9,12 @@ import ./access { Viewer }
 import ./duel { Duel, Hours, Role, Seats }
 import ./state { database }
 
-pub fn add_routes(edit router: http.Router<Text>) { router.write("POST /duels", create) }
+pub fn add_routes(edit router: http.Router<Text>) {
+  router.write("POST /duels", create)
+  router.read("GET /duels", list)
+  router.read("GET /duels/:id", show)
+  router.write("DELETE /duels/:id", delete)
+}
 
 // A name is null once that member has left.
 data DuelView {
@@ -47,5 +52,34 @@ fn create(caller: SignedIn<Text>, request: Request, new: NewDuel) -> Response {
     id = tx.new_id()
     state.duels.insert(id, Private(id, Duel(seats, new.hours)))
     Created(view(access.viewer_for(state, tx.user_id, id), tx.members)).respond()
+  })
+}
+
+type PageSize = Int where 1 <= it <= 200
+data Wanted is http.Query { from: Text = "", limit: PageSize = 50 }
+
+data DuelPage { duels: List<DuelView>, next: Text? }
+DuelPage is Json { writes_null = true }
+
+// The caller's duels, newest first.
+fn list(caller: SignedIn<Text>, request: Request, wanted: Wanted) -> DuelPage {
+  people = database.members()
+  database.read(request, state => {
+    rows = state.duels.all_with_key(it => it.seated, caller.id).reversed()
+    page = rows.page(wanted.from, wanted.limit, (id, _) => id)
+    duels = page.items.map(id => view(access.viewer_for(state, caller.id, id), people))
+    DuelPage { duels, next: page.next }
+  })
+}
+
+fn show(caller: SignedIn<Text>, id: Str) -> DuelView {
+  view(access.viewer_for(database.state(), caller.id, id), database.members())
+}
+
+fn delete(caller: SignedIn<Text>, request: Request, id: Str) -> Response {
+  database.write(request, caller, (state, tx) => {
+    access.viewer_for(state, tx.user_id, id).must_be(:trainer)
+    state.remove_duel(id)
+    http.empty(204)
   })
 }

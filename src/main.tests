@@ -2,7 +2,9 @@
 import json
 import server/access_test { Customer }
 import server/request_search
-import server/scenarios { Reply, TestClient, anonymous, as_user, day, kill, start, wait }
+import server/scenarios {
+  Reply, TestClient, anonymous, as_user, becomes_true, day, kill, start, wait,
+}
 
 fn with_server(scenario: fn()) { scenarios.run(main, scenario) }
 
@@ -48,6 +50,45 @@ test "a duel is set up once for each idempotency key, even across a crash" with 
     kill()
     start([])
     expect tess.post("/duels", new_duel("pia", "ada")).text_at("id") == id
+  })
+}
+
+test "a duel is shown to its three people, and only its trainer can delete it" with scenarios {
+  with_server(() => {
+    Table { trainer, planter, auditor, path } = set_up_duel("a")
+    for (client, role) in [(trainer, "trainer"), (planter, "planter"), (auditor, "auditor")] {
+      expect client.get(path).text_at("your_role") == role
+      expect client.get("/duels").text_at("duels.0.your_role") == role
+    }
+
+    outsider = sign_up("otto")
+    expect outsider.get(path).status() == 404 and outsider.delete(path).status() == 404
+    expect outsider.get("/duels").int_at("duels.size") == 0
+    expect planter.delete(path).status() == 403 and auditor.delete(path).status() == 403
+    expect trainer.delete(path).status() == 204
+    expect auditor.get(path).status() == 404 and auditor.get("/duels").int_at("duels.size") == 0
+  })
+}
+
+test "duels are listed in pages, newest first" with scenarios {
+  with_server(() => {
+    Table { trainer, auditor, path, .. } = set_up_duel("a")
+    _ = trainer.post("/duels", new_duel("a_auditor", "a_planter"))
+    first = auditor.get("/duels?limit=1")
+    expect first.int_at("duels.size") == 1 and first.text_at("duels.0.your_role") == "planter"
+    second = auditor.get("/duels?limit=1&from={first.text_at("next")}")
+    expect "/duels/{second.text_at("duels.0.id")}" == path
+  })
+}
+
+test "a duel outlasts a player's account, but not its trainer's" with scenarios {
+  with_server(() => {
+    Table { trainer, planter, auditor, path } = set_up_duel("a")
+    expect planter.delete("/me").status() == 204
+    wait(1m)
+    expect auditor.get(path).json_at("planter") == "null"
+    expect trainer.delete("/me").status() == 204
+    expect becomes_true(1m, () => auditor.get(path).status() == 404)
   })
 }
 

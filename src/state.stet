@@ -2,15 +2,17 @@
 import server/private_rows { Private }
 import server/saved_state { Tx }
 import server/store
-import ./duel { Duel }
+import ./duel { Duel, Seats }
 
 pub const max_duels_per_trainer = 500
 
-pub data DuelIndexes { trainer: store.Index<Text> }
+pub data DuelIndexes { trainer: store.Index<Text>, seated: store.Index<Text> }
 
 pub DuelIndexes is store.Indexes<Text, Private<Duel>> {
   fn add_keys(edit self, _id: Text, stored: Private<Duel>) {
-    @trainer.add(stored.read_for_index(@trainer).seats.trainer)
+    Seats { trainer, planter, auditor } = stored.read_for_index(@seated).seats
+    @trainer.add(trainer)
+    for member_id in [trainer, planter, auditor] { @seated.add(member_id) }
   }
 }
 
@@ -23,10 +25,14 @@ pub State is store.Tables
 
 pub const database = saved_state.Database<State>.new()
 
+pub fn State.remove_duel(edit self, id: Str) {
+  State { duels: _ } = self  // A new table won't compile until it's listed here.
+  @duels.remove(id)
+}
+
 // A trainer's duels go with their account. A player's stay, as the other two still need them.
 pub fn State.remove_member(edit self, edit tx: Tx, _member_id: Str) {
-  State { duels: _ } = self  // A new table won't compile until it's listed here.
-  for id in @duels.all_with_key(it => it.trainer, tx.user_id).keys() { @duels.remove(id) }
+  for id in @duels.all_with_key(it => it.trainer, tx.user_id).keys() { @remove_duel(id) }
 }
 
 pub State is saved_state.Stored {
