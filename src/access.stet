@@ -3,6 +3,7 @@
 import error
 import server/private_rows { Reader }
 import ./duel { Duel, Role }
+import ./firm { Firm }
 import ./state { State }
 
 // Someone who has a seat in a duel, and that duel as it's stored.
@@ -29,4 +30,20 @@ pub fn Viewer.must_be(self, role: Role) {
   if @role != role {
     fail error.forbidden("only the {role} may do that", code: "wrong_role")
   }
+}
+
+fn stored_firm(state: State, viewer: Viewer) -> Firm {
+  stored = state.firms.get(viewer.duel_id()) else panic("every duel has a firm")
+  stored.read(viewer.reader) else panic("a firm's row is owned by its duel's id")
+}
+
+// What really happened in the firm.
+pub fn truth(state: State, viewer: Viewer) -> Firm {
+  claim if succeeds { viewer.role is not :auditor }
+
+  if viewer.role is :auditor {
+    fail error.forbidden("that's for you to find out", code: "secret")
+  }
+
+  stored_firm(state, viewer)
 }

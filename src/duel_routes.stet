@@ -1,12 +1,15 @@
 // The routes that set up duels and show where they stand.
 import error
 import json { Json }
+import time
 import server/http { Created, Reply, Request, Response, SignedIn }
 import server/members { Members }
 import server/private_rows { Private }
 import server/verbs { Verbs }
 import ./access { Viewer }
 import ./duel { Duel, Hours, Role, Seats }
+import ./firm { Year }
+import ./invent
 import ./state { database }
 
 pub fn add_routes(edit router: http.Router<Text>) {
@@ -49,7 +52,9 @@ fn create(caller: SignedIn<Text>, request: Request, new: NewDuel) -> Response {
     seats = Seats.for_members(tx.user_id, planter.id, auditor.id)
       else fail error.bad_request("a duel takes three different people", code: "same_person")
 
+    last_year = Year.of(time.date(tx.now).year - 1) else panic("the clock is set")
     id = tx.new_id()
+    state.firms.insert(id, Private(id, invent.invent_firm(Random.bytes(8).load_le64(0), last_year)))
     state.duels.insert(id, Private(id, Duel(seats, new.hours)))
     Created(view(access.viewer_for(state, tx.user_id, id), tx.members)).respond()
   })

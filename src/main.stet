@@ -13,6 +13,7 @@ import server/saved_state
 import ./access
 import ./accounts
 import ./duel_routes
+import ./planting_routes
 import ./state { database }
 
 // Apart from the store's own rules, a duel's rows can only be read for someone who has a seat in
@@ -22,6 +23,7 @@ claim never uses private_rows.read_as except [access.viewer_for, state.State.rul
 fn add_routes(edit router: http.Router<Text>) {
   accounts.add_routes(edit router)
   duel_routes.add_routes(edit router)
+  planting_routes.add_routes(edit router)
   router.health("/healthz", () => true)
 }
 

@@ -92,6 +92,17 @@ test "a duel outlasts a player's account, but not its trainer's" with scenarios 
   })
 }
 
+test "each duel has a firm of its own, whose real deals the auditor can't see" with scenarios {
+  with_server(() => {
+    (a, b) = (set_up_duel("a"), set_up_duel("b"))
+    deals = a.planter.get("{a.path}/deals")
+    expect deals.int_at("year") == 2026 and deals.int_at("deals.size") == 240
+    expect a.trainer.get("{a.path}/deals").body == deals.body
+    expect b.planter.get("{b.path}/deals").body != deals.body
+    expect a.auditor.get("{a.path}/deals").status() == 403
+  })
+}
+
 // A customer is the three people in a duel. The next two tests find each route by themselves.
 fn set_up_customer(name: Str) -> Customer {
   Table { trainer, planter, auditor, .. } = set_up_duel(name)

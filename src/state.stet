@@ -3,6 +3,7 @@ import server/private_rows { Private }
 import server/saved_state { Tx }
 import server/store
 import ./duel { Duel, Seats }
+import ./firm { Firm }
 
 pub const max_duels_per_trainer = 500
 
@@ -19,6 +20,7 @@ pub DuelIndexes is store.Indexes<Text, Private<Duel>> {
 // A row's key is its duel's id, and so is its owner. Only access.stet can look inside one.
 pub type State {
   pub duels: store.Table<Text, Private<Duel>, store.InMemory, DuelIndexes> = store.Table(),
+  pub firms: store.Table<Text, Private<Firm>> = store.Table(),
 }
 
 pub State is store.Tables
@@ -26,8 +28,9 @@ pub State is store.Tables
 pub const database = saved_state.Database<State>.new()
 
 pub fn State.remove_duel(edit self, id: Str) {
-  State { duels: _ } = self  // A new table won't compile until it's listed here.
+  State { duels: _, firms: _ } = self  // A new table won't compile until it's listed here.
   @duels.remove(id)
+  @firms.remove(id)
 }
 
 // A trainer's duels go with their account. A player's stay, as the other two still need them.
@@ -41,7 +44,7 @@ pub State is saved_state.Stored {
   // This runs after every change, whichever route or job made it. If a rule is broken, nothing is
   // saved.
   fn rules(before: State, after: State, edit tx: Tx) {
-    State { duels } = after  // A new table won't compile until it's listed here.
+    State { duels, firms } = after  // A new table won't compile until it's listed here.
 
     by_its_trainer = duels.all_changes(before.duels, (id, old_row, new_row) => {
       reader = private_rows.read_as(id)
@@ -52,6 +55,10 @@ pub State is saved_state.Stored {
     })
 
     tx.guard_rule("only its trainer sets up or deletes a duel", by_its_trainer)
+
+    together = duels.all_changes(before.duels, (id, _, _) => duels.has(id) == firms.has(id))
+      and firms.all_changes(before.firms, (id, _, _) => duels.has(id) == firms.has(id))
+    tx.guard_rule("a duel and its firm come and go together", together)
 
     tx.guard_rule(
       "a trainer has at most 500 duels",

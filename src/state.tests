@@ -1,6 +1,5 @@
 // These tests break each rule in `State.rules` on purpose. The routes never do, so nothing else
 // would notice if a rule were weakened or removed.
-import ./duel { Seats }
 
 // Returns whether the rules let `user_id` make this edit, starting from a State with the duel "d",
 // which Tess set up for Pia to plant and Ada to audit.
@@ -15,13 +14,19 @@ fn is_allowed(user_id: Str, make_edit: fn(edit State)) -> Bool {
 
 fn add_duel(edit state: State, id: Str, trainer: Str) {
   state.duels.put(id, Private(id, Duel(Seats { trainer, planter: "pia", auditor: "ada" }, 30)))
+  state.firms.put(id, Private(id, Firm("Firm", 2026, [])))
 }
 
 test "only its trainer sets up or deletes a duel" {
   expect is_allowed("tess", state => add_duel(edit state, "e", "tess"))
   expect not is_allowed("pia", state => add_duel(edit state, "e", "tess"))
-  expect is_allowed("tess", state => state.duels.remove("d"))
-  expect not is_allowed("ada", state => state.duels.remove("d"))
+  expect is_allowed("tess", state => state.remove_duel("d"))
+  expect not is_allowed("ada", state => state.remove_duel("d"))
+}
+
+test "a duel and its firm come and go together" {
+  expect not is_allowed("tess", state => state.duels.remove("d"))
+  expect not is_allowed("tess", state => state.firms.remove("d"))
 }
 
 test "a trainer has at most 500 duels" {
@@ -37,5 +42,5 @@ test "a removed trainer's duels are deleted, and a removed player's aren't" {
     state.remove_member(edit tx, member)
   }
 
-  expect state.duels.all().keys() == ["tom"]
+  expect state.duels.all().keys() == ["tom"] and state.firms.all().keys() == ["tom"]
 }

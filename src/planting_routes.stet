@@ -1,0 +1,35 @@
+// The planter's routes.
+import json { Json }
+import time { Date }
+import server/http { SignedIn }
+import server/verbs { Verbs }
+import ./access
+import ./ledger { Money }
+import ./paperwork { Order }
+import ./state { database }
+
+pub fn add_routes(edit router: http.Router<Text>) {
+  router.read("GET /duels/:id/deals", list_deals)
+}
+
+data DealView { order: Int, ordered: Order, net: Money, delivered_on: Date? }
+DealView is Json { writes_null = true }
+
+data DealsView is Json { firm: Text, year: Int, deals: List<DealView> }
+
+// What really happened, for the planter to choose from.
+fn list_deals(caller: SignedIn<Text>, id: Str) -> DealsView {
+  state = database.state()
+  firm = access.truth(state, access.viewer_for(state, caller.id, id))
+  deals = List.filled_by(firm.deals.size, at => {
+    deal = firm.deals[at]
+    DealView {
+      order: at + 1,
+      ordered: deal.order,
+      net: deal.order.net(),
+      delivered_on: deal.delivered_on,
+    }
+  })
+
+  DealsView { firm: firm.name, year: firm.year, deals }
+}
