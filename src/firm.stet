@@ -1,7 +1,10 @@
-// The truth about a duel's firm, which the auditor has to find out.
+// The truth about a duel's firm, which the auditor has to find out: its deals, and the errors that
+// are planted in them.
 import time { Date }
 import server/store
-import ./paperwork { Deal }
+import ./ledger { Money }
+import ./mistake { Mistake }
+import ./paperwork { Deal, Paperwork }
 
 // The year that's audited.
 pub type Year = Int where 1 <= it <= 9_000
@@ -10,10 +13,73 @@ pub type Year = Int where 1 <= it <= 9_000
 pub fn first_day(year: Year) -> Date { Date { year, month: 1, day: 1 } }
 pub fn last_day(year: Year) -> Date { Date { year: year + 1, month: 1, day: 31 } }
 
-// Orders are numbered from 1, by their place in `deals`.
-pub type Firm { pub readonly name: Text, pub readonly year: Year, pub readonly deals: List<Deal> }
+pub const max_errors = 5
+
+// Orders are numbered from 1, by their place in `deals`. An order has at most one error, so its
+// number also names that error, whichever paper gives it away.
+pub type Firm {
+  pub readonly name: Text,
+  pub readonly year: Year,
+  pub readonly deals: List<Deal>,
+  pub readonly errors: Map<Int, Mistake> = Map(),
+}
+  claim @errors.size <= max_errors
+
 pub Firm is store.Row
 
 pub fn Firm.new(name: Str, year: Year, take deals: List<Deal>) -> Firm {
   Firm { name, year, deals }
 }
+
+pub type PlantRefusal = no_such_order | too_many | outside_books | delivered | canceled | no_effect
+
+// Plants an error in an order, in place of any that it had.
+pub fn Firm.plant(edit self, order: Int, mistake: Mistake) {
+  claim if fails { identical(self, old self) }
+  claim if succeeds { @errors.get(order) == mistake }
+
+  if not 1 <= order <= @deals.size { fail PlantRefusal.no_such_order }
+  if @errors.size == max_errors and not @errors.has(order) { fail PlantRefusal.too_many }
+  if mistake.date() is some(date) and not first_day(@year) <= date <= last_day(@year) {
+    fail PlantRefusal.outside_books
+  }
+
+  deal = @deals[order - 1]
+  match (mistake, deal.delivered_on) {
+    (:fictitious(_), some(_)) => fail PlantRefusal.delivered
+    (:fictitious(_), none) | (_, some(_)) => {}
+    (_, none) => fail PlantRefusal.canceled
+  }
+
+  if mistake.effect(deal, @year) == 0 { fail PlantRefusal.no_effect }
+  @errors[order] = mistake
+}
+
+// Returns false if the order has no error.
+pub fn Firm.withdraw(edit self, order: Int) -> Bool { @errors.swap_remove(order) is not none }
+
+// What's on file about an order, with its error if it has one.
+pub fn Firm.file(self, order: Int) -> Paperwork {
+  require 1 <= order <= @deals.size
+
+  deal = @deals[order - 1]
+  if @errors.get(order) is some(mistake) {
+    mistake.applied_to(deal)
+  } else {
+    paperwork.honest(deal)
+  }
+}
+
+pub data Planted { order: Int, mistake: Mistake, effect: Money }
+
+// The errors, by order number.
+pub fn Firm.planted(self) -> List<Planted> {
+  planted = @errors.map((order, mistake) => {
+    Planted { order, mistake, effect: mistake.effect(@deals[order - 1], @year) }
+  })
+
+  planted.sorted_by(error => error.order)
+}
+
+// How much the books overstate the year's profit.
+pub fn Firm.misstatement(self) -> Money { @planted().sum(error => error.effect) }

@@ -1,4 +1,4 @@
-fn date(text: Str) -> Date { Date.parse(text) else panic("that's a date") }
+import ./samples { date }
 
 expect tax_on(100) == 20 and tax_on(0.02) == 0 and tax_on(0.03) == 0.01
 

@@ -1,0 +1,58 @@
+// The errors that can be planted, and what each does to a deal's paperwork. Orders and delivery
+// notes are signed by the other party, so an error only ever touches invoices and the ledger.
+import json { Json }
+import time { Date }
+import ./ledger { Entry, Money, Net }
+import ./paperwork { Deal, Order, Paperwork, Price, Quantity }
+
+pub data Dated { date: Date }
+pub data Booked { net: Net }
+pub data Priced { unit_price: Price }
+pub data Counted { quantity: Quantity }
+
+pub type Mistake =
+  | duplicate(Dated)         // The invoice is booked again.
+  | omitted                  // The invoice is never booked.
+  | wrong_amount(Booked)     // The invoice is booked at another amount.
+  | wrong_year(Dated)        // The goods are invoiced and booked on another date.
+  | wrong_price(Priced)      // They're invoiced and booked at another price.
+  | wrong_quantity(Counted)  // They're invoiced and booked in another quantity.
+  | fictitious(Dated)        // A canceled order is invoiced and booked.
+
+pub Mistake is Json { tag = :member("kind") }
+
+// The date that the planter chose, for the kinds that have one.
+pub fn Mistake.date(self) -> Date? {
+  match self {
+    :duplicate(on) | :wrong_year(on) | :fictitious(on) => on.date
+    :omitted | :wrong_amount(_) | :wrong_price(_) | :wrong_quantity(_) => none
+  }
+}
+
+// The deal's paperwork with this error in it. An error that doesn't suit the deal changes nothing.
+pub fn Mistake.applied_to(self, deal: Deal) -> Paperwork {
+  var file = paperwork.honest(deal)
+  order = deal.order
+  delivered_on = deal.delivered_on else {
+    if self is :fictitious(on) { file.bill(order, on.date) }
+    return file
+  }
+
+  match self {
+    :duplicate(on) => file.entries.push(Entry(on.date, order.side, order.party, order.net()))
+    :omitted => file.entries = []
+    :wrong_amount(to) => file.entries = [Entry(delivered_on, order.side, order.party, to.net)]
+    :wrong_year(on) => file.bill(order, on.date)
+    :wrong_price(to) => file.bill(Order { ..order, unit_price: to.unit_price }, delivered_on)
+    :wrong_quantity(to) => file.bill(Order { ..order, quantity: to.quantity }, delivered_on)
+    :fictitious(_) => {}
+  }
+
+  file
+}
+
+// How much this error overstates the profit of `year`. It's negative for an understatement.
+pub fn Mistake.effect(self, deal: Deal, year: Int) -> Money {
+  ledger.profit(@applied_to(deal).entries, year)
+    - ledger.profit(paperwork.honest(deal).entries, year)
+}

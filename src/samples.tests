@@ -1,0 +1,27 @@
+// A small firm that the tests share.
+import time { Date }
+import ./firm { Firm }
+import ./ledger { Side }
+import ./mistake { Dated }
+import ./paperwork { Deal, Order }
+
+pub fn date(text: Str) -> Date { Date.parse(text) else panic("that's a date") }
+pub fn on(text: Str) -> Dated { Dated { date: date(text) } }
+
+fn deal(side: Side, party: Str, ordered: Str, delivered: Str?) -> Deal {
+  order = Order { date: date(ordered), side, party, product: "Tea", quantity: 10, unit_price: 5.01 }
+  Deal { order, delivered_on: delivered.map(text => date(text)) }
+}
+
+// Each order is for 50.10, and the true profit of 2026 is 100.20.
+pub fn small_firm() -> Firm {
+  Firm("Small", 2026, [
+    deal(:sale, "One", "2026-03-02", "2026-03-09"),
+    deal(:purchase, "Two", "2026-04-01", "2026-04-08"),
+    deal(:sale, "Three", "2026-05-04", none),
+    deal(:sale, "Four", "2026-06-01", "2026-06-02"),
+    deal(:sale, "Five", "2026-12-21", "2026-12-31"),
+    deal(:sale, "Six", "2026-12-28", "2027-01-01"),
+    deal(:purchase, "Seven", "2027-01-05", "2027-01-12"),
+  ])
+}
