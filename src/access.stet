@@ -2,15 +2,20 @@
 // caller themselves.
 import error
 import server/private_rows { Reader }
-import ./duel { Duel, Role }
+import ./duel { Duel, Role, Stage }
 import ./firm { Firm }
 import ./state { State }
 
-// Someone who has a seat in a duel, and that duel as it's stored.
-pub check Viewer { reader: Reader, pub readonly role: Role, pub readonly duel: Duel }
+// Someone who has a seat in a duel, that duel as it's stored, and when they're asking.
+pub check Viewer {
+  reader: Reader,
+  pub readonly role: Role,
+  pub readonly duel: Duel,
+  pub readonly now: Moment,
+}
 
 // Anyone else gets 404, as if the duel didn't exist.
-pub fn viewer_for(state: State, member_id: Str, duel_id: Str) -> Viewer {
+pub fn viewer_for(state: State, member_id: Str, duel_id: Str, now: Moment) -> Viewer {
   claim if succeeds {
     result.reader.owner == duel_id and result.duel.seats.role_of(member_id) == result.role
   }
@@ -19,10 +24,12 @@ pub fn viewer_for(state: State, member_id: Str, duel_id: Str) -> Viewer {
   stored = error.found(state.duels.get(duel_id))
   duel = stored.read(reader) else panic("a duel's row is owned by its id")
   role = error.found(duel.seats.role_of(member_id))
-  Viewer { reader, role, duel }
+  Viewer { reader, role, duel, now }
 }
 
 pub fn Viewer.duel_id(self) -> Str { @reader.owner }
+
+pub fn Viewer.stage(self) -> Stage { @duel.stage_at(@now) }
 
 pub fn Viewer.must_be(self, role: Role) {
   claim succeeds == (@role == role)
@@ -37,11 +44,11 @@ fn stored_firm(state: State, viewer: Viewer) -> Firm {
   stored.read(viewer.reader) else panic("a firm's row is owned by its duel's id")
 }
 
-// What really happened in the firm.
+// What really happened in the firm, and what was planted. The auditor has to wait for the end.
 pub fn truth(state: State, viewer: Viewer) -> Firm {
-  claim if succeeds { viewer.role is not :auditor }
+  claim if succeeds { viewer.role is not :auditor or viewer.stage() is :finished }
 
-  if viewer.role is :auditor {
+  if viewer.role is :auditor and viewer.stage() is not :finished {
     fail error.forbidden("that's for you to find out", code: "secret")
   }
 

@@ -1,6 +1,7 @@
-// One duel: who plays it, and on what terms.
+// One duel: who plays it, on what terms, and how far it has got.
 
 import server/store
+import ./week { Week }
 
 pub type Role = trainer | planter | auditor
 
@@ -28,7 +29,50 @@ pub fn Seats.role_of(self, member_id: Str) -> Role? {
 // The auditor's hours, which have to fit in the week.
 pub type Hours = Int where 1 <= it <= 168
 
-pub type Duel { pub readonly seats: Seats, pub readonly hours: Hours }
+// In the order that they come.
+pub type Stage = planting | fieldwork | finished
+
+pub type Duel {
+  pub readonly seats: Seats,
+  pub readonly hours: Hours,
+  pub readonly week: Week,
+
+  // A deadline may have passed since this was saved, so ask `stage_at`.
+  pub readonly saved_stage: Stage = :planting,
+}
+
 pub Duel is store.Row
 
-pub fn Duel.new(take seats: Seats, hours: Hours) -> Duel { Duel { seats, hours } }
+pub fn Duel.new(take seats: Seats, hours: Hours, week: Week) -> Duel { Duel { seats, hours, week } }
+
+pub fn Duel.stage_at(self, now: Moment) -> Stage {
+  claim Int(result) >= Int(@saved_stage)
+
+  if now >= @week.end_of(week.days) { return :finished }
+  is_overdue = @saved_stage is :planting and now >= @week.end_of(week.last_planting_day)
+  if is_overdue { :fieldwork } else { @saved_stage }
+}
+
+// When the clock will end this stage, if a player hasn't.
+pub fn Duel.deadline(self, stage: Stage) -> Moment? {
+  match stage {
+    :planting => @week.end_of(week.last_planting_day)
+    :fieldwork => @week.end_of(week.days)
+    :finished => none
+  }
+}
+
+// Saves what the clock has done, so that setting it back can't reopen a stage.
+pub fn Duel.catch_up(edit self, now: Moment) { @saved_stage = @stage_at(now) }
+
+pub data WrongStage { needed: Stage, actual: Stage }
+
+pub fn Duel.must_be_in(self, needed: Stage, now: Moment) {
+  actual = @stage_at(now)
+  if actual != needed { fail WrongStage { needed, actual } }
+}
+
+pub fn Duel.hand_over(edit self, now: Moment) {
+  @must_be_in(:planting, now)
+  @saved_stage = :fieldwork
+}

@@ -3,20 +3,25 @@ import error
 import json { Json }
 import time
 import server/http { Created, Reply, Request, Response, SignedIn }
+import server/jobs
 import server/members { Members }
 import server/private_rows { Private }
 import server/verbs { Verbs }
 import ./access { Viewer }
-import ./duel { Duel, Hours, Role, Seats }
+import ./duel { Duel, Hours, Role, Seats, Stage }
 import ./firm { Year }
 import ./invent
-import ./state { database }
+import ./state { database, State }
+import ./week { DaySeconds, Week }
 
 pub fn add_routes(edit router: http.Router<Text>) {
   router.write("POST /duels", create)
   router.read("GET /duels", list)
   router.read("GET /duels/:id", show)
   router.write("DELETE /duels/:id", delete)
+  router.background(() => {
+    jobs.when_due(database, state => state.duels.times(it => it.deadline), State.pass_deadline)
+  })
 }
 
 // A name is null once that member has left.
@@ -27,12 +32,17 @@ data DuelView {
   planter: Text?,
   auditor: Text?,
   hours: Int,
+  starts_at: Moment,
+  day_seconds: Int,
+  day: Int?,
+  stage: Stage,
+  stage_ends_at: Moment?,
 }
 
 DuelView is Json { writes_null = true }
 
 fn view(viewer: Viewer, people: Members) -> DuelView {
-  duel = viewer.duel
+  (duel, stage) = (viewer.duel, viewer.stage())
   DuelView {
     id: viewer.duel_id(),
     your_role: viewer.role,
@@ -40,10 +50,23 @@ fn view(viewer: Viewer, people: Members) -> DuelView {
     planter: people.get(duel.seats.planter)?.name,
     auditor: people.get(duel.seats.auditor)?.name,
     hours: duel.hours,
+    starts_at: duel.week.starts_at,
+    day_seconds: duel.week.day_seconds,
+    day: if stage is :finished { none } else { duel.week.day_at(viewer.now) },
+    stage,
+    stage_ends_at: duel.deadline(stage),
   }
 }
 
-data NewDuel is Json { planter: Text, auditor: Text, hours: Hours = 30 }
+const max_notice = 24h * 366
+
+data NewDuel is Json {
+  planter: Text,
+  auditor: Text,
+  hours: Hours = 30,
+  starts_at: Moment?,
+  day_seconds: DaySeconds = 86_400,
+}
 
 fn create(caller: SignedIn<Text>, request: Request, new: NewDuel) -> Response {
   database.write(request, caller, (state, tx) => {
@@ -52,11 +75,15 @@ fn create(caller: SignedIn<Text>, request: Request, new: NewDuel) -> Response {
     seats = Seats.for_members(tx.user_id, planter.id, auditor.id)
       else fail error.bad_request("a duel takes three different people", code: "same_person")
 
+    week = Week { starts_at: new.starts_at else tx.now, day_seconds: new.day_seconds }
+    error.check(week.day_at(tx.now) == 1, "the first day would be over already", code: "too_late")
+    error.check(week.starts_at <= tx.now + max_notice, "that's over a year away", code: "too_early")
+
     last_year = Year.of(time.date(tx.now).year - 1) else panic("the clock is set")
     id = tx.new_id()
     state.firms.insert(id, Private(id, invent.invent_firm(Random.bytes(8).load_le64(0), last_year)))
-    state.duels.insert(id, Private(id, Duel(seats, new.hours)))
-    Created(view(access.viewer_for(state, tx.user_id, id), tx.members)).respond()
+    state.duels.insert(id, Private(id, Duel(seats, new.hours, week)))
+    Created(view(access.viewer_for(state, tx.user_id, id, tx.now), tx.members)).respond()
   })
 }
 
@@ -68,22 +95,22 @@ DuelPage is Json { writes_null = true }
 
 // The caller's duels, newest first.
 fn list(caller: SignedIn<Text>, request: Request, wanted: Wanted) -> DuelPage {
-  people = database.members()
+  (people, now) = (database.members(), Clock.now())
   database.read(request, state => {
     rows = state.duels.all_with_key(it => it.seated, caller.id).reversed()
     page = rows.page(wanted.from, wanted.limit, (id, _) => id)
-    duels = page.items.map(id => view(access.viewer_for(state, caller.id, id), people))
+    duels = page.items.map(id => view(access.viewer_for(state, caller.id, id, now), people))
     DuelPage { duels, next: page.next }
   })
 }
 
 fn show(caller: SignedIn<Text>, id: Str) -> DuelView {
-  view(access.viewer_for(database.state(), caller.id, id), database.members())
+  view(access.viewer_for(database.state(), caller.id, id, Clock.now()), database.members())
 }
 
 fn delete(caller: SignedIn<Text>, request: Request, id: Str) -> Response {
   database.write(request, caller, (state, tx) => {
-    access.viewer_for(state, tx.user_id, id).must_be(:trainer)
+    access.viewer_for(state, tx.user_id, id, tx.now).must_be(:trainer)
     state.remove_duel(id)
     http.empty(204)
   })

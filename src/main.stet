@@ -16,9 +16,13 @@ import ./duel_routes
 import ./planting_routes
 import ./state { database }
 
-// Apart from the store's own rules, a duel's rows can only be read for someone who has a seat in
-// it.
-claim never uses private_rows.read_as except [access.viewer_for, state.State.rules]
+// A duel's rows can only be read for someone who has a seat in it, apart from by the store's rules
+// and the job for deadlines, which show them to nobody.
+claim never uses private_rows.read_as except [
+  access.viewer_for,
+  state.State.rules,
+  state.State.pass_deadline,
+]
 
 fn add_routes(edit router: http.Router<Text>) {
   accounts.add_routes(edit router)

@@ -103,6 +103,54 @@ test "each duel has a firm of its own, whose real deals the auditor can't see" w
   })
 }
 
+test "the planter hands the books over once" with scenarios {
+  with_server(() => {
+    Table { trainer, planter, auditor, path } = set_up_duel("a")
+    for other in [trainer, auditor] { expect other.post("{path}/handover", "").status() == 403 }
+    expect auditor.get(path).text_at("stage") == "planting"
+    expect planter.post("{path}/handover", "").status() == 204
+    expect auditor.get(path).text_at("stage") == "fieldwork"
+    expect planter.post("{path}/handover", "").text_at("error") == "wrong_stage"
+  })
+}
+
+test "the clock moves a duel on when nobody plays, and never moves it back" with scenarios {
+  with_server(() => {
+    Table { auditor, path, .. } = set_up_duel("a")
+    for number in 1..=7 {
+      shown = auditor.get(path)
+      expect shown.int_at("day") == number
+      expect shown.text_at("stage") == if number <= 2 { "planting" } else { "fieldwork" }
+      expect auditor.get("{path}/deals").status() == 403
+      wait(day)
+    }
+
+    expect auditor.get(path).text_at("stage") == "finished"
+    expect auditor.get("{path}/deals").status() == 200
+    wait(1m)
+    scenarios.move_clock(-day)
+    expect auditor.get(path).text_at("stage") == "finished"
+  })
+}
+
+fn starting(at: Str) -> Text {
+  json.object()
+    .put("planter", "a_planter")
+    .put("auditor", "a_auditor")
+    .put("starts_at", at)
+    .finish()
+}
+
+test "a duel can be set up ahead of its week, but not after its first day" with scenarios {
+  with_server(() => {
+    trainer = set_up_duel("a").trainer
+    expect trainer.post("/duels", starting("2027-02-28T09:00:00Z")).text_at("error") == "too_late"
+    expect trainer.post("/duels", starting("9999-12-31T00:00:00Z")).text_at("error") == "too_early"
+    made = trainer.post("/duels", starting("2027-03-08T00:00:00Z"))
+    expect made.int_at("day") == 1 and made.text_at("stage_ends_at") == "2027-03-10T00:00:00.000Z"
+  })
+}
+
 // A customer is the three people in a duel. The next two tests find each route by themselves.
 fn set_up_customer(name: Str) -> Customer {
   Table { trainer, planter, auditor, .. } = set_up_duel(name)

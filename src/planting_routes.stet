@@ -1,15 +1,18 @@
 // The planter's routes.
 import json { Json }
 import time { Date }
-import server/http { SignedIn }
+import server/http { Request, Response, SignedIn }
+import server/private_rows { Private }
 import server/verbs { Verbs }
 import ./access
 import ./ledger { Money }
 import ./paperwork { Order }
+import ./refusals
 import ./state { database }
 
 pub fn add_routes(edit router: http.Router<Text>) {
   router.read("GET /duels/:id/deals", list_deals)
+  router.write("POST /duels/:id/handover", hand_over)
 }
 
 data DealView { order: Int, ordered: Order, net: Money, delivered_on: Date? }
@@ -20,7 +23,7 @@ data DealsView is Json { firm: Text, year: Int, deals: List<DealView> }
 // What really happened, for the planter to choose from.
 fn list_deals(caller: SignedIn<Text>, id: Str) -> DealsView {
   state = database.state()
-  firm = access.truth(state, access.viewer_for(state, caller.id, id))
+  firm = access.truth(state, access.viewer_for(state, caller.id, id, Clock.now()))
   deals = List.filled_by(firm.deals.size, at => {
     deal = firm.deals[at]
     DealView {
@@ -32,4 +35,15 @@ fn list_deals(caller: SignedIn<Text>, id: Str) -> DealsView {
   })
 
   DealsView { firm: firm.name, year: firm.year, deals }
+}
+
+fn hand_over(caller: SignedIn<Text>, request: Request, id: Str) -> Response {
+  database.write(request, caller, (state, tx) => {
+    viewer = access.viewer_for(state, tx.user_id, id, tx.now)
+    viewer.must_be(:planter)
+    var duel = viewer.duel
+    duel.hand_over(tx.now) catch wrong { fail refusals.of_stage(wrong) }
+    state.duels.put(id, Private(id, duel))
+    http.empty(204)
+  })
 }

@@ -2,16 +2,18 @@
 import server/private_rows { Private }
 import server/saved_state { Tx }
 import server/store
-import ./duel { Duel, Seats }
+import ./duel { Duel, Role, Seats }
 import ./firm { Firm }
 
 pub const max_duels_per_trainer = 500
 
-pub data DuelIndexes { trainer: store.Index<Text>, seated: store.Index<Text> }
+pub data DuelIndexes { trainer: store.Index<Text>, seated: store.Index<Text>, deadline: store.Due }
 
 pub DuelIndexes is store.Indexes<Text, Private<Duel>> {
   fn add_keys(edit self, _id: Text, stored: Private<Duel>) {
-    Seats { trainer, planter, auditor } = stored.read_for_index(@seated).seats
+    duel = stored.read_for_index(@seated)
+    Seats { trainer, planter, auditor } = duel.seats
+    @deadline.add(duel.deadline(duel.saved_stage))
     @trainer.add(trainer)
     for member_id in [trainer, planter, auditor] { @seated.add(member_id) }
   }
@@ -27,6 +29,15 @@ pub State is store.Tables
 
 pub const database = saved_state.Database<State>.new()
 
+// The job that runs at a duel's deadline.
+pub fn State.pass_deadline(edit self, edit tx: Tx, id: Str) {
+  stored = @duels.get(id) else panic("a row that's due is there")
+  saved = stored.read(private_rows.read_as(id)) else panic("a duel's row is owned by its id")
+  var duel = copy saved
+  duel.catch_up(tx.now)
+  @duels.put(id, Private(id, duel))
+}
+
 pub fn State.remove_duel(edit self, id: Str) {
   State { duels: _, firms: _ } = self  // A new table won't compile until it's listed here.
   @duels.remove(id)
@@ -38,6 +49,14 @@ pub fn State.remove_member(edit self, edit tx: Tx, _member_id: Str) {
   for id in @duels.all_with_key(it => it.trainer, tx.user_id).keys() { @remove_duel(id) }
 }
 
+// Whether someone in this role may turn one duel into the other.
+fn is_fair_move(was: Duel, duel: Duel, role: Role?, now: Moment) -> Bool {
+  same_terms = duel.seats == was.seats and duel.hours == was.hours and duel.week == was.week
+  stage = was.stage_at(now)
+  is_handover = role == :planter and stage is :planting and duel.saved_stage is :fieldwork
+  same_terms and (duel.saved_stage == stage or is_handover)
+}
+
 pub State is saved_state.Stored {
   keeps_members = true
 
@@ -46,15 +65,17 @@ pub State is saved_state.Stored {
   fn rules(before: State, after: State, edit tx: Tx) {
     State { duels, firms } = after  // A new table won't compile until it's listed here.
 
-    by_its_trainer = duels.all_changes(before.duels, (id, old_row, new_row) => {
+    duels_follow_play = duels.all_changes(before.duels, (id, old_row, new_row) => {
       reader = private_rows.read_as(id)
-      match (old_row, new_row) {
-        (none, some(row)) | (some(row), none) => row.read(reader)?.seats.trainer == tx.user_id
-        _ => true
+      match (old_row?.read(reader), new_row?.read(reader)) {
+        (none, some(duel)) => old_row is none and duel.seats.trainer == tx.user_id
+        (some(duel), none) => new_row is none and duel.seats.trainer == tx.user_id
+        (some(was), some(duel)) => is_fair_move(was, duel, was.seats.role_of(tx.user_id), tx.now)
+        (none, none) => false
       }
     })
 
-    tx.guard_rule("only its trainer sets up or deletes a duel", by_its_trainer)
+    tx.guard_rule("a duel changes only by a fair move, or its trainer's hand", duels_follow_play)
 
     together = duels.all_changes(before.duels, (id, _, _) => duels.has(id) == firms.has(id))
       and firms.all_changes(before.firms, (id, _, _) => duels.has(id) == firms.has(id))

@@ -1,20 +1,40 @@
 // These tests break each rule in `State.rules` on purpose. The routes never do, so nothing else
 // would notice if a rule were weakened or removed.
+import ./week { Week }
+
+const start = Moment.epoch()
 
 // Returns whether the rules let `user_id` make this edit, starting from a State with the duel "d",
 // which Tess set up for Pia to plant and Ada to audit.
 fn is_allowed(user_id: Str, make_edit: fn(edit State)) -> Bool {
   var before = State {}
   add_duel(edit before, "d", "tess")
-  var after = copy before, tx = saved_state.fake_tx(user_id, Moment.epoch())
+  var after = copy before, tx = saved_state.fake_tx(user_id, start)
   make_edit(edit after)
   saved_state.run_rules(before, after, edit tx)
   tx.broken_rule is none
 }
 
 fn add_duel(edit state: State, id: Str, trainer: Str) {
-  state.duels.put(id, Private(id, Duel(Seats { trainer, planter: "pia", auditor: "ada" }, 30)))
+  seats = Seats { trainer, planter: "pia", auditor: "ada" }
+  state.duels.put(id, Private(id, Duel(seats, 30, Week { starts_at: start, day_seconds: 86_400 })))
   state.firms.put(id, Private(id, Firm("Firm", 2026, [])))
+}
+
+fn may_move(user_id: Str, make_edit: fn(edit Duel)) -> Bool {
+  is_allowed(user_id, state => {
+    stored = state.duels.get("d") else panic("it was added")
+    var duel: Duel = stored.read(private_rows.read_as("d")) else panic("that's its owner")
+    make_edit(edit duel)
+    state.duels.put("d", Private("d", duel))
+  })
+}
+
+test "only the planter hands over, and nobody hurries the clock or changes the terms" {
+  user = each("tess", "pia", "ada", "")
+  expect may_move(user, duel => duel.hand_over(start)) == (user == "pia")
+  expect not may_move(user, duel => duel.catch_up(start + 168h))
+  expect not may_move(user, duel => duel = Duel(duel.seats, 31, duel.week))
 }
 
 test "only its trainer sets up or deletes a duel" {
