@@ -4,6 +4,7 @@ import error
 import server/private_rows { Reader }
 import ./duel { Duel, Role, Stage }
 import ./firm { Firm }
+import ./refusals
 import ./state { State }
 
 // Someone who has a seat in a duel, that duel as it's stored, and when they're asking.
@@ -52,5 +53,13 @@ pub fn truth(state: State, viewer: Viewer) -> Firm {
     fail error.forbidden("that's for you to find out", code: "secret")
   }
 
+  stored_firm(state, viewer)
+}
+
+pub fn firm_to_plant_in(state: State, viewer: Viewer) -> Firm {
+  claim if succeeds { viewer.role is :planter and viewer.stage() is :planting }
+
+  viewer.must_be(:planter)
+  viewer.duel.must_be_in(:planting, viewer.now) catch wrong { fail refusals.of_stage(wrong) }
   stored_firm(state, viewer)
 }

@@ -1,5 +1,6 @@
 // These tests run the real server on a simulated network, disk and clock.
 import json
+import tasks
 import server/access_test { Customer }
 import server/request_search
 import server/scenarios {
@@ -26,6 +27,22 @@ fn set_up_duel(name: Str) -> Table {
   id = trainer.post("/duels", new_duel("{name}_planter", "{name}_auditor")).text_at("id")
   Table { trainer, planter, auditor, path: "/duels/{id}" }
 }
+
+// The order number of a sale that was delivered in June, and what it's worth.
+fn june_order(duel: Table) -> (Int, Text) {
+  deals = duel.planter.get("{duel.path}/deals")
+  for at in 60..deals.int_at("deals.size") {
+    is_sale = deals.text_at("deals.{at}.ordered.side") == "sale"
+    if is_sale and deals.json_at("deals.{at}.delivered_on").contains("2026-06") {
+      return (at + 1, deals.json_at("deals.{at}.net"))
+    }
+  }
+
+  panic("no sale was delivered in June")
+}
+
+const omitted = `{"kind":"omitted"}`
+const duplicate = `{"kind":"duplicate","date":"2026-07-01"}`
 
 test "a duel takes three different members" with scenarios {
   with_server(() => {
@@ -151,21 +168,69 @@ test "a duel can be set up ahead of its week, but not after its first day" with 
   })
 }
 
+test "the planter can change her errors until she hands over" with scenarios {
+  with_server(() => {
+    duel = set_up_duel("a")
+    Table { trainer, planter, auditor, path } = duel
+    (order, net) = june_order(duel)
+    error = "{path}/errors/{order}"
+    for other in [trainer, auditor] { expect other.put(error, omitted).status() == 403 }
+    expect planter.put("{path}/errors/241", omitted).status() == 404
+    expect planter.put(error, `{"kind":"wrong_price","unit_price":0}`).status() == 400
+    expect planter.put(error, duplicate.replace("2026-07", "2027-01")).text_at("error")
+      == "no_effect"
+
+    expect planter.put(error, omitted).json_at("misstatement") == "-{net}"
+    expect planter.delete(error).int_at("errors.size") == 0
+      and planter.delete(error).status() == 404
+    expect planter.put(error, duplicate).json_at("misstatement") == net
+    expect trainer.get("{path}/errors").json_at("errors.0.mistake") == duplicate
+    expect auditor.get("{path}/errors").status() == 403
+
+    expect planter.post("{path}/handover", "").status() == 204
+    expect planter.put(error, omitted).status() == 409 and planter.delete(error).status() == 409
+    expect auditor.get("{path}/errors").status() == 403
+  })
+}
+
+test "an error that races the handover is either in the books or refused" with scenarios {
+  with_server(() => {
+    duel = set_up_duel("a")
+    Table { planter, path, .. } = duel
+    order = june_order(duel).0
+    statuses = simulate(only: [], () => tasks.map_index(2, i => {
+      if i == 0 {
+        return planter.put("{path}/errors/{order}", omitted).status()
+      }
+
+      planter.post("{path}/handover", "").status()
+    }))
+
+    count = planter.get("{path}/errors").int_at("errors.size")
+    expect (statuses == [200, 204] and count == 1) or (statuses == [409, 204] and count == 0)
+  })
+}
+
 // A customer is the three people in a duel. The next two tests find each route by themselves.
 fn set_up_customer(name: Str) -> Customer {
-  Table { trainer, planter, auditor, .. } = set_up_duel(name)
+  duel = set_up_duel(name)
+  Table { trainer, planter, auditor, path } = duel
+  _ = planter.put("{path}/errors/{june_order(duel).0}", duplicate)
   Customer { people: [trainer, planter, auditor] }
 }
 
 test "each route keeps duels apart" with scenarios {
   set_time_limit(5m)
 
-  // A trainer may name any member as a player.
-  names: List<access_test.Exception> = [
+  access_test.run(with_server, set_up_customer, [
+    // A trainer may name any member as a player.
     :shared_input("POST /duels", "planter"),
     :shared_input("POST /duels", "auditor"),
-  ]
-  access_test.run(with_server, set_up_customer, names)
+
+    // Every firm numbers its own orders from 1, and has the same calendar.
+    :shared_input("PUT /duels/:id/errors/:order", "date"),
+    :shared_input("/duels/:id/errors/:order", "order"),
+  ])
 }
 
 // This fails if a request breaks a rule in state.stet, causes a panic or gets a 500.

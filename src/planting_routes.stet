@@ -1,17 +1,23 @@
 // The planter's routes.
+import error
 import json { Json }
 import time { Date }
 import server/http { Request, Response, SignedIn }
 import server/private_rows { Private }
 import server/verbs { Verbs }
 import ./access
+import ./firm { Firm, Planted }
 import ./ledger { Money }
+import ./mistake { Mistake }
 import ./paperwork { Order }
 import ./refusals
 import ./state { database }
 
 pub fn add_routes(edit router: http.Router<Text>) {
   router.read("GET /duels/:id/deals", list_deals)
+  router.read("GET /duels/:id/errors", list_errors)
+  router.write("PUT /duels/:id/errors/:order", plant)
+  router.write("DELETE /duels/:id/errors/:order", withdraw)
   router.write("POST /duels/:id/handover", hand_over)
 }
 
@@ -35,6 +41,41 @@ fn list_deals(caller: SignedIn<Text>, id: Str) -> DealsView {
   })
 
   DealsView { firm: firm.name, year: firm.year, deals }
+}
+
+data ErrorsView is Json { errors: List<Planted>, misstatement: Money }
+
+fn errors_view(firm: Firm) -> ErrorsView {
+  ErrorsView { errors: firm.planted(), misstatement: firm.misstatement() }
+}
+
+fn list_errors(caller: SignedIn<Text>, id: Str) -> ErrorsView {
+  state = database.state()
+  errors_view(access.truth(state, access.viewer_for(state, caller.id, id, Clock.now())))
+}
+
+fn plant(
+  caller: SignedIn<Text>,
+  request: Request,
+  id: Str,
+  order: Int,
+  mistake: Mistake,
+) -> Response {
+  database.write(request, caller, (state, tx) => {
+    var firm = access.firm_to_plant_in(state, access.viewer_for(state, tx.user_id, id, tx.now))
+    firm.plant(order, mistake) catch refusal { fail refusals.of_planting(refusal) }
+    state.firms.put(id, Private(id, firm))
+    http.json_of(200, errors_view(firm))
+  })
+}
+
+fn withdraw(caller: SignedIn<Text>, request: Request, id: Str, order: Int) -> Response {
+  database.write(request, caller, (state, tx) => {
+    var firm = access.firm_to_plant_in(state, access.viewer_for(state, tx.user_id, id, tx.now))
+    if not firm.withdraw(order) { fail error.not_found("that order has no error") }
+    state.firms.put(id, Private(id, firm))
+    http.json_of(200, errors_view(firm))
+  })
 }
 
 fn hand_over(caller: SignedIn<Text>, request: Request, id: Str) -> Response {

@@ -81,6 +81,23 @@ pub State is saved_state.Stored {
       and firms.all_changes(before.firms, (id, _, _) => duels.has(id) == firms.has(id))
     tx.guard_rule("a duel and its firm come and go together", together)
 
+    only_planted = firms.all_changes(before.firms, (id, old_row, new_row) => {
+      if old_row is none or new_row is none { return true }
+      reader = private_rows.read_as(id)
+      match (before.duels.get(id)?.read(reader), old_row?.read(reader), new_row?.read(reader)) {
+        (some(duel), some(was), some(firm)) => {
+          duel.seats.planter == tx.user_id
+            and duel.stage_at(tx.now) is :planting
+            and firm.name == was.name
+            and firm.year == was.year
+            and firm.deals == was.deals
+        }
+        _ => false
+      }
+    })
+
+    tx.guard_rule("only the planter changes the books, and only before the handover", only_planted)
+
     tx.guard_rule(
       "a trainer has at most 500 duels",
       duels.count_by(it => it.trainer, tx.user_id) <= max_duels_per_trainer,

@@ -1,15 +1,16 @@
 // These tests break each rule in `State.rules` on purpose. The routes never do, so nothing else
 // would notice if a rule were weakened or removed.
+import ./samples { small_firm }
 import ./week { Week }
 
 const start = Moment.epoch()
 
 // Returns whether the rules let `user_id` make this edit, starting from a State with the duel "d",
 // which Tess set up for Pia to plant and Ada to audit.
-fn is_allowed(user_id: Str, make_edit: fn(edit State)) -> Bool {
+fn is_allowed(user_id: Str, now: Moment = start, make_edit: fn(edit State)) -> Bool {
   var before = State {}
   add_duel(edit before, "d", "tess")
-  var after = copy before, tx = saved_state.fake_tx(user_id, start)
+  var after = copy before, tx = saved_state.fake_tx(user_id, now)
   make_edit(edit after)
   saved_state.run_rules(before, after, edit tx)
   tx.broken_rule is none
@@ -18,7 +19,7 @@ fn is_allowed(user_id: Str, make_edit: fn(edit State)) -> Bool {
 fn add_duel(edit state: State, id: Str, trainer: Str) {
   seats = Seats { trainer, planter: "pia", auditor: "ada" }
   state.duels.put(id, Private(id, Duel(seats, 30, Week { starts_at: start, day_seconds: 86_400 })))
-  state.firms.put(id, Private(id, Firm("Firm", 2026, [])))
+  state.firms.put(id, Private(id, small_firm()))
 }
 
 fn may_move(user_id: Str, make_edit: fn(edit Duel)) -> Bool {
@@ -47,6 +48,15 @@ test "only its trainer sets up or deletes a duel" {
 test "a duel and its firm come and go together" {
   expect not is_allowed("tess", state => state.duels.remove("d"))
   expect not is_allowed("tess", state => state.firms.remove("d"))
+}
+
+test "only the planter changes the books, and only before the handover" {
+  var firm = small_firm()
+  firm.plant(1, :omitted)
+  (user, now) = (each("tess", "pia", "ada", ""), start + each(47h, 48h))
+  expect is_allowed(user, now, state => state.firms.put("d", Private("d", firm)))
+    == (user == "pia" and now < start + 48h)
+  expect not is_allowed(user, state => state.firms.put("d", Private("d", Firm("Small", 2026, []))))
 }
 
 test "a trainer has at most 500 duels" {
