@@ -2,6 +2,7 @@
 // caller themselves.
 import error
 import server/private_rows { Reader }
+import ./books { Books }
 import ./duel { Duel, Role, Stage }
 import ./firm { Firm }
 import ./refusals
@@ -62,4 +63,17 @@ pub fn firm_to_plant_in(state: State, viewer: Viewer) -> Firm {
   viewer.must_be(:planter)
   viewer.duel.must_be_in(:planting, viewer.now) catch wrong { fail refusals.of_stage(wrong) }
   stored_firm(state, viewer)
+}
+
+// The auditor has to wait for the handover, or she could watch the errors go in.
+pub fn books(state: State, viewer: Viewer) -> Books {
+  claim if succeeds {
+    viewer.role is not :auditor or viewer.stage() is not :planting
+  }
+
+  if viewer.role is :auditor and viewer.stage() is :planting {
+    fail error.conflict("the books haven't been handed over", code: "wrong_stage")
+  }
+
+  Books(stored_firm(state, viewer))
 }

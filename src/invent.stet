@@ -47,12 +47,15 @@ const products: [Product] = [
 // Most orders are small, and a few are large enough to be worth a test of their own.
 const quantities: [Quantity] = [10, 12, 15, 20, 24, 25, 30, 36, 40, 48, 50, 60, 80, 120, 250]
 
+// A large order isn't made a habit, since one such supplier would put the firm into a loss.
+const usual_quantities: [Quantity] = [20, 24, 25, 30, 36, 40, 48]
+
 fn pick<T: Copy>(edit rng: Rng, items: [T]) -> T { items[rng.below(items.size)] }
 
 data Goods { product: Product, quantity: Quantity }
 
-fn any_goods(edit rng: Rng) -> Goods {
-  Goods { product: pick(edit rng, products), quantity: pick(edit rng, quantities) }
+fn any_goods(edit rng: Rng, sizes: [Quantity]) -> Goods {
+  Goods { product: pick(edit rng, products), quantity: pick(edit rng, sizes) }
 }
 
 // The first working day that's at least `days` after `date`.
@@ -65,10 +68,11 @@ fn working_day(date: Date, days: Int) -> Date {
 fn invent_deals(edit rng: Rng, year: Year, side: Side, parties: [Str], count: Int) -> List<Deal> {
   // Half of a party's orders repeat its usual one. Otherwise two equal entries in the ledger would
   // give a duplicate away for nothing.
-  usual = parties.map(_ => any_goods(edit rng))
+  usual = parties.map(_ => any_goods(edit rng, usual_quantities))
   List.filled_by(count, index => {
     at = rng.below(parties.size)
-    Goods { product, quantity } = if rng.chance(0.5) { usual[at] } else { any_goods(edit rng) }
+    goods = if rng.chance(0.5) { usual[at] } else { any_goods(edit rng, quantities) }
+    Goods { product, quantity } = goods
     unit_price = if side is :sale { product.price } else { product.cost }
 
     // The last order leaves time for a delivery and two weekends before the books end.

@@ -12,6 +12,7 @@ import server/private_rows
 import server/saved_state
 import ./access
 import ./accounts
+import ./books_routes
 import ./duel_routes
 import ./planting_routes
 import ./state { database }
@@ -28,6 +29,7 @@ fn add_routes(edit router: http.Router<Text>) {
   accounts.add_routes(edit router)
   duel_routes.add_routes(edit router)
   planting_routes.add_routes(edit router)
+  books_routes.add_routes(edit router)
   router.health("/healthz", () => true)
 }
 

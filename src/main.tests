@@ -6,6 +6,7 @@ import server/request_search
 import server/scenarios {
   Reply, TestClient, anonymous, as_user, becomes_true, day, kill, start, wait,
 }
+import ./ledger
 
 fn with_server(scenario: fn()) { scenarios.run(main, scenario) }
 
@@ -208,6 +209,37 @@ test "an error that races the handover is either in the books or refused" with s
 
     count = planter.get("{path}/errors").int_at("errors.size")
     expect (statuses == [200, 204] and count == 1) or (statuses == [409, 204] and count == 0)
+  })
+}
+
+fn cents(reply: Reply, path: Str) -> Int {
+  (ledger.Money.read(reply.json_at(path)) else panic("that's an amount")).units
+}
+
+test "the auditor gets the books at the handover, balanced and with the errors in them"
+    with scenarios {
+  with_server(() => {
+    duel = set_up_duel("a")
+    Table { planter, auditor, path, .. } = duel
+    honest = planter.get("{path}/books")
+    effect = cents(planter.put("{path}/errors/{june_order(duel).0}", duplicate), "misstatement")
+    for part in ["books", "ledger"] { expect auditor.get("{path}/{part}").status() == 409 }
+    _ = planter.post("{path}/handover", "")
+
+    books = auditor.get("{path}/books")
+    expect effect > 0 and cents(books, "profit") == cents(honest, "profit") + effect
+    expect [0, 1, 2, 3].map(at => books.int_at("sources.{at}.count")) == [225, 240, 224, 224]
+    balances = List.filled_by(5, at => {
+      cents(books, "trial_balance.{at}.debit") - cents(books, "trial_balance.{at}.credit")
+    })
+
+    expect balances.sum() == 0 and not balances.has(0)
+
+    entries = auditor.get("{path}/ledger")
+    last = books.int_at("sources.0.last_of_year")
+    expect entries.int_at("entries.224.number") == 225 and not entries.contains("order")
+    expect entries.text_at("entries.{last - 1}.date").starts_with("2026-12")
+    expect entries.text_at("entries.{last}.date").starts_with("2027-01")
   })
 }
 

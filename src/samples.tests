@@ -2,7 +2,7 @@
 import time { Date }
 import ./firm { Firm }
 import ./ledger { Side }
-import ./mistake { Dated }
+import ./mistake { Dated, Mistake }
 import ./paperwork { Deal, Order }
 
 pub fn date(text: Str) -> Date { Date.parse(text) else panic("that's a date") }
@@ -24,4 +24,28 @@ pub fn small_firm() -> Firm {
     deal(:sale, "Six", "2026-12-28", "2027-01-01"),
     deal(:purchase, "Seven", "2027-01-05", "2027-01-12"),
   ])
+}
+
+// A try at planting an error in the small firm. Generated dates would seldom be inside its books,
+// so `day` stands in for the error's own.
+pub data Attempt { order: SmallOrder, mistake: Mistake, day: DayInBooks }
+pub type SmallOrder = Int where 1 <= it <= 7
+pub type DayInBooks = Int where 0 <= it <= 395
+
+// The small firm with each of these errors that the rules allow.
+pub fn planted(attempts: [Attempt]) -> Firm {
+  var firm = small_firm()
+  for attempt in attempts {
+    dated = Dated { date: date("2026-01-01").plus_days(attempt.day) else panic("that's a date") }
+    mistake: Mistake = match attempt.mistake {
+      :duplicate(_) => :duplicate(dated)
+      :wrong_year(_) => :wrong_year(dated)
+      :fictitious(_) => :fictitious(dated)
+      else => attempt.mistake
+    }
+
+    firm.plant(attempt.order, mistake) catch _ { continue }
+  }
+
+  firm
 }
