@@ -61,7 +61,7 @@ pub fn firm_to_plant_in(state: State, viewer: Viewer) -> Firm {
   claim if succeeds { viewer.role is :planter and viewer.stage() is :planting }
 
   viewer.must_be(:planter)
-  viewer.duel.must_be_in(:planting, viewer.now) catch wrong { fail refusals.of_stage(wrong) }
+  viewer.duel.must_be_in(:planting, viewer.now) catch refusal { fail refusals.of_move(refusal) }
   stored_firm(state, viewer)
 }
 

@@ -1,6 +1,7 @@
 // One duel: who plays it, on what terms, and how far it has got.
 
 import server/store
+import ./sampling { Sample, Test }
 import ./week { Week }
 
 pub type Role = trainer | planter | auditor
@@ -39,7 +40,9 @@ pub type Duel {
 
   // A deadline may have passed since this was saved, so ask `stage_at`.
   pub readonly saved_stage: Stage = :planting,
+  pub readonly tests: List<Test> = [],
 }
+  claim @tests.sum(test => test.minutes) <= @hours * 60
 
 pub Duel is store.Row
 
@@ -65,14 +68,47 @@ pub fn Duel.deadline(self, stage: Stage) -> Moment? {
 // Saves what the clock has done, so that setting it back can't reopen a stage.
 pub fn Duel.catch_up(edit self, now: Moment) { @saved_stage = @stage_at(now) }
 
-pub data WrongStage { needed: Stage, actual: Stage }
+pub type MoveRefusal =
+  | wrong_stage(needed: Stage, actual: Stage)
+  | last_day
+  | out_of_hours(needed: Int, left: Int)
 
 pub fn Duel.must_be_in(self, needed: Stage, now: Moment) {
   actual = @stage_at(now)
-  if actual != needed { fail WrongStage { needed, actual } }
+  if actual != needed { fail MoveRefusal.wrong_stage(needed, actual) }
 }
 
 pub fn Duel.hand_over(edit self, now: Moment) {
   @must_be_in(:planting, now)
   @saved_stage = :fieldwork
 }
+
+pub fn Duel.minutes_left(self) -> Int { @hours * 60 - @tests.sum(test => test.minutes) }
+
+// Pays for a sample, whose papers will arrive the next day.
+pub fn Duel.request(edit self, sample: Sample, now: Moment) {
+  claim succeeds
+    == ((old self).stage_at(now) is :fieldwork
+      and now < @week.end_of(week.days - 1)
+      and sample.minutes() <= (old self).minutes_left())
+  claim if fails { identical(self, old self) }
+  claim if succeeds {
+    @tests.last() is some(test)
+      and @tests == old @tests + [test]
+      and test.sample == sample
+      and test.minutes == sample.minutes()
+      and @week.day_at(now) == test.day
+      and now < @arrival_of(test) < @week.end_of(week.days)
+  }
+
+  @must_be_in(:fieldwork, now)
+  day = @week.day_at(now) else panic("fieldwork ends with the week")
+  if day == week.days { fail MoveRefusal.last_day }
+  (minutes, left) = (sample.minutes(), @minutes_left())
+  if minutes > left { fail MoveRefusal.out_of_hours(minutes, left) }
+
+  @saved_stage = :fieldwork
+  @tests.push(Test { sample, day, minutes })
+}
+
+pub fn Duel.arrival_of(self, test: Test) -> Moment { @week.end_of(test.day) }

@@ -15,7 +15,29 @@ test "a stage ends at its deadline exactly" {
 test "setting the clock back doesn't reopen a stage" {
   var duel = new_duel()
   duel.catch_up(start + 48h)
-  expect duel.hand_over(start) fails WrongStage { actual: :fieldwork, .. }
+  expect duel.hand_over(start) fails :wrong_stage(:planting, :fieldwork)
   duel.catch_up(start + 168h)
   expect duel.stage_at(start) == :finished
+}
+
+// It takes ten minutes for each item.
+fn invoices(count: Int) -> Sample {
+  Sample { source: :invoices, items: List.filled_by(count, at => at + 1), papers: [:invoice] }
+}
+
+test "the hours can be spent to the last minute, and no further" {
+  var duel = new_duel()
+  expect duel.request(invoices(1), start) fails :wrong_stage(:fieldwork, :planting)
+  duel.hand_over(start)
+  duel.request(invoices(4), start)
+  expect duel.request(invoices(3), start) fails :out_of_hours(30, 20)
+  duel.request(invoices(2), start)
+  expect duel.minutes_left() == 0
+}
+
+test "papers arrive as the next day begins, so none can be requested on the last" {
+  var duel = new_duel()
+  for hour in [48h, 72h - 1us, 72h, 144h - 1us] { duel.request(invoices(1), start + hour) }
+  expect duel.tests.map(test => duel.arrival_of(test) - start) == [72h, 72h, 96h, 144h]
+  expect duel.request(invoices(1), start + 144h) fails :last_day
 }

@@ -14,6 +14,7 @@ import ./access
 import ./accounts
 import ./books_routes
 import ./duel_routes
+import ./fieldwork_routes
 import ./planting_routes
 import ./state { database }
 
@@ -30,6 +31,7 @@ fn add_routes(edit router: http.Router<Text>) {
   duel_routes.add_routes(edit router)
   planting_routes.add_routes(edit router)
   books_routes.add_routes(edit router)
+  fieldwork_routes.add_routes(edit router)
   router.health("/healthz", () => true)
 }
 

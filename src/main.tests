@@ -42,6 +42,7 @@ fn june_order(duel: Table) -> (Int, Text) {
   panic("no sale was delivered in June")
 }
 
+const one_invoice = `{"source":"invoices","items":[1]}`
 const omitted = `{"kind":"omitted"}`
 const duplicate = `{"kind":"duplicate","date":"2026-07-01"}`
 
@@ -243,11 +244,58 @@ test "the auditor gets the books at the handover, balanced and with the errors i
   })
 }
 
+test "the auditor spends her hours on samples" with scenarios {
+  with_server(() => {
+    Table { trainer, planter, auditor, path } = set_up_duel("a")
+    tests = "{path}/tests"
+    expect auditor.post(tests, one_invoice).text_at("error") == "wrong_stage"
+    _ = planter.post("{path}/handover", "")
+    for other in [trainer, planter] { expect other.post(tests, one_invoice).status() == 403 }
+    for (body, code) in [
+      (`{"source":"invoices"}`, "items_or_random"),
+      (`{"source":"invoices","items":[1],"random":1}`, "items_or_random"),
+      (`{"source":"invoices","items":[225]}`, "no_such_item"),
+      (`{"source":"invoices","random":0}`, "no_items"),
+      (`{"source":"invoices","random":225}`, "too_many"),
+      (`{"source":"ledger","items":[1]}`, "no_papers"),
+      (`{"source":"invoices","random":181}`, "out_of_hours"),
+    ] {
+      expect auditor.post(tests, body).text_at("error") == code
+    }
+
+    drawn = auditor.post(tests, `{"source":"ledger","random":40,"papers":["order","invoice"]}`)
+    expect drawn.status() == 201 and drawn.int_at("number") == 1
+    expect drawn.int_at("items.size") == 40 and drawn.int_at("minutes") == 1000
+  })
+}
+
+test "requests that race for the last hours can't both have them" with scenarios {
+  with_server(() => {
+    Table { planter, auditor, path, .. } = set_up_duel("a")
+    _ = planter.post("{path}/handover", "")
+    statuses = simulate(only: [], () => {
+      tasks.map_index(
+        3,
+        _ => auditor.post("{path}/tests", `{"source":"invoices","random":90}`).status(),
+      )
+    })
+
+    expect statuses.sorted() == [201, 201, 409]
+  })
+}
+
 // A customer is the three people in a duel. The next two tests find each route by themselves.
 fn set_up_customer(name: Str) -> Customer {
   duel = set_up_duel(name)
   Table { trainer, planter, auditor, path } = duel
   _ = planter.put("{path}/errors/{june_order(duel).0}", duplicate)
+
+  // A second duel is left at its fieldwork, so that every route has something to work on.
+  later =
+    "/duels/{trainer.post("/duels", new_duel("{name}_planter", "{name}_auditor")).text_at("id")}"
+  _ = planter.post("{later}/handover", "")
+  _ = auditor.post("{later}/tests", `{"source":"invoices","items":[1,2]}`)
+  _ = auditor.post("{later}/tests", `{"source":"ledger","random":1,"papers":["order"]}`)
   Customer { people: [trainer, planter, auditor] }
 }
 

@@ -83,7 +83,7 @@ fn hand_over(caller: SignedIn<Text>, request: Request, id: Str) -> Response {
     viewer = access.viewer_for(state, tx.user_id, id, tx.now)
     viewer.must_be(:planter)
     var duel = viewer.duel
-    duel.hand_over(tx.now) catch wrong { fail refusals.of_stage(wrong) }
+    duel.hand_over(tx.now) catch refusal { fail refusals.of_move(refusal) }
     state.duels.put(id, Private(id, duel))
     http.empty(204)
   })

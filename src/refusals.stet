@@ -1,10 +1,17 @@
 // What a client is told when a move is against the rules.
 import error { Error }
-import ./duel { WrongStage }
+import ./duel { MoveRefusal }
 import ./firm { PlantRefusal }
+import ./sampling { SampleRefusal }
 
-pub fn of_stage(wrong: WrongStage) -> Error {
-  error.conflict("that's for {wrong.needed}, but the stage is {wrong.actual}", code: "wrong_stage")
+pub fn of_move(refusal: MoveRefusal) -> Error {
+  match refusal {
+    :wrong_stage(needed, actual) =>
+      error.conflict("that's for {needed}, but the stage is {actual}", code: "wrong_stage")
+    :last_day => error.conflict("the papers would arrive after the week is over", code: "last_day")
+    :out_of_hours(needed, left) =>
+      error.conflict("that takes {needed} minutes, and {left} are left", code: "out_of_hours")
+  }
 }
 
 pub fn of_planting(refusal: PlantRefusal) -> Error {
@@ -15,6 +22,16 @@ pub fn of_planting(refusal: PlantRefusal) -> Error {
     :delivered => "only a canceled order can be made into a fictitious deal"
     :canceled => "that order was canceled, so it has no invoice or entry to get wrong"
     :no_effect => "that wouldn't change the year's profit"
+  }
+
+  error.bad_request(reason, code: "{refusal}")
+}
+
+pub fn of_sample(refusal: SampleRefusal) -> Error {
+  reason: error.Sentence = match refusal {
+    :no_items => "a sample needs at least one item"
+    :no_such_item => "an item's number is from 1 to the count of its source"
+    :no_papers => "a sample from the ledger needs at least one paper"
   }
 
   error.bad_request(reason, code: "{refusal}")

@@ -54,7 +54,12 @@ fn is_fair_move(was: Duel, duel: Duel, role: Role?, now: Moment) -> Bool {
   same_terms = duel.seats == was.seats and duel.hours == was.hours and duel.week == was.week
   stage = was.stage_at(now)
   is_handover = role == :planter and stage is :planting and duel.saved_stage is :fieldwork
-  same_terms and (duel.saved_stage == stage or is_handover)
+  is_auditing = role == :auditor and stage is :fieldwork
+  keeps_tests = duel.tests.first_items(was.tests.size) == was.tests
+  same_terms
+    and keeps_tests
+    and (duel.saved_stage == stage or is_handover)
+    and (duel.tests.size == was.tests.size or is_auditing)
 }
 
 pub State is saved_state.Stored {

@@ -1,5 +1,6 @@
 // These tests break each rule in `State.rules` on purpose. The routes never do, so nothing else
 // would notice if a rule were weakened or removed.
+import ./sampling { Sample }
 import ./samples { small_firm }
 import ./week { Week }
 
@@ -22,13 +23,34 @@ fn add_duel(edit state: State, id: Str, trainer: Str) {
   state.firms.put(id, Private(id, small_firm()))
 }
 
-fn may_move(user_id: Str, make_edit: fn(edit Duel)) -> Bool {
-  is_allowed(user_id, state => {
-    stored = state.duels.get("d") else panic("it was added")
-    var duel: Duel = stored.read(private_rows.read_as("d")) else panic("that's its owner")
-    make_edit(edit duel)
-    state.duels.put("d", Private("d", duel))
+fn edit_duel(edit state: State, make_edit: fn(edit Duel)) {
+  stored = state.duels.get("d") else panic("it was added")
+  var duel: Duel = stored.read(private_rows.read_as("d")) else panic("that's its owner")
+  make_edit(edit duel)
+  state.duels.put("d", Private("d", duel))
+}
+
+fn may_move(user_id: Str, now: Moment = start, make_edit: fn(edit Duel)) -> Bool {
+  is_allowed(user_id, now, state => edit_duel(edit state, make_edit))
+}
+
+fn one_invoice(item: Int) -> Sample {
+  Sample { source: :invoices, items: [item], papers: [:invoice] }
+}
+
+test "only the auditor adds a test, and she can't take one back" {
+  (user, now) = (each("tess", "pia", "ada", ""), start + 48h)
+  expect may_move(user, now, duel => duel.request(one_invoice(1), now)) == (user == "ada")
+
+  var first = Duel(Seats { trainer: "t", planter: "p", auditor: "a" }, 1, Week {
+    starts_at: start,
+    day_seconds: 86_400,
   })
+
+  var second = copy first
+  first.request(one_invoice(1), now)
+  second.request(one_invoice(2), now)
+  expect not is_fair_move(first, second, :auditor, now)
 }
 
 test "only the planter hands over, and nobody hurries the clock or changes the terms" {
