@@ -77,3 +77,10 @@ pub fn books(state: State, viewer: Viewer) -> Books {
 
   Books(stored_firm(state, viewer))
 }
+
+// The planter doesn't get to watch the auditor work.
+pub fn Viewer.must_see_tests(self) {
+  if @role is :planter and @stage() is not :finished {
+    fail error.forbidden("that's secret until the duel is over", code: "secret")
+  }
+}

@@ -1,6 +1,7 @@
 // The firm's files as the auditor finds them. They hold no trace of which errors were planted,
 // beyond what the papers and entries themselves say.
 import time { Date }
+import ./evidence { Evidence, Paper }
 import ./firm { Firm }
 import ./ledger { Entry }
 import ./paperwork { Paperwork }
@@ -15,41 +16,58 @@ data Line { order: Int, entry: Entry }
 pub type Books {
   pub readonly firm: Text,
   pub readonly year: Int,
+  pub readonly entries: List<Entry>,  // The ledger, whose entries are numbered from 1.
   files: List<Paperwork>,
-  lines: List<Line>,
+  sources: List<List<Item>>,  // by `Int(source)`
 }
 
 pub fn Books.new(firm: Firm) -> Books {
   files = List.filled_by(firm.deals.size, at => firm.file(at + 1))
+  lines = ledger_lines(files)
+  sources = Source.all.map(source => match source {
+    :ledger => lines.map(line => Item { order: line.order, date: line.entry.date })
+    :orders => filed_by(files, file => file.order.date)
+    :delivery_notes => filed_by(files, file => file.delivery_note?.date)
+    :invoices => filed_by(files, file => file.invoice?.date)
+  })
+
+  Books { firm: firm.name, year: firm.year, entries: lines.map(line => line.entry), files, sources }
+}
+
+// Entries are put in order by what they show, and numbered afterward. So a planted error leaves no
+// gap, and nothing out of sequence.
+fn ledger_lines(files: [Paperwork]) -> List<Line> {
   var lines = List<Line>()
   for at, file in files {
     for entry in file.entries { lines.push(Line { order: at + 1, entry }) }
   }
 
-  // Entries are put in order by what they show, and numbered afterward. So a planted error leaves
-  // no gap, and nothing out of sequence.
   lines.sort_by(line => (line.entry.date, line.entry.party[..], line.entry.net))
-  Books { firm: firm.name, year: firm.year, files, lines }
+  lines
 }
 
-// The ledger, whose entries are numbered from 1.
-pub fn Books.entries(self) -> List<Entry> { @lines.map(line => line.entry) }
-
-// A source's items by date, which are numbered from 1.
-pub fn Books.items(self, source: Source) -> List<Item> {
-  match source {
-    :ledger => @lines.map(line => Item { order: line.order, date: line.entry.date })
-    :orders => @filed_by(file => file.order.date)
-    :delivery_notes => @filed_by(file => file.delivery_note?.date)
-    :invoices => @filed_by(file => file.invoice?.date)
-  }
-}
-
-fn Books.filed_by(self, date_of: fn(Paperwork) -> Date?) -> List<Item> {
+fn filed_by(files: [Paperwork], date_of: fn(Paperwork) -> Date?) -> List<Item> {
   var items = List<Item>()
-  for at, file in @files {
+  for at, file in files {
     if date_of(file) is some(date) { items.push(Item { order: at + 1, date }) }
   }
 
   items.sorted_by(item => item.date)
+}
+
+// A source's items by date, which are numbered from 1.
+pub fn Books.items(self, source: Source) -> [Item] { @sources[Int(source)] }
+
+// The numbers of a source's items that are filed under this order.
+pub fn Books.numbers(self, source: Source, order: Int) -> List<Int> {
+  var found = List<Int>()
+  for at, item in @items(source) {
+    if item.order == order { found.push(at + 1) }
+  }
+
+  found
+}
+
+pub fn Books.evidence(self, order: Int, papers: [Paper]) -> Evidence {
+  evidence.gather(@files[order - 1], papers)
 }

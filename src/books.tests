@@ -18,7 +18,7 @@ test "errors are filed by their dates, among the honest papers" {
 }
 
 fn booked_profit(firm: Firm) -> Money {
-  lines = ledger.trial_balance(Books(firm).entries(), firm.year)
+  lines = ledger.trial_balance(Books(firm).entries, firm.year)
   expect lines.sum(line => line.debit) == lines.sum(line => line.credit)
   lines.filter(line => line.account is :sales | :purchases).sum(line => line.credit - line.debit)
 }

@@ -31,7 +31,7 @@ data BooksView is Json {
 
 fn show_books(caller: SignedIn<Text>, id: Str) -> BooksView {
   books = books_for(caller, id)
-  (year, entries) = (books.year, books.entries())
+  (year, entries) = (books.year, books.entries)
   sources = Source.all.map(source => {
     items = books.items(source)
     SourceView { source, count: items.size, last_of_year: items.count(it => it.date.year == year) }
@@ -64,6 +64,6 @@ pub fn entry_view(number: Int, entry: Entry) -> EntryView {
 data LedgerView is Json { entries: List<EntryView> }
 
 fn show_ledger(caller: SignedIn<Text>, id: Str) -> LedgerView {
-  entries = books_for(caller, id).entries()
+  entries = books_for(caller, id).entries
   LedgerView { entries: List.filled_by(entries.size, at => entry_view(at + 1, entries[at])) }
 }

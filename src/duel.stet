@@ -112,3 +112,7 @@ pub fn Duel.request(edit self, sample: Sample, now: Moment) {
 }
 
 pub fn Duel.arrival_of(self, test: Test) -> Moment { @week.end_of(test.day) }
+
+pub fn Duel.has_arrived(self, test: Test, now: Moment) -> Bool {
+  now >= @arrival_of(test) or @saved_stage is :finished
+}

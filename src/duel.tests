@@ -1,19 +1,14 @@
-const start = Moment.from_seconds(1_800_000_000)
-
-fn new_duel() -> Duel {
-  seats = Seats { trainer: "tess", planter: "pia", auditor: "ada" }
-  Duel(seats, 1, Week { starts_at: start, day_seconds: 86_400 })
-}
+import ./samples { new_duel, start }
 
 test "a stage ends at its deadline exactly" {
-  duel = new_duel()
+  duel = new_duel(1)
   expect duel.stage_at(start + each(-1h, 48h - 1us)) == :planting
   expect duel.stage_at(start + each(48h, 168h - 1us)) == :fieldwork
   expect duel.stage_at(start + 168h) == :finished
 }
 
 test "setting the clock back doesn't reopen a stage" {
-  var duel = new_duel()
+  var duel = new_duel(1)
   duel.catch_up(start + 48h)
   expect duel.hand_over(start) fails :wrong_stage(:planting, :fieldwork)
   duel.catch_up(start + 168h)
@@ -26,7 +21,7 @@ fn invoices(count: Int) -> Sample {
 }
 
 test "the hours can be spent to the last minute, and no further" {
-  var duel = new_duel()
+  var duel = new_duel(1)
   expect duel.request(invoices(1), start) fails :wrong_stage(:fieldwork, :planting)
   duel.hand_over(start)
   duel.request(invoices(4), start)
@@ -36,7 +31,7 @@ test "the hours can be spent to the last minute, and no further" {
 }
 
 test "papers arrive as the next day begins, so none can be requested on the last" {
-  var duel = new_duel()
+  var duel = new_duel(1)
   for hour in [48h, 72h - 1us, 72h, 144h - 1us] { duel.request(invoices(1), start + hour) }
   expect duel.tests.map(test => duel.arrival_of(test) - start) == [72h, 72h, 96h, 144h]
   expect duel.request(invoices(1), start + 144h) fails :last_day

@@ -284,6 +284,65 @@ test "requests that race for the last hours can't both have them" with scenarios
   })
 }
 
+// Traces an order to its delivery note, which takes 35 minutes.
+fn tracing(order: Int) -> Text {
+  `{"source":"orders","items":[N],"papers":["delivery_note"]}`.replace("N", "{order}")
+}
+
+test "papers arrive the next day, and an error that's found twice counts once" with scenarios {
+  with_server(() => {
+    duel = set_up_duel("a")
+    Table { trainer, planter, auditor, path } = duel
+    (order, tests) = (june_order(duel).0, "{path}/tests")
+    _ = planter.put("{path}/errors/{order}", duplicate)
+    _ = planter.post("{path}/handover", "")
+    expect not auditor.post(tests, tracing(order)).contains("examined")
+    wait(23h)
+    waiting = auditor.get(tests)
+    expect not waiting.contains("examined") and waiting.json_at("discoveries") == "[]"
+
+    wait(1h)
+    first = auditor.get(tests)
+    expect first.json_at("tests.0.examined.0.disagreements") == `["booked_twice"]`
+    expect not first.contains("invoice")
+
+    // She follows the second entry to its invoice.
+    entry = first.int_at("tests.0.examined.0.entries.1.number")
+    _ = auditor.post(
+      tests,
+      `{"source":"ledger","items":[N],"papers":["invoice"]}`.replace("N", "{entry}"),
+    )
+    wait(day)
+    second = auditor.get(tests)
+    expect second.json_at("tests.1.examined.0.disagreements") == `["booked_twice"]`
+    expect second.json_at("tests.1.examined.0.invoice.net") == june_order(duel).1
+    expect second.json_at("discoveries") == "[{order}]" and second.int_at("minutes_left") == 1755
+    expect trainer.get(tests).body == second.body and planter.get(tests).status() == 403
+  })
+}
+
+test "whatever fails, an acknowledged test is kept, and a retry isn't paid for twice"
+    with scenarios {
+  with_server(() => {
+    Table { planter, auditor, path, .. } = set_up_duel("a")
+    _ = planter.post("{path}/handover", "")
+    replies = simulate(() => tasks.map_index(2, i => request_once(auditor, path, i + 1)))
+    saved = auditor.get("{path}/tests")
+    for at, reply in replies {
+      if reply.end is :status(201) {
+        expect saved.json_at("tests.{reply.int_at("number") - 1}.items") == "[{at + 1}]"
+      }
+    }
+
+    for order in [1, 2] { expect request_once(auditor, path, order).status() == 201 }
+    expect auditor.get("{path}/tests").int_at("minutes_left") == 1800 - 2 * 35
+  })
+}
+
+fn request_once(auditor: TestClient, path: Str, order: Int) -> Reply {
+  auditor.with_header("idempotency-key", "key-{order}").post("{path}/tests", tracing(order))
+}
+
 // A customer is the three people in a duel. The next two tests find each route by themselves.
 fn set_up_customer(name: Str) -> Customer {
   duel = set_up_duel(name)

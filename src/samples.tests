@@ -1,9 +1,12 @@
-// A small firm that the tests share.
+// A small firm and a duel that the tests share.
 import time { Date }
+import ./duel { Duel, Hours, Seats }
 import ./firm { Firm }
 import ./ledger { Side }
 import ./mistake { Dated, Mistake }
 import ./paperwork { Deal, Order }
+import ./sampling { Sample }
+import ./week { Week }
 
 pub fn date(text: Str) -> Date { Date.parse(text) else panic("that's a date") }
 pub fn on(text: Str) -> Dated { Dated { date: date(text) } }
@@ -48,4 +51,20 @@ pub fn planted(attempts: [Attempt]) -> Firm {
   }
 
   firm
+}
+
+pub const start = Moment.from_seconds(1_800_000_000)
+
+// A duel that Tess set up at `start`, for Pia to plant and Ada to audit.
+pub fn new_duel(hours: Hours) -> Duel {
+  seats = Seats { trainer: "tess", planter: "pia", auditor: "ada" }
+  Duel(seats, hours, Week { starts_at: start, day_seconds: 86_400 })
+}
+
+// A duel in which these samples were all requested on the first day.
+pub fn tested(samples: [Sample]) -> Duel {
+  var duel = new_duel(168)
+  duel.hand_over(start)
+  for sample in samples { duel.request(sample, start) }
+  duel
 }

@@ -1,10 +1,8 @@
 // These tests break each rule in `State.rules` on purpose. The routes never do, so nothing else
 // would notice if a rule were weakened or removed.
 import ./sampling { Sample }
-import ./samples { small_firm }
+import ./samples { small_firm, start, tested }
 import ./week { Week }
-
-const start = Moment.epoch()
 
 // Returns whether the rules let `user_id` make this edit, starting from a State with the duel "d",
 // which Tess set up for Pia to plant and Ada to audit.
@@ -42,15 +40,7 @@ test "only the auditor adds a test, and she can't take one back" {
   (user, now) = (each("tess", "pia", "ada", ""), start + 48h)
   expect may_move(user, now, duel => duel.request(one_invoice(1), now)) == (user == "ada")
 
-  var first = Duel(Seats { trainer: "t", planter: "p", auditor: "a" }, 1, Week {
-    starts_at: start,
-    day_seconds: 86_400,
-  })
-
-  var second = copy first
-  first.request(one_invoice(1), now)
-  second.request(one_invoice(2), now)
-  expect not is_fair_move(first, second, :auditor, now)
+  expect not is_fair_move(tested([one_invoice(1)]), tested([one_invoice(2)]), :auditor, now)
 }
 
 test "only the planter hands over, and nobody hurries the clock or changes the terms" {
