@@ -1,6 +1,7 @@
 // One duel: who plays it, on what terms, and how far it has got.
 
 import server/store
+import ./ledger { Money }
 import ./sampling { Sample, Test }
 import ./week { Week }
 
@@ -30,6 +31,9 @@ pub fn Seats.role_of(self, member_id: Str) -> Role? {
 // The auditor's hours, which have to fit in the week.
 pub type Hours = Int where 1 <= it <= 168
 
+// How much the auditor thinks that profit is overstated. No errors could come to more than this.
+pub type Estimate = Money where -1_000_000_000 <= it <= 1_000_000_000
+
 // In the order that they come.
 pub type Stage = planting | fieldwork | finished
 
@@ -41,6 +45,7 @@ pub type Duel {
   // A deadline may have passed since this was saved, so ask `stage_at`.
   pub readonly saved_stage: Stage = :planting,
   pub readonly tests: List<Test> = [],
+  pub readonly estimate: Estimate? = none,
 }
   claim @tests.sum(test => test.minutes) <= @hours * 60
 
@@ -72,6 +77,7 @@ pub type MoveRefusal =
   | wrong_stage(needed: Stage, actual: Stage)
   | last_day
   | out_of_hours(needed: Int, left: Int)
+  | papers_on_their_way
 
 pub fn Duel.must_be_in(self, needed: Stage, now: Moment) {
   actual = @stage_at(now)
@@ -115,4 +121,18 @@ pub fn Duel.arrival_of(self, test: Test) -> Moment { @week.end_of(test.day) }
 
 pub fn Duel.has_arrived(self, test: Test, now: Moment) -> Bool {
   now >= @arrival_of(test) or @saved_stage is :finished
+}
+
+// Ends the duel. She has to wait for her papers, or they'd count as found without her seeing them.
+pub fn Duel.submit(edit self, estimate: Estimate, now: Moment) {
+  claim if succeeds {
+    every test in @tests { now >= @arrival_of(test) }
+  }
+
+  claim if succeeds { @estimate == estimate and @saved_stage is :finished }
+
+  @must_be_in(:fieldwork, now)
+  if not @tests.all(test => @has_arrived(test, now)) { fail MoveRefusal.papers_on_their_way }
+  @estimate = estimate
+  @saved_stage = :finished
 }

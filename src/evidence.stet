@@ -74,7 +74,4 @@ pub fn Evidence.disagreements(self) -> List<Disagreement> {
   Disagreement.all.filter(disagreement => @shows(disagreement))
 }
 
-// Whether a test that asks for these papers would find something wrong with this order.
-pub fn exposes(papers: [Paper], file: Paperwork) -> Bool {
-  not gather(file, papers).disagreements().is_empty()
-}
+pub fn Evidence.disagrees(self) -> Bool { not @disagreements().is_empty() }

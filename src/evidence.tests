@@ -4,6 +4,8 @@ import ./samples { Attempt, on, planted, small_firm }
 
 const all_papers: [Paper] = [:order, :delivery_note, :invoice]
 
+fn exposes(papers: [Paper], file: Paperwork) -> Bool { gather(file, papers).disagrees() }
+
 fn file_with(order: Int, mistake: Mistake) -> Paperwork {
   var firm = small_firm()
   firm.plant(order, mistake)

@@ -7,7 +7,7 @@ import ./sampling { Sample, Test }
 // One item of a sample, the order that it led to, and the papers that were found there.
 pub data Examined { item: Int, order: Int, evidence: Evidence }
 
-pub fn Examined.disagrees(self) -> Bool { not @evidence.disagreements().is_empty() }
+pub fn Examined.disagrees(self) -> Bool { @evidence.disagrees() }
 
 fn examine(books: Books, sample: Sample) -> List<Examined> {
   items = books.items(sample.source)

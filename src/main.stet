@@ -16,6 +16,7 @@ import ./books_routes
 import ./duel_routes
 import ./fieldwork_routes
 import ./planting_routes
+import ./report_routes
 import ./state { database }
 
 // A duel's rows can only be read for someone who has a seat in it, apart from by the store's rules
@@ -32,6 +33,7 @@ fn add_routes(edit router: http.Router<Text>) {
   planting_routes.add_routes(edit router)
   books_routes.add_routes(edit router)
   fieldwork_routes.add_routes(edit router)
+  report_routes.add_routes(edit router)
   router.health("/healthz", () => true)
 }
 

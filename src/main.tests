@@ -25,8 +25,12 @@ fn set_up_duel(name: Str) -> Table {
   trainer = sign_up("{name}_trainer")
   planter = sign_up("{name}_planter")
   auditor = sign_up("{name}_auditor")
+  Table { trainer, planter, auditor, path: add_duel(trainer, name) }
+}
+
+fn add_duel(trainer: TestClient, name: Str) -> Text {
   id = trainer.post("/duels", new_duel("{name}_planter", "{name}_auditor")).text_at("id")
-  Table { trainer, planter, auditor, path: "/duels/{id}" }
+  "/duels/{id}"
 }
 
 // The order number of a sale that was delivered in June, and what it's worth.
@@ -343,15 +347,51 @@ fn request_once(auditor: TestClient, path: Str, order: Int) -> Reply {
   auditor.with_header("idempotency-key", "key-{order}").post("{path}/tests", tracing(order))
 }
 
+test "the estimate ends the duel, and opens the report to both players" with scenarios {
+  with_server(() => {
+    duel = set_up_duel("a")
+    Table { trainer, planter, auditor, path } = duel
+    (order, net) = june_order(duel)
+    (estimate, guess) = ("{path}/estimate", `{"misstatement":-N}`.replace("N", net))
+    _ = planter.put("{path}/errors/{order}", omitted)
+    expect auditor.post(estimate, guess).text_at("error") == "wrong_stage"
+    _ = planter.post("{path}/handover", "")
+    _ = auditor.post("{path}/tests", `{"source":"ledger","random":30,"papers":["invoice"]}`)
+    _ = auditor.post("{path}/tests", tracing(order))
+    expect auditor.post(estimate, guess).text_at("error") == "papers_on_their_way"
+
+    wait(day)
+    expect trainer.get("{path}/report").json_at("estimate") == "null"
+    for player in [planter, auditor] { expect player.get("{path}/report").status() == 403 }
+    for other in [trainer, planter] { expect other.post(estimate, guess).status() == 403 }
+    expect auditor.post(estimate, `{"misstatement":0.001}`).status() == 400
+    expect auditor.post(estimate, guess).status() == 204
+    expect auditor.post(estimate, guess).status() == 409
+    expect auditor.post("{path}/tests", one_invoice).status() == 409
+
+    kill()
+    start([])
+    report = trainer.get("{path}/report")
+    expect report.text_at("stage") == "finished" and report.json_at("off_by") == "0.00"
+    expect report.text_at("tests.0.outcomes.0.verdict") == "not_in_source"
+    expect report.text_at("tests.1.outcomes.0.verdict") == "caught"
+    expect report.int_at("found") == 1 and report.int_at("missed") == 0
+    for player in [planter, auditor] { expect player.get("{path}/report").body == report.body }
+    expect planter.get("{path}/tests").status() == 200
+  })
+}
+
 // A customer is the three people in a duel. The next two tests find each route by themselves.
 fn set_up_customer(name: Str) -> Customer {
   duel = set_up_duel(name)
   Table { trainer, planter, auditor, path } = duel
   _ = planter.put("{path}/errors/{june_order(duel).0}", duplicate)
 
-  // A second duel is left at its fieldwork, so that every route has something to work on.
-  later =
-    "/duels/{trainer.post("/duels", new_duel("{name}_planter", "{name}_auditor")).text_at("id")}"
+  // Other duels are left at the later stages, so that every route has something to work on.
+  over = add_duel(trainer, name)
+  _ = planter.post("{over}/handover", "")
+  _ = auditor.post("{over}/estimate", `{"misstatement":0}`)
+  later = add_duel(trainer, name)
   _ = planter.post("{later}/handover", "")
   _ = auditor.post("{later}/tests", `{"source":"invoices","items":[1,2]}`)
   _ = auditor.post("{later}/tests", `{"source":"ledger","random":1,"papers":["order"]}`)

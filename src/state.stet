@@ -51,15 +51,17 @@ pub fn State.remove_member(edit self, edit tx: Tx, _member_id: Str) {
 
 // Whether someone in this role may turn one duel into the other.
 fn is_fair_move(was: Duel, duel: Duel, role: Role?, now: Moment) -> Bool {
-  same_terms = duel.seats == was.seats and duel.hours == was.hours and duel.week == was.week
   stage = was.stage_at(now)
   is_handover = role == :planter and stage is :planting and duel.saved_stage is :fieldwork
   is_auditing = role == :auditor and stage is :fieldwork
-  keeps_tests = duel.tests.first_items(was.tests.size) == was.tests
-  same_terms
-    and keeps_tests
-    and (duel.saved_stage == stage or is_handover)
+  is_estimate = is_auditing and duel.saved_stage is :finished and duel.estimate is not none
+
+  same_terms = duel.seats == was.seats and duel.hours == was.hours and duel.week == was.week
+  fair_stage = duel.saved_stage == stage or is_handover or is_estimate
+  fair_tests = duel.tests.first_items(was.tests.size) == was.tests
     and (duel.tests.size == was.tests.size or is_auditing)
+  fair_estimate = duel.estimate == was.estimate or is_estimate
+  same_terms and fair_stage and fair_tests and fair_estimate
 }
 
 pub State is saved_state.Stored {

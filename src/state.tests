@@ -43,6 +43,16 @@ test "only the auditor adds a test, and she can't take one back" {
   expect not is_fair_move(tested([one_invoice(1)]), tested([one_invoice(2)]), :auditor, now)
 }
 
+test "only the auditor estimates, and only once" {
+  (user, now) = (each("tess", "pia", "ada", ""), start + 48h)
+  expect may_move(user, now, duel => duel.submit(1, now)) == (user == "ada")
+
+  var first = tested([]), second = tested([])
+  first.submit(1, now)
+  second.submit(2, now)
+  expect not is_fair_move(first, second, :auditor, now)
+}
+
 test "only the planter hands over, and nobody hurries the clock or changes the terms" {
   user = each("tess", "pia", "ada", "")
   expect may_move(user, duel => duel.hand_over(start)) == (user == "pia")

@@ -1,0 +1,38 @@
+// The end of a duel.
+import json { Json }
+import server/http { Request, Response, SignedIn }
+import server/private_rows { Private }
+import server/verbs { Verbs }
+import ./access
+import ./duel { Estimate }
+import ./refusals
+import ./report { Report }
+import ./state { database }
+
+pub fn add_routes(edit router: http.Router<Text>) {
+  router.write("POST /duels/:id/estimate", submit)
+  router.read("GET /duels/:id/report", show_report)
+}
+
+data NewEstimate is Json { misstatement: Estimate }
+
+fn submit(caller: SignedIn<Text>, request: Request, id: Str, new: NewEstimate) -> Response {
+  database.write(request, caller, (state, tx) => {
+    viewer = access.viewer_for(state, tx.user_id, id, tx.now)
+    viewer.must_be(:auditor)
+    var duel = viewer.duel
+    duel.submit(new.misstatement, tx.now) catch refusal { fail refusals.of_move(refusal) }
+    state.duels.put(id, Private(id, duel))
+    http.empty(204)
+  })
+}
+
+// It has both players' secrets, so until the end only the trainer sees it.
+fn show_report(caller: SignedIn<Text>, request: Request, id: Str) -> Report {
+  now = Clock.now()
+  database.read(request, state => {
+    viewer = access.viewer_for(state, caller.id, id, now)
+    viewer.must_see_tests()
+    Report(viewer.duel, access.truth(state, viewer), now)
+  })
+}
