@@ -21,7 +21,13 @@ pub type Books {
   sources: List<List<Item>>,  // by `Int(source)`
 }
 
+pub spec fn Books.are_those_of(self, firm: Firm) -> Bool {
+  @files.size == firm.deals.size and every at, file in @files { file == firm.file(at + 1) }
+}
+
 pub fn Books.new(firm: Firm) -> Books {
+  claim result.are_those_of(firm)
+
   files = List.filled_by(firm.deals.size, at => firm.file(at + 1))
   lines = ledger_lines(files)
   sources = Source.all.map(source => match source {
@@ -69,5 +75,9 @@ pub fn Books.numbers(self, source: Source, order: Int) -> List<Int> {
 }
 
 pub fn Books.evidence(self, order: Int, papers: [Paper]) -> Evidence {
+  claim every firm: Firm {
+    if @are_those_of(firm) and result.disagrees() { firm.errors.has(order) }
+  }
+
   evidence.gather(@files[order - 1], papers)
 }

@@ -75,9 +75,10 @@ fn create(caller: SignedIn<Text>, request: Request, new: NewDuel) -> Response {
     seats = Seats.for_members(tx.user_id, planter.id, auditor.id)
       else fail error.bad_request("a duel takes three different people", code: "same_person")
 
-    week = Week { starts_at: new.starts_at else tx.now, day_seconds: new.day_seconds }
+    starts_at = new.starts_at else tx.now
+    error.check(starts_at <= tx.now + max_notice, "that's over a year away", code: "too_early")
+    week = Week { starts_at, day_seconds: new.day_seconds }
     error.check(week.day_at(tx.now) == 1, "the first day would be over already", code: "too_late")
-    error.check(week.starts_at <= tx.now + max_notice, "that's over a year away", code: "too_early")
 
     last_year = Year.of(time.date(tx.now).year - 1) else panic("the clock is set")
     id = tx.new_id()

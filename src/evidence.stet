@@ -1,7 +1,8 @@
-// What a test sees of one order's paperwork, and where that disagrees. Nothing here knows what was
+// What a test sees of one order's paperwork, and where that disagrees. No code here knows what was
 // planted, so an error can only be exposed by the papers themselves.
 import ./ledger { Entry }
-import ./paperwork { DeliveryNote, Invoice, Order, Paperwork }
+import ./mistake { Mistake }
+import ./paperwork { Deal, DeliveryNote, Invoice, Order, Paperwork }
 
 // `minutes` is how long it takes to examine one.
 pub table Paper | minutes: Int {
@@ -75,3 +76,14 @@ pub fn Evidence.disagreements(self) -> List<Disagreement> {
 }
 
 pub fn Evidence.disagrees(self) -> Bool { not @disagreements().is_empty() }
+
+// So papers that are said to disagree can't have come from any honest deal.
+pub proof fn honest_papers_agree(deal: Deal, papers: [Paper]) {
+  claim not gather(paperwork.honest(deal), papers).disagrees()
+}
+
+pub proof fn no_error_is_beyond_finding(deal: Deal, mistake: Mistake, year: Int) {
+  claim if mistake.effect(deal, year) != 0 {
+    gather(mistake.applied_to(deal), [:order, :delivery_note]).disagrees()
+  }
+}

@@ -2,6 +2,7 @@
 import ./books { Books }
 import ./duel { Duel }
 import ./evidence { Evidence }
+import ./firm { Firm }
 import ./sampling { Sample, Test }
 
 // One item of a sample, the order that it led to, and the papers that were found there.
@@ -9,7 +10,17 @@ pub data Examined { item: Int, order: Int, evidence: Evidence }
 
 pub fn Examined.disagrees(self) -> Bool { @evidence.disagrees() }
 
+spec fn are_all_planted(seen: [Examined], books: Books) -> Bool {
+  every firm: Firm {
+    every it in seen {
+      if books.are_those_of(firm) and it.disagrees() { firm.errors.has(it.order) }
+    }
+  }
+}
+
 fn examine(books: Books, sample: Sample) -> List<Examined> {
+  claim are_all_planted(result, books)
+
   items = books.items(sample.source)
   sample.items.map(item => {
     order = items[item - 1].order
@@ -45,5 +56,25 @@ pub fn discoveries(seen: [Examined]) -> List<Int> {
 }
 
 pub fn discoveries_so_far(duel: Duel, books: Books, now: Moment) -> List<Int> {
-  discoveries(duel.tests.flat_map(test => examined_by(duel, books, test, now) else []))
+  claim every order in result { result.count(other => other == order) == 1 }
+  claim every firm: Firm {
+    every order in result {
+      if books.are_those_of(firm) { firm.errors.has(order) }
+    }
+  }
+
+  var seen = List<Examined>()
+  for test in duel.tests {
+    invariant are_all_planted(seen, books)
+
+    if examined_by(duel, books, test, now) is some(examined) { seen.extend(examined) }
+  }
+
+  discoveries(seen)
+}
+
+pub proof fn only_planted_errors_are_discovered(duel: Duel, firm: Firm, now: Moment) {
+  claim if Books.new(firm) returns books {
+    every order in discoveries_so_far(duel, books, now) { firm.errors.has(order) }
+  }
 }

@@ -36,7 +36,9 @@ pub type PlantRefusal = no_such_order | too_many | outside_books | delivered | c
 // Plants an error in an order, in place of any that it had.
 pub fn Firm.plant(edit self, order: Int, mistake: Mistake) {
   claim if fails { identical(self, old self) }
-  claim if succeeds { @errors.get(order) == mistake }
+  claim if succeeds {
+    @errors.get(order) == mistake and mistake.effect(@deals[order - 1], @year) != 0
+  }
 
   if not 1 <= order <= @deals.size { fail PlantRefusal.no_such_order }
   if @errors.size == max_errors and not @errors.has(order) { fail PlantRefusal.too_many }

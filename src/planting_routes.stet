@@ -11,7 +11,7 @@ import ./ledger { Money }
 import ./mistake { Mistake }
 import ./paperwork { Order }
 import ./refusals
-import ./state { database }
+import ./state { database, State }
 
 pub fn add_routes(edit router: http.Router<Text>) {
   router.read("GET /duels/:id/deals", list_deals)
@@ -54,6 +54,12 @@ fn list_errors(caller: SignedIn<Text>, id: Str) -> ErrorsView {
   errors_view(access.truth(state, access.viewer_for(state, caller.id, id, Clock.now())))
 }
 
+fn save(edit state: State, id: Str, take firm: Firm) -> Response {
+  response = http.json_of(200, errors_view(firm))
+  state.firms.put(id, Private(id, firm))
+  response
+}
+
 fn plant(
   caller: SignedIn<Text>,
   request: Request,
@@ -64,8 +70,7 @@ fn plant(
   database.write(request, caller, (state, tx) => {
     var firm = access.firm_to_plant_in(state, access.viewer_for(state, tx.user_id, id, tx.now))
     firm.plant(order, mistake) catch refusal { fail refusals.of_planting(refusal) }
-    state.firms.put(id, Private(id, firm))
-    http.json_of(200, errors_view(firm))
+    save(edit state, id, firm)
   })
 }
 
@@ -73,8 +78,7 @@ fn withdraw(caller: SignedIn<Text>, request: Request, id: Str, order: Int) -> Re
   database.write(request, caller, (state, tx) => {
     var firm = access.firm_to_plant_in(state, access.viewer_for(state, tx.user_id, id, tx.now))
     if not firm.withdraw(order) { fail error.not_found("that order has no error") }
-    state.firms.put(id, Private(id, firm))
-    http.json_of(200, errors_view(firm))
+    save(edit state, id, firm)
   })
 }
 

@@ -10,7 +10,10 @@ pub type Day = Int where 1 <= it <= days
 // A trainer can shorten the day, to play a week in an afternoon.
 pub type DaySeconds = Int where 1 <= it <= 86_400
 
-pub data Week { starts_at: Moment, day_seconds: DaySeconds }
+// Moments stop at the end of their range, where one day couldn't be told from the next.
+const year_10000 = Moment.from_seconds(253_402_300_800)
+
+pub data Week { starts_at: Moment, day_seconds: DaySeconds } where starts_at < year_10000
 
 pub fn Week.end_of(self, day: Day) -> Moment {
   @starts_at + Duration.from_seconds(@day_seconds * day)
