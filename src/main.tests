@@ -381,6 +381,32 @@ test "the estimate ends the duel, and opens the report to both players" with sce
   })
 }
 
+// The auditor's reply from each of a duel's routes.
+fn auditors_replies(duel: Table, order: Int) -> List<Text> {
+  Table { auditor, path, .. } = duel
+  reads = ["", "/deals", "/errors", "/books", "/ledger", "/tests", "/report"]
+  var replies = reads.map(part => auditor.get("{path}{part}"))
+  replies.extend([
+    auditor.get("/duels"),
+    auditor.put("{path}/errors/{order}", omitted),
+    auditor.delete("{path}/errors/{order}"),
+    auditor.post("{path}/tests", `{"source":"ledger","items":[225],"papers":["order"]}`),
+    auditor.post("{path}/estimate", `{"misstatement":0}`),
+  ])
+
+  replies.map(reply => "{reply.status()} {reply.body}")
+}
+
+test "before the handover, the auditor can't tell that an error was planted" with scenarios {
+  with_server(() => {
+    duel = set_up_duel("a")
+    order = june_order(duel).0
+    unplanted = auditors_replies(duel, order)
+    expect duel.planter.put("{duel.path}/errors/{order}", duplicate).status() == 200
+    expect auditors_replies(duel, order) == unplanted
+  })
+}
+
 // A customer is the three people in a duel. The next two tests find each route by themselves.
 fn set_up_customer(name: Str) -> Customer {
   duel = set_up_duel(name)
