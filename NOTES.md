@@ -18,3 +18,25 @@
 5. Papers arrive the day after they're requested, and not before.
 6. The auditor isn't shown what was planted until the duel is over, and outsiders see nothing.
 7. The books don't change once they're handed over, and no test or estimate is taken back.
+
+## Other rules
+
+- A duel's days are counted from `starts_at`, and not by the calendar, so "the next day" is when
+  the next of those begins. Any time before the start is part of day 1. The start may be up to 366
+  days ahead.
+- A stage that the clock has ended is saved as ended, so setting the clock back doesn't reopen it.
+- The audited year is the one before the duel was set up. The books run on through the next January,
+  and hold only trading on credit, with 20% tax: no cash and no stock. Profit is sales less
+  purchases, and a deal belongs to the year of its delivery.
+- Each duel has a new firm with 240 orders, of which 16 were canceled.
+- An order holds at most one error. An error has to change the audited year's profit, and be dated
+  inside the books. The planter may plant none.
+- Entries and papers are numbered after the planting, so there are no gaps. But a sharp auditor can
+  compare the sources' counts and numbers to narrow down a missing or extra entry. That's fair play,
+  and isn't a discovery until she has examined the papers.
+- A paper that doesn't exist costs as much as one that does. An item that's named twice in one test
+  is charged once, and in two tests twice.
+- The estimate is refused while papers are on their way. If the week ends without one, the report
+  has none.
+- A trainer has at most 500 duels, which are deleted with their account. If a player leaves, the
+  duel runs on by the clock, and their name is null.
