@@ -99,10 +99,11 @@ The report gives each test a verdict on each error:
   balance. That each account has the right balance is only tested.
 - An honest deal's papers never disagree, in any combination, and every discovery is a planted error.
 - Any error that changes profit is exposed by its order and delivery note together.
-- No error is listed twice among the discoveries, however many papers or tests exposed it.
+- No error is listed twice among the discoveries, however many papers or tests exposed it. That the
+  list takes in just the tests whose papers have arrived is only tested.
 - The minutes charged for a duel's tests never come to more than its hours.
-- A request for papers is dated the duel's current day, and they're due as that day ends. Its
-  findings are withheld until then, unless the duel is over, and an estimate is refused until all
+- A request for papers is dated the duel's current day, and they're due as that day ends. They're
+  withheld until then, unless the duel is over, and an estimate is refused until all
   are due.
 - The functions that hand out a duel refuse anyone without a seat in it, and those for its deals
   and errors refuse the auditor until it's over. What each route then sends is only tested.

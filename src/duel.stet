@@ -104,6 +104,7 @@ pub fn Duel.request(edit self, sample: Sample, now: Moment) {
       and test.sample == sample
       and test.minutes == sample.minutes()
       and @week.day_at(now) == test.day
+      and @arrival_of(test) == @week.end_of(test.day)
       and now < @arrival_of(test) < @week.end_of(week.days)
   }
 

@@ -407,6 +407,27 @@ test "before the handover, the auditor can't tell that an error was planted" wit
   })
 }
 
+test "a paper that doesn't exist arrives as null, which exposes only a deal that was booked"
+    with scenarios {
+  with_server(() => {
+    Table { planter, auditor, path, .. } = set_up_duel("a")
+    deals = planter.get("{path}/deals")
+    canceled = List
+      .filled_by(240, at => at + 1)
+      .filter(order => deals.json_at("deals.{order - 1}.delivered_on") == "null")
+    _ = planter.put("{path}/errors/{canceled[0]}", duplicate.replace("duplicate", "fictitious"))
+    _ = planter.post("{path}/handover", "")
+    for order in canceled[..2] { _ = auditor.post("{path}/tests", tracing(order)) }
+    wait(day)
+
+    tests = auditor.get("{path}/tests")
+    for at, found in [`["never_delivered"]`, "[]"] {
+      expect tests.json_at("tests.{at}.examined.0.delivery_note") == "null"
+      expect tests.json_at("tests.{at}.examined.0.disagreements") == found
+    }
+  })
+}
+
 // A customer is the three people in a duel. The next two tests find each route by themselves.
 fn set_up_customer(name: Str) -> Customer {
   duel = set_up_duel(name)

@@ -83,7 +83,7 @@ fn main() {
   server = start()
   check(auditor.get_json<Tests>("/duels/{busy}/tests").minutes_left == 0, "a test is lost")
 
-  while Clock.now() < arrival { _ = tasks.sleep(100ms) }
+  while Clock.now() < arrival { check(tasks.sleep(100ms) is :woke, "the wait was cut short") }
   check(
     auditor.get_json<Tests>("/duels/{thorough}/tests").discoveries.size == 5,
     "an error isn't found",
