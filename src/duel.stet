@@ -13,6 +13,10 @@ pub data Seats { trainer: Text, planter: Text, auditor: Text }
 
 // Returns none unless these are three different people.
 pub fn Seats.for_members(trainer: Str, planter: Str, auditor: Str) -> Seats? {
+  claim if result is some(seats) {
+    seats.trainer == trainer and seats.planter == planter and seats.auditor == auditor
+  }
+
   if trainer == planter or trainer == auditor or planter == auditor { return none }
   Seats { trainer, planter, auditor }
 }
@@ -48,6 +52,7 @@ pub type Duel {
   pub readonly estimate: Estimate? = none,
 }
   claim @tests.sum(test => test.minutes) <= @hours * 60
+  claim @estimate is none or @saved_stage is :finished
 
 pub Duel is store.Row
 
@@ -55,6 +60,8 @@ pub fn Duel.new(take seats: Seats, hours: Hours, week: Week) -> Duel { Duel { se
 
 pub fn Duel.stage_at(self, now: Moment) -> Stage {
   claim Int(result) >= Int(@saved_stage)
+  claim (result is :planting) == (@saved_stage is :planting and now < @week.end_of(2))
+  claim (result is :finished) == (@saved_stage is :finished or now >= @week.end_of(7))
 
   if now >= @week.end_of(week.days) { return :finished }
   is_overdue = @saved_stage is :planting and now >= @week.end_of(week.last_planting_day)

@@ -70,6 +70,7 @@ data NewDuel is Json {
 
 fn create(caller: SignedIn<Text>, request: Request, new: NewDuel) -> Response {
   database.write(request, caller, (state, tx) => {
+    id = tx.new_id()
     planter = error.check_field("planter", tx.members.by_name(new.planter), "isn't a member")
     auditor = error.check_field("auditor", tx.members.by_name(new.auditor), "isn't a member")
     seats = Seats.for_members(tx.user_id, planter.id, auditor.id)
@@ -81,7 +82,6 @@ fn create(caller: SignedIn<Text>, request: Request, new: NewDuel) -> Response {
     error.check(week.day_at(tx.now) == 1, "the first day would be over already", code: "too_late")
 
     last_year = Year.of(time.date(tx.now).year - 1) else panic("the clock is set")
-    id = tx.new_id()
     state.firms.insert(id, Private(id, invent.invent_firm(Random.bytes(8).load_le64(0), last_year)))
     state.duels.insert(id, Private(id, Duel(seats, new.hours, week)))
     Created(view(access.viewer_for(state, tx.user_id, id, tx.now), tx.members)).respond()

@@ -20,11 +20,12 @@ import ./report_routes
 import ./state { database }
 
 // A duel's rows can only be read for someone who has a seat in it, apart from by the store's rules
-// and the job for deadlines, which show them to nobody.
+// and the jobs for deadlines and closed accounts, which show them to nobody.
 claim never uses private_rows.read_as except [
   access.viewer_for,
   state.State.rules,
   state.State.pass_deadline,
+  state.State.remove_member,
 ]
 
 fn add_routes(edit router: http.Router<Text>) {

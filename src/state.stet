@@ -46,7 +46,12 @@ pub fn State.remove_duel(edit self, id: Str) {
 
 // A trainer's duels go with their account. A player's stay, as the other two still need them.
 pub fn State.remove_member(edit self, edit tx: Tx, _member_id: Str) {
-  for id in @duels.all_with_key(it => it.trainer, tx.user_id).keys() { @remove_duel(id) }
+  for id in @duels.all_with_key(it => it.trainer, tx.user_id).keys() {
+    duel =
+      @duels.get(id)?.read(private_rows.read_as(id)) else panic("a duel's row is owned by its id")
+    if duel.seats.trainer != tx.user_id { panic("the index lists a duel under its own trainer") }
+    @remove_duel(id)
+  }
 }
 
 // Whether someone in this role may turn one duel into the other.
@@ -64,11 +69,28 @@ fn is_fair_move(was: Duel, duel: Duel, role: Role?, now: Moment) -> Bool {
   same_terms and fair_stage and fair_tests and fair_estimate
 }
 
+// Whoever makes a fair move, and whatever the clock says, it undoes nothing. So the books stay
+// handed over, and no test or estimate is taken back.
+pub proof fn fair_moves_take_nothing_back(was: Duel, duel: Duel, role: Role?, now: Moment) {
+  require is_fair_move(was, duel, role, now)
+
+  claim Int(duel.saved_stage) >= Int(was.saved_stage)
+  claim was.tests.is_prefix_of(duel.tests)
+  claim if was.saved_stage is :finished { duel.tests == was.tests }
+  claim if was.estimate is not none { duel.estimate == was.estimate }
+}
+
+// Whether a change that added or removed either of a duel's rows left it with both, or neither.
+fn stay_together(before: State, after: State, id: Str) -> Bool {
+  (has_duel, has_firm) = (after.duels.has(id), after.firms.has(id))
+  has_duel == has_firm or (has_duel == before.duels.has(id) and has_firm == before.firms.has(id))
+}
+
 pub State is saved_state.Stored {
   keeps_members = true
 
   // This runs after every change, whichever route or job made it. If a rule is broken, nothing is
-  // saved.
+  // saved. Those with a `proved require` are also proved for every route and job.
   fn rules(before: State, after: State, edit tx: Tx) {
     State { duels, firms } = after  // A new table won't compile until it's listed here.
 
@@ -82,11 +104,14 @@ pub State is saved_state.Stored {
       }
     })
 
-    tx.guard_rule("a duel changes only by a fair move, or its trainer's hand", duels_follow_play)
+    kept_fair_play =
+      tx.keeps_rule("a duel changes only by a fair move, or its trainer's hand", duels_follow_play)
+    proved require kept_fair_play
 
-    together = duels.all_changes(before.duels, (id, _, _) => duels.has(id) == firms.has(id))
-      and firms.all_changes(before.firms, (id, _, _) => duels.has(id) == firms.has(id))
-    tx.guard_rule("a duel and its firm come and go together", together)
+    together = duels.all_changes(before.duels, (id, _, _) => stay_together(before, after, id))
+      and firms.all_changes(before.firms, (id, _, _) => stay_together(before, after, id))
+    kept_together = tx.keeps_rule("a duel and its firm come and go together", together)
+    proved require kept_together
 
     only_planted = firms.all_changes(before.firms, (id, old_row, new_row) => {
       if old_row is none or new_row is none { return true }
@@ -103,7 +128,11 @@ pub State is saved_state.Stored {
       }
     })
 
-    tx.guard_rule("only the planter changes the books, and only before the handover", only_planted)
+    kept_books = tx.keeps_rule(
+      "only the planter changes the books, and only before the handover",
+      only_planted,
+    )
+    proved require kept_books
 
     tx.guard_rule(
       "a trainer has at most 500 duels",

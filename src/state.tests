@@ -81,6 +81,18 @@ test "only the planter changes the books, and only before the handover" {
   expect not is_allowed(user, state => state.firms.put("d", Private("d", Firm("Small", 2026, []))))
 }
 
+test "an early handover closes the books too, and can't be undone" {
+  var before = State {}, firm = small_firm()
+  add_duel(edit before, "d", "tess")
+  var reopened = copy before
+  edit_duel(edit before, duel => duel.hand_over(start))
+  var replanted = copy before, tx = saved_state.fake_tx("pia", start)
+  firm.plant(1, :omitted)
+  replanted.firms.put("d", Private("d", firm))
+  saved_state.run_rules(before, each(reopened, replanted), edit tx)
+  expect tx.broken_rule is not none
+}
+
 test "a trainer has at most 500 duels" {
   expect is_allowed("tess", state => for i in 1..500 { add_duel(edit state, "{i}", "tess") })
   expect not is_allowed("tess", state => for i in 1..501 { add_duel(edit state, "{i}", "tess") })
