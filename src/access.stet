@@ -65,13 +65,15 @@ pub fn firm_to_plant_in(state: State, viewer: Viewer) -> Firm {
   stored_firm(state, viewer)
 }
 
-// The auditor has to wait for the handover, or she could watch the errors go in.
+// The auditor has to wait for the handover, or she could watch the errors go in. The deadline
+// counts only once its job has saved it, since an error that was planted just in time may still be
+// on its way to the disk.
 pub fn books(state: State, viewer: Viewer) -> Books {
   claim if succeeds {
-    viewer.role is not :auditor or viewer.stage() is not :planting
+    viewer.role is not :auditor or viewer.duel.saved_stage is not :planting
   }
 
-  if viewer.role is :auditor and viewer.stage() is :planting {
+  if viewer.role is :auditor and viewer.duel.saved_stage is :planting {
     fail error.conflict("the books haven't been handed over", code: "wrong_stage")
   }
 

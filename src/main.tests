@@ -217,6 +217,38 @@ test "an error that races the handover is either in the books or refused" with s
   })
 }
 
+test "an error that's still being saved at the deadline doesn't change books that were shown"
+    with scenarios {
+  with_server(() => {
+    duel = set_up_duel("a")
+    Table { planter, auditor, path, .. } = duel
+    order = june_order(duel).0
+    wait(2 * day - 2s)
+    scenarios.set_disk_fault(:slow(5s))
+    replies = tasks.map_index(2, i => {
+      if i == 0 { return planter.put("{path}/errors/{order}", omitted) }
+      wait(3s)
+      auditor.get("{path}/ledger")
+    })
+
+    scenarios.set_disk_fault(:ok)
+    wait(1m)
+    expect replies.map(reply => reply.status()) == [200, 409]
+    expect auditor.get("{path}/ledger").int_at("entries.size") == 223
+  })
+}
+
+test "the deadline hands the books over if the planter doesn't" with scenarios {
+  with_server(() => {
+    Table { auditor, path, .. } = set_up_duel("a")
+    wait(2 * day - 1s)
+    expect auditor.get("{path}/books").status() == 409
+    wait(1s + 50ms)  // That leaves the deadline's job time to be saved.
+    expect auditor.get("{path}/books").status() == 200
+    expect auditor.post("{path}/tests", one_invoice).status() == 201
+  })
+}
+
 fn cents(reply: Reply, path: Str) -> Int {
   (ledger.Money.read(reply.json_at(path)) else panic("that's an amount")).units
 }
