@@ -25,6 +25,19 @@ pub spec fn Books.are_those_of(self, firm: Firm) -> Bool {
   @files.size == firm.deals.size and every at, file in @files { file == firm.file(at + 1) }
 }
 
+// All that's on file about an order, whether or not anyone has asked for it.
+pub spec fn Books.file(self, order: Int) -> Paperwork? { @files.get(order - 1) }
+
+// Whether the source's item with this number is filed under this order.
+pub spec fn Books.leads_to(self, source: Source, item: Int, order: Int) -> Bool {
+  @sources.get(Int(source)) is some(items) and items.get(item - 1)?.order == order
+}
+
+// Whether these papers of an order disagree, with each other or with its entries.
+pub spec fn Books.disagree_on(self, order: Int, papers: [Paper]) -> Bool {
+  @file(order) is some(file) and evidence.gather(file, papers).disagrees()
+}
+
 pub fn Books.new(firm: Firm) -> Books {
   claim result.are_those_of(firm)
 
@@ -75,6 +88,8 @@ pub fn Books.numbers(self, source: Source, order: Int) -> List<Int> {
 }
 
 pub fn Books.evidence(self, order: Int, papers: [Paper]) -> Evidence {
+  claim @file(order) is some(file) and result == evidence.gather(file, papers)
+  claim result.disagrees() == @disagree_on(order, papers)
   claim every firm: Firm {
     if @are_those_of(firm) and result.disagrees() { firm.errors.has(order) }
   }

@@ -3,6 +3,7 @@ import ./books { Books }
 import ./duel { Duel }
 import ./evidence { Evidence }
 import ./firm { Firm }
+import ./paperwork { Deal }
 import ./sampling { Sample, Test }
 
 // One item of a sample, the order that it led to, and the papers that were found there.
@@ -10,16 +11,26 @@ pub data Examined { item: Int, order: Int, evidence: Evidence }
 
 pub fn Examined.disagrees(self) -> Bool { @evidence.disagrees() }
 
-spec fn are_all_planted(seen: [Examined], books: Books) -> Bool {
-  every firm: Firm {
-    every it in seen {
-      if books.are_those_of(firm) and it.disagrees() { firm.errors.has(it.order) }
-    }
-  }
+// Whether one of the sample's items leads to this order, and the papers that it asked for disagree.
+pub spec fn exposes(books: Books, sample: Sample, order: Int) -> Bool {
+  books.disagree_on(order, sample.papers)
+    and any item in sample.items { books.leads_to(sample.source, item, order) }
+}
+
+pub spec fn has_exposed(seen: [Examined], order: Int) -> Bool {
+  any it in seen { it.order == order and it.disagrees() }
 }
 
 fn examine(books: Books, sample: Sample) -> List<Examined> {
-  claim are_all_planted(result, books)
+  claim result.size == sample.items.size
+  claim every at, it in result {
+    it.item == sample.items[at]
+      and books.leads_to(sample.source, it.item, it.order)
+      and books.file(it.order) is some(file)
+      and it.evidence == evidence.gather(file, sample.papers)
+  }
+
+  claim every order: Int { has_exposed(result, order) == exposes(books, sample, order) }
 
   items = books.items(sample.source)
   sample.items.map(item => {
@@ -31,6 +42,11 @@ fn examine(books: Books, sample: Sample) -> List<Examined> {
 // Returns none while the test's papers are on their way.
 pub fn examined_by(duel: Duel, books: Books, test: Test, now: Moment) -> List<Examined>? {
   claim (result is not none) == (now >= duel.arrival_of(test) or duel.saved_stage is :finished)
+  claim if result is some(seen) {
+    every order: Int {
+      has_exposed(seen, order) == exposes(books, test.sample, order)
+    }
+  }
 
   if duel.has_arrived(test, now) { examine(books, test.sample) } else { none }
 }
@@ -55,7 +71,17 @@ pub fn discoveries(seen: [Examined]) -> List<Int> {
   found
 }
 
+spec fn is_discovered(duel: Duel, tests: [Test], books: Books, order: Int, now: Moment) -> Bool {
+  any test in tests {
+    duel.has_arrived(test, now) and exposes(books, test.sample, order)
+  }
+}
+
 pub fn discoveries_so_far(duel: Duel, books: Books, now: Moment) -> List<Int> {
+  claim every order: Int {
+    result.has(order) == is_discovered(duel, duel.tests, books, order, now)
+  }
+
   claim every order in result { result.count(other => other == order) == 1 }
   claim every firm: Firm {
     every order in result {
@@ -64,8 +90,10 @@ pub fn discoveries_so_far(duel: Duel, books: Books, now: Moment) -> List<Int> {
   }
 
   var seen = List<Examined>()
-  for test in duel.tests {
-    invariant are_all_planted(seen, books)
+  for at, test in duel.tests {
+    invariant every order: Int {
+      has_exposed(seen, order) == is_discovered(duel, duel.tests[..at], books, order, now)
+    }
 
     if examined_by(duel, books, test, now) is some(examined) { seen.extend(examined) }
   }
@@ -77,4 +105,19 @@ pub proof fn only_planted_errors_are_discovered(duel: Duel, firm: Firm, now: Mom
   claim if Books.new(firm) returns books {
     every order in discoveries_so_far(duel, books, now) { firm.errors.has(order) }
   }
+}
+
+// Whatever is said to be exposed, no honest deal could have left the papers that the test asked
+// for. Those that it didn't ask for play no part.
+pub proof fn exposed_papers_really_disagree(
+  books: Books,
+  firm: Firm,
+  sample: Sample,
+  order: Int,
+  any_deal: Deal,
+) {
+  require books.are_those_of(firm) and exposes(books, sample, order)
+
+  claim evidence.gather(firm.file(order), sample.papers)
+    != evidence.gather(paperwork.honest(any_deal), sample.papers)
 }

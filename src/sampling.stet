@@ -16,9 +16,40 @@ table own_paper(source: Source) -> Paper? {
 
 pub type SampleRefusal = no_items | no_such_item | no_papers
 
+spec fn asks_for(sample: Sample, paper: Paper) -> Int {
+  if sample.papers.has(paper) { 1 } else { 0 }
+}
+
 // `count` is how many items the source has. What's named twice is only examined, and paid for,
 // once.
 pub fn Sample.new(source: Source, count: Int, items: [Int], papers: [Paper]) -> Sample {
+  claim succeeds
+    == (items.size > 0
+      and (every item in items { 1 <= item <= count })
+      and (source is not :ledger or papers.size > 0))
+  claim if succeeds {
+    result.source == source and every item: Int { result.items.has(item) == items.has(item) }
+  }
+
+  claim if succeeds {
+    every at in 1..result.items.size { result.items[at - 1] < result.items[at] }
+  }
+
+  claim if succeeds {
+    result.papers.has(:order) == (papers.has(:order) or source is :orders)
+      and result.papers.has(:delivery_note)
+        == (papers.has(:delivery_note) or source is :delivery_notes)
+      and result.papers.has(:invoice) == (papers.has(:invoice) or source is :invoices)
+  }
+
+  claim if succeeds {
+    result.minutes()
+      == result.items.size * (
+        15 * asks_for(result, :order) + 20 * asks_for(result, :delivery_note)
+          + 10 * asks_for(result, :invoice)
+      )
+  }
+
   if items.is_empty() { fail SampleRefusal.no_items }
   if not items.all(item => 1 <= item <= count) { fail SampleRefusal.no_such_item }
   examined = Paper.all.filter(paper => papers.has(paper) or own_paper(source) == paper)
