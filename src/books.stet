@@ -38,8 +38,43 @@ pub spec fn Books.disagree_on(self, order: Int, papers: [Paper]) -> Bool {
   @file(order) is some(file) and evidence.gather(file, papers).disagrees()
 }
 
+// Whether an order's file has an entry or a paper in this source.
+pub spec fn is_in(source: Source, file: Paperwork) -> Bool {
+  match source {
+    :ledger => file.entries.size > 0
+    :orders => true
+    :delivery_notes => file.delivery_note is not none
+    :invoices => file.invoice is not none
+  }
+}
+
+// Whether some item of the source is filed under this order.
+pub spec fn Books.reaches(self, source: Source, order: Int) -> Bool {
+  @sources.get(Int(source)) is some(items) and any item in items { item.order == order }
+}
+
 pub fn Books.new(firm: Firm) -> Books {
-  claim result.are_those_of(firm)
+  claim result.are_those_of(firm) and result.firm == firm.name and result.year == firm.year
+
+  // Every paper and entry can be sampled, and no item leads to an order that has none.
+  claim every source: Source {
+    every order: Int {
+      result.reaches(source, order) == (result.file(order) is some(file) and is_in(source, file))
+    }
+  }
+
+  // Each source is in order of date.
+  claim every source: Source {
+    every at in 1..result.items(source).size {
+      result.items(source)[at - 1].date <= result.items(source)[at].date
+    }
+  }
+
+  // The ledger's items are its entries, and each leads to the order that it was booked for.
+  claim result.entries.size == result.items(:ledger).size
+  claim every at, item in result.items(:ledger) {
+    result.file(item.order) is some(file) and file.entries.has(result.entries[at])
+  }
 
   files = List.filled_by(firm.deals.size, at => firm.file(at + 1))
   lines = ledger_lines(files)
@@ -56,6 +91,17 @@ pub fn Books.new(firm: Firm) -> Books {
 // Entries are put in order by what they show, and numbered afterward. So a planted error leaves no
 // gap, and nothing out of sequence.
 fn ledger_lines(files: [Paperwork]) -> List<Line> {
+  claim every at in 1..result.size { result[at - 1].entry.date <= result[at].entry.date }
+  claim every line in result {
+    files.get(line.order - 1) is some(file) and file.entries.has(line.entry)
+  }
+
+  claim every at, file in files {
+    if file.entries.size > 0 {
+      any line in result { line.order == at + 1 }
+    }
+  }
+
   var lines = List<Line>()
   for at, file in files {
     for entry in file.entries { lines.push(Line { order: at + 1, entry }) }
@@ -66,6 +112,17 @@ fn ledger_lines(files: [Paperwork]) -> List<Line> {
 }
 
 fn filed_by(files: [Paperwork], date_of: fn(Paperwork) -> Date?) -> List<Item> {
+  claim every at in 1..result.size { result[at - 1].date <= result[at].date }
+  claim every item in result {
+    files.get(item.order - 1) is some(file) and date_of(file) == item.date
+  }
+
+  claim every at, file in files {
+    if date_of(file) is not none {
+      any item in result { item.order == at + 1 }
+    }
+  }
+
   var items = List<Item>()
   for at, file in files {
     if date_of(file) is some(date) { items.push(Item { order: at + 1, date }) }
@@ -79,6 +136,9 @@ pub fn Books.items(self, source: Source) -> [Item] { @sources[Int(source)] }
 
 // The numbers of a source's items that are filed under this order.
 pub fn Books.numbers(self, source: Source, order: Int) -> List<Int> {
+  claim every number: Int { result.has(number) == @leads_to(source, number, order) }
+  claim result.is_empty() == not @reaches(source, order)
+
   var found = List<Int>()
   for at, item in @items(source) {
     if item.order == order { found.push(at + 1) }

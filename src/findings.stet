@@ -21,15 +21,18 @@ pub spec fn has_exposed(seen: [Examined], order: Int) -> Bool {
   any it in seen { it.order == order and it.disagrees() }
 }
 
-fn examine(books: Books, sample: Sample) -> List<Examined> {
-  claim result.size == sample.items.size
-  claim every at, it in result {
+// Whether these are the sample's items, each with the papers that it asked for and no others.
+pub spec fn are_items_of(seen: [Examined], books: Books, sample: Sample) -> Bool {
+  seen.size == sample.items.size and every at, it in seen {
     it.item == sample.items[at]
       and books.leads_to(sample.source, it.item, it.order)
       and books.file(it.order) is some(file)
       and it.evidence == evidence.gather(file, sample.papers)
   }
+}
 
+fn examine(books: Books, sample: Sample) -> List<Examined> {
+  claim are_items_of(result, books, sample)
   claim every order: Int { has_exposed(result, order) == exposes(books, sample, order) }
 
   items = books.items(sample.source)
@@ -42,6 +45,7 @@ fn examine(books: Books, sample: Sample) -> List<Examined> {
 // Returns none while the test's papers are on their way.
 pub fn examined_by(duel: Duel, books: Books, test: Test, now: Moment) -> List<Examined>? {
   claim (result is not none) == (now >= duel.arrival_of(test) or duel.saved_stage is :finished)
+  claim if result is some(seen) { are_items_of(seen, books, test.sample) }
   claim if result is some(seen) {
     every order: Int {
       has_exposed(seen, order) == exposes(books, test.sample, order)
@@ -71,7 +75,13 @@ pub fn discoveries(seen: [Examined]) -> List<Int> {
   found
 }
 
-spec fn is_discovered(duel: Duel, tests: [Test], books: Books, order: Int, now: Moment) -> Bool {
+pub spec fn is_discovered(
+  duel: Duel,
+  tests: [Test],
+  books: Books,
+  order: Int,
+  now: Moment,
+) -> Bool {
   any test in tests {
     duel.has_arrived(test, now) and exposes(books, test.sample, order)
   }

@@ -76,6 +76,16 @@ pub data Planted { order: Int, mistake: Mistake, effect: Money }
 
 // The errors, by order number.
 pub fn Firm.planted(self) -> List<Planted> {
+  claim result.size == @errors.size
+  claim every error in result { @errors.get(error.order) == error.mistake }
+  claim every order, _ in @errors {
+    any error in result { error.order == order }
+  }
+
+  claim every j in 0..result.size {
+    every i in 0..j { result[i].order < result[j].order }
+  }
+
   planted = @errors.map((order, mistake) => {
     Planted { order, mistake, effect: mistake.effect(@deals[order - 1], @year) }
   })

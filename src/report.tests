@@ -23,6 +23,8 @@ test "the report says what each test could and couldn't have caught" {
   expect verdicts(report, 0) == [:wrong_papers, :not_in_source, :caught, :not_sampled]
   expect verdicts(report, 1) == [:not_sampled, :caught, :not_in_source, :not_sampled]
   expect (report.tests[0].outcomes else []).map(it => it.was_sampled) == [true, false, true, false]
+  expect report.tests.map(it => (it.number, it.sample_size, it.source_size, it.minutes))
+    == [(1, 2, 6, 40), (2, 1, 6, 35)]
   expect report.errors.map(error => error.was_found) == [false, true, true, false]
   expect report.errors[1].sources == [:orders, :delivery_notes, :invoices]
   expect report.errors[1].papers == [:delivery_note, :invoice]
