@@ -76,8 +76,18 @@ pub fn Books.new(firm: Firm) -> Books {
     result.file(item.order) is some(file) and file.entries.has(result.entries[at])
   }
 
+  // So no entry is lost or repeated on its way there.
+  claim ledger.total_gain(result.entries, firm.year) == firm.booked_profit()
+
   files = List.filled_by(firm.deals.size, at => firm.file(at + 1))
   lines = ledger_lines(files)
+  prove every at, file in files {
+    ledger.total_gain(file.entries, firm.year) == firm.booked_gain(at + 1)
+  }
+
+  prove files.sum(file => ledger.total_gain(file.entries, firm.year)) == firm.booked_profit()
+  prove lines.sum(line => ledger.gain(line.entry.side, line.entry.net, line.entry.date, firm.year))
+    == firm.booked_profit()
   sources = Source.all.map(source => match source {
     :ledger => lines.map(line => Item { order: line.order, date: line.entry.date })
     :orders => filed_by(files, file => file.order.date)
@@ -91,6 +101,11 @@ pub fn Books.new(firm: Firm) -> Books {
 // Entries are put in order by what they show, and numbered afterward. So a planted error leaves no
 // gap, and nothing out of sequence.
 fn ledger_lines(files: [Paperwork]) -> List<Line> {
+  claim every year: Int {
+    result.sum(line => ledger.gain(line.entry.side, line.entry.net, line.entry.date, year))
+      == files.sum(file => ledger.total_gain(file.entries, year))
+  }
+
   claim every at in 1..result.size { result[at - 1].entry.date <= result[at].entry.date }
   claim every line in result {
     files.get(line.order - 1) is some(file) and file.entries.has(line.entry)

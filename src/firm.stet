@@ -1,5 +1,7 @@
 // The truth about a duel's firm, which the auditor has to find out: its deals, and the errors that
 // are planted in them.
+part firm_lemmas
+
 import time { Date }
 import server/store
 import ./ledger { Money }
@@ -77,6 +79,11 @@ pub data Planted { order: Int, mistake: Mistake, effect: Money }
 // The errors, by order number.
 pub fn Firm.planted(self) -> List<Planted> {
   claim result.size == @errors.size
+  claim every error in result {
+    1 <= error.order <= @deals.size
+      and error.effect == @booked_gain(error.order) - @deals[error.order - 1].true_gain(@year)
+  }
+
   claim every error in result { @errors.get(error.order) == error.mistake }
   claim every order, _ in @errors {
     any error in result { error.order == order }
@@ -93,5 +100,24 @@ pub fn Firm.planted(self) -> List<Planted> {
   planted.sorted_by(error => error.order)
 }
 
+// The year's profit by what really happened, whatever was planted.
+pub spec fn Firm.honest_profit(self) -> Money { @deals.sum(deal => deal.true_gain(@year)) }
+
+// What the entries that are filed under an order add to the year's profit.
+pub spec fn Firm.booked_gain(self, order: Int) -> Money {
+  if 1 <= order <= @deals.size { ledger.total_gain(@file(order).entries, @year) } else { 0 }
+}
+
+// The year's profit by the entries of every order.
+pub spec fn Firm.booked_profit(self) -> Money {
+  range_list(0, @deals.size).sum(at => @booked_gain(at + 1))
+}
+
 // How much the books overstate the year's profit.
-pub fn Firm.misstatement(self) -> Money { @planted().sum(error => error.effect) }
+pub fn Firm.misstatement(self) -> Money {
+  claim result == @booked_profit() - @honest_profit()
+
+  planted = @planted()
+  proof effects_add_up(self, planted, @deals.size)
+  planted.sum(error => error.effect)
+}

@@ -48,8 +48,23 @@ pub fn Entry.new(date: Date, side: Side, party: Str, net: Net) -> Entry {
   Entry { date, side, party, net, postings }
 }
 
+// A sale adds to the profit of the year that it's dated in, and a purchase takes away from it.
+pub spec fn gain(side: Side, net: Money, date: Date, year: Int) -> Money {
+  if date.year != year { return 0 }
+  match side {
+    :sale => net
+    :purchase => -net
+  }
+}
+
+pub spec fn total_gain(entries: [Entry], year: Int) -> Money {
+  entries.sum(entry => gain(entry.side, entry.net, entry.date, year))
+}
+
 // What these entries add to the profit of `year`.
 pub fn profit(entries: [Entry], year: Int) -> Money {
+  claim result == total_gain(entries, year)
+
   entries.sum(entry => {
     if entry.date.year != year { 0 } else if entry.side is :sale { entry.net } else { -entry.net }
   })

@@ -53,6 +53,8 @@ pub fn Mistake.applied_to(self, deal: Deal) -> Paperwork {
 
 // How much this error overstates the profit of `year`. It's negative for an understatement.
 pub fn Mistake.effect(self, deal: Deal, year: Int) -> Money {
+  claim result == ledger.total_gain(@applied_to(deal).entries, year) - deal.true_gain(year)
+
   ledger.profit(@applied_to(deal).entries, year)
     - ledger.profit(paperwork.honest(deal).entries, year)
 }

@@ -21,6 +21,12 @@ pub fn Order.net(self) -> Net { @unit_price * @quantity }
 pub data Deal { order: Order, delivered_on: Date? }
   where (delivered_on else order.date) >= order.date
 
+// What a deal really adds to a year's profit. It belongs to the year of its delivery.
+pub spec fn Deal.true_gain(self, year: Int) -> Money {
+  date = @delivered_on else return 0
+  ledger.gain(@order.side, @order.unit_price * @order.quantity, date, year)
+}
+
 // It has no prices, so it can't confirm an amount.
 pub data DeliveryNote is Json { date: Date, party: Text, product: Text, quantity: Quantity }
 
@@ -54,6 +60,10 @@ pub fn Paperwork.bill(edit self, billed: Order, date: Date) {
 
 // An honest clerk invoices and books the goods on the day that they're delivered.
 pub fn honest(deal: Deal) -> Paperwork {
+  claim every year: Int {
+    ledger.total_gain(result.entries, year) == deal.true_gain(year)
+  }
+
   var file = Paperwork { order: deal.order }
   date = deal.delivered_on else return file
   Order { party, product, quantity, .. } = deal.order

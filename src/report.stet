@@ -153,6 +153,16 @@ pub data Report {
 pub Report is Json { writes_null = true }
 
 pub fn Report.new(duel: Duel, firm: Firm, now: Moment) -> Report {
+  claim result.booked_profit == ledger.profit(Books(firm).entries, firm.year)
+  claim result.true_profit == firm.honest_profit()
+  claim result.misstatement == result.booked_profit - firm.honest_profit()
+  claim result.estimate == duel.estimate and (result.off_by is none) == (duel.estimate is none)
+  claim if duel.estimate is some(estimate) {
+    result.off_by is some(off_by) and off_by == estimate - result.misstatement
+  }
+
+  claim result.stage == duel.stage_at(now) and result.minutes_left == duel.minutes_left()
+
   claim result.tests.size == duel.tests.size
   claim every at, test in result.tests {
     test.number == at + 1 and test.is_true_of(duel, Books(firm), firm.planted(), now)
