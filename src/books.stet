@@ -63,6 +63,12 @@ pub fn Books.new(firm: Firm) -> Books {
     }
   }
 
+  // No paper is listed twice.
+  claim result.items(:orders).size == firm.deals.size
+  claim result.items(:delivery_notes).size
+    == result.files.count(file => file.delivery_note is not none)
+  claim result.items(:invoices).size == result.files.count(file => file.invoice is not none)
+
   // Each source is in order of date.
   claim every source: Source {
     every at in 1..result.items(source).size {
@@ -81,13 +87,7 @@ pub fn Books.new(firm: Firm) -> Books {
 
   files = List.filled_by(firm.deals.size, at => firm.file(at + 1))
   lines = ledger_lines(files)
-  prove every at, file in files {
-    ledger.total_gain(file.entries, firm.year) == firm.booked_gain(at + 1)
-  }
-
-  prove files.sum(file => ledger.total_gain(file.entries, firm.year)) == firm.booked_profit()
-  prove lines.sum(line => ledger.gain(line.entry.side, line.entry.net, line.entry.date, firm.year))
-    == firm.booked_profit()
+  proof files_add_up(firm, files, files.size)
   sources = Source.all.map(source => match source {
     :ledger => lines.map(line => Item { order: line.order, date: line.entry.date })
     :orders => filed_by(files, file => file.order.date)
@@ -96,6 +96,19 @@ pub fn Books.new(firm: Firm) -> Books {
   })
 
   Books { firm: firm.name, year: firm.year, entries: lines.map(line => line.entry), files, sources }
+}
+
+proof fn files_add_up(firm: Firm, files: [Paperwork], count: Int) {
+  require 0 <= count <= files.size == firm.deals.size
+  require every at, file in files { file == firm.file(at + 1) }
+
+  claim files[..count].sum(file => ledger.total_gain(file.entries, firm.year))
+    == range_list(0, count).sum(at => firm.booked_gain(at + 1))
+
+  if count > 0 {
+    files_add_up(firm, files, count - 1)
+    prove ledger.total_gain(files[count - 1].entries, firm.year) == firm.booked_gain(count)
+  }
 }
 
 // Entries are put in order by what they show, and numbered afterward. So a planted error leaves no
@@ -127,6 +140,7 @@ fn ledger_lines(files: [Paperwork]) -> List<Line> {
 }
 
 fn filed_by(files: [Paperwork], date_of: fn(Paperwork) -> Date?) -> List<Item> {
+  claim result.size == files.count(file => date_of(file) is not none)
   claim every at in 1..result.size { result[at - 1].date <= result[at].date }
   claim every item in result {
     files.get(item.order - 1) is some(file) and date_of(file) == item.date

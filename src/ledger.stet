@@ -70,13 +70,33 @@ pub fn profit(entries: [Entry], year: Int) -> Money {
   })
 }
 
+// What these postings debit to an account, less what they credit to it.
+spec fn moved(postings: [Posting], account: Account) -> Money {
+  postings.sum(posting => if posting.account == account {
+    posting.debit - posting.credit
+  } else {
+    0
+  })
+}
+
+spec fn balance_of(entries: [Entry], account: Account, year: Int) -> Money {
+  entries.sum(entry => if entry.date.year == year { moved(entry.postings, account) } else { 0 })
+}
+
 // The balance of each account after the entries of `year`.
 pub fn trial_balance(entries: [Entry], year: Int) -> List<Posting> {
   claim result.sum(line => line.debit) == result.sum(line => line.credit)
+  claim result.map(line => line.account) == Account.all
+  claim every line in result {
+    line.debit - line.credit == balance_of(entries, line.account, year)
+  }
 
   var balances: List<Money> = List.filled(Account.all.size, 0)
-  for entry in entries {
+  for count, entry in entries {
     invariant balances.size == Account.all.size and balances.sum() == 0
+    invariant every account: Account {
+      balances[Int(account)] == balance_of(entries[..count], account, year)
+    }
 
     if entry.date.year != year { continue }
     for at, posting in entry.postings {
@@ -84,6 +104,10 @@ pub fn trial_balance(entries: [Entry], year: Int) -> List<Posting> {
       invariant balances.sum()
         == entry.postings[..at].sum(done => done.debit)
           - entry.postings[..at].sum(done => done.credit)
+      invariant every account: Account {
+        balances[Int(account)]
+          == balance_of(entries[..count], account, year) + moved(entry.postings[..at], account)
+      }
 
       balances[Int(posting.account)] += posting.debit - posting.credit
     }
