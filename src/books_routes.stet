@@ -29,8 +29,18 @@ data BooksView is Json {
   sources: List<SourceView>,
 }
 
-fn show_books(caller: SignedIn<Text>, id: Str) -> BooksView {
-  books = books_for(caller, id)
+fn show_books(caller: SignedIn<Text>, id: Str) -> BooksView { books_view(books_for(caller, id)) }
+
+fn books_view(books: Books) -> BooksView {
+  claim result.firm == books.firm and result.year == books.year
+  claim result.profit == ledger.profit(books.entries, books.year)
+  claim result.trial_balance == ledger.trial_balance(books.entries, books.year)
+  claim result.sources.map(it => it.source) == Source.all
+  claim every it in result.sources {
+    it.count == books.items(it.source).size
+      and it.last_of_year == books.items(it.source).count(item => item.date.year == books.year)
+  }
+
   (year, entries) = (books.year, books.entries)
   sources = Source.all.map(source => {
     items = books.items(source)
@@ -56,14 +66,27 @@ pub data EntryView {
   postings: List<Posting>,
 }
 
-pub fn entry_view(number: Int, entry: Entry) -> EntryView {
-  Entry { date, side, party, net, postings } = entry
+// Whether this is the ledger's entry with that number.
+pub spec fn EntryView.is_in(self, books: Books) -> Bool {
+  books.entries.get(@number - 1) is some(entry)
+    and (@date, @side, @party, @net) == (entry.date, entry.side, entry.party, entry.net)
+    and @postings == entry.postings
+}
+
+pub fn entry_view(books: Books, number: Int) -> EntryView {
+  claim result.number == number and result.is_in(books)
+
+  Entry { date, side, party, net, postings } = books.entries[number - 1]
   EntryView { number, date, side, party, net, postings }
 }
 
 data LedgerView is Json { entries: List<EntryView> }
 
-fn show_ledger(caller: SignedIn<Text>, id: Str) -> LedgerView {
-  entries = books_for(caller, id).entries
-  LedgerView { entries: List.filled_by(entries.size, at => entry_view(at + 1, entries[at])) }
+fn show_ledger(caller: SignedIn<Text>, id: Str) -> LedgerView { ledger_view(books_for(caller, id)) }
+
+fn ledger_view(books: Books) -> LedgerView {
+  claim result.entries.size == books.entries.size
+  claim every at, entry in result.entries { entry.number == at + 1 and entry.is_in(books) }
+
+  LedgerView { entries: List.filled_by(books.entries.size, at => entry_view(books, at + 1)) }
 }

@@ -21,14 +21,16 @@ pub spec fn has_exposed(seen: [Examined], order: Int) -> Bool {
   any it in seen { it.order == order and it.disagrees() }
 }
 
-// Whether these are the sample's items, each with the papers that it asked for and no others.
+// Whether this has the papers that the sample asked for, and no others.
+pub spec fn Examined.is_item_of(self, books: Books, sample: Sample) -> Bool {
+  books.leads_to(sample.source, @item, @order)
+    and books.file(@order) is some(file)
+    and @evidence == evidence.gather(file, sample.papers)
+}
+
 pub spec fn are_items_of(seen: [Examined], books: Books, sample: Sample) -> Bool {
-  seen.size == sample.items.size and every at, it in seen {
-    it.item == sample.items[at]
-      and books.leads_to(sample.source, it.item, it.order)
-      and books.file(it.order) is some(file)
-      and it.evidence == evidence.gather(file, sample.papers)
-  }
+  seen.size == sample.items.size
+    and every at, it in seen { it.item == sample.items[at] and it.is_item_of(books, sample) }
 }
 
 fn examine(books: Books, sample: Sample) -> List<Examined> {

@@ -357,6 +357,44 @@ test "papers arrive the next day, and an error that's found twice counts once" w
   })
 }
 
+fn sample_of(source: Str, item: Int, papers: List<Text>) -> Text {
+  items: List<Int> = [item]
+  json.object().put("source", source).put("items", items).put("papers", papers).finish()
+}
+
+test "a test shows the papers that were paid for, each under its number in its own source"
+    with scenarios {
+  with_server(() => {
+    duel = set_up_duel("a")
+    Table { planter, auditor, path, .. } = duel
+    (order, tests) = (june_order(duel).0, "{path}/tests")
+    _ = planter.post("{path}/handover", "")
+    _ = auditor.post(tests, sample_of("orders", order, ["delivery_note", "invoice"]))
+    wait(day)
+
+    traced = auditor.get(tests)
+    (note, invoice) = ("tests.0.examined.0.delivery_note", "tests.0.examined.0.invoice")
+    entry = traced.int_at("tests.0.examined.0.entries.0.number")
+    expect traced.json_at("tests.0.examined.0.entries.0")
+      == auditor.get("{path}/ledger").json_at("entries.{entry - 1}")
+
+    // Each number leads back to the order, with only the paper that's asked for.
+    _ = auditor.post(tests, sample_of("delivery_notes", traced.int_at("{note}.number"), []))
+    _ = auditor.post(tests, sample_of("invoices", traced.int_at("{invoice}.number"), []))
+    _ = auditor.post(tests, sample_of("ledger", entry, ["order"]))
+    wait(day)
+
+    shown = auditor.get(tests)
+    for at, paper in ["delivery_note", "invoice", "order"] {
+      examined = json.parse(shown.json_at("tests.{at + 1}.examined.0"))
+      expect examined.root().entries().map(member => member.name)
+        == ["item", "order_number", paper, "entries", "disagreements"]
+      expect examined.at("order_number").int() == order
+      expect examined.at(paper).json() == traced.json_at("tests.0.examined.0.{paper}")
+    }
+  })
+}
+
 test "whatever fails, an acknowledged test is kept, and a retry isn't paid for twice"
     with scenarios {
   with_server(() => {
