@@ -165,12 +165,28 @@ fn list_tests(caller: SignedIn<Text>, request: Request, id: Str) -> TestsView {
 // `random` is a number of items to draw, in place of naming them.
 data NewTest is Json { source: Source, items: List<Int>?, random: Size?, papers: List<Paper> = [] }
 
-fn chosen_items(new: NewTest, count: Size) -> List<Int> {
+fn chosen_items(new: NewTest, count: Size, seed: u64) -> List<Int> {
+  claim succeeds
+    == if new.random is some(size) {
+      new.items is none and size <= count
+    } else {
+      new.items is not none
+    }
+
+  claim if succeeds and new.items is some(items) { result == items }
+
+  // A draw has as many different items as were asked for. That it's even is only tested.
+  claim if succeeds and new.random is some(size) {
+    result.size == size and (every item in result { 1 <= item <= count }) and every j in 0..size {
+      every i in 0..j { result[i] != result[j] }
+    }
+  }
+
   match (new.items, new.random) {
     (some(items), none) => items
     (none, some(size)) => {
       error.check(size <= count, "that source has only {count} items", code: "too_many")
-      var rng = random.new(Random.bytes(8).load_le64(0))
+      var rng = random.new(seed)
       rng.sample(List.filled_by(count, at => at + 1), size)
     }
     _ => fail error.bad_request("send either items or random", code: "items_or_random")
@@ -183,7 +199,7 @@ fn request_papers(caller: SignedIn<Text>, request: Request, id: Str, new: NewTes
     viewer.must_be(:auditor)
     books = access.books(state, viewer)
     count = books.items(new.source).size
-    items = chosen_items(new, count)
+    items = chosen_items(new, count, Random.bytes(8).load_le64(0))
     sample = Sample(new.source, count, items, new.papers) catch refusal {
       fail refusals.of_sample(refusal)
     }

@@ -305,6 +305,22 @@ test "the auditor spends her hours on samples" with scenarios {
   })
 }
 
+test "each random sample is drawn afresh, from the whole of its source" with scenarios {
+  with_server(() => {
+    Table { planter, auditor, path, .. } = set_up_duel("a")
+    _ = planter.post("{path}/handover", "")
+    samples = List.filled_by(3, _ => {
+      drawn = auditor.post("{path}/tests", `{"source":"invoices","random":60}`)
+      json.decode<List<Int>>(drawn.json_at("items"))
+    })
+
+    expect Set.of(samples).size == 3
+    for items in samples {
+      expect items.size == 60 and Set.of(items.map(item => (item - 1) / 56)).size == 4
+    }
+  })
+}
+
 test "requests that race for the last hours can't both have them" with scenarios {
   with_server(() => {
     Table { planter, auditor, path, .. } = set_up_duel("a")
