@@ -1,12 +1,16 @@
 // These tests run the real server on a simulated network, disk and clock.
-import json
+import json { Json }
 import tasks
+import time { Date }
 import server/access_test { Customer }
 import server/request_search
 import server/scenarios {
   Reply, TestClient, anonymous, as_user, becomes_true, day, kill, start, wait,
 }
-import ./ledger
+import server/two_worlds
+import ./ledger { Money }
+import ./mistake { Booked, Dated, Mistake, Priced }
+import ./paperwork { Order, Price }
 
 fn with_server(scenario: fn()) { scenarios.run(main, scenario) }
 
@@ -250,7 +254,7 @@ test "the deadline hands the books over if the planter doesn't" with scenarios {
 }
 
 fn cents(reply: Reply, path: Str) -> Int {
-  (ledger.Money.read(reply.json_at(path)) else panic("that's an amount")).units
+  (Money.read(reply.json_at(path)) else panic("that's an amount")).units
 }
 
 test "the auditor gets the books at the handover, balanced and with the errors in them"
@@ -490,6 +494,102 @@ test "before the handover, the auditor can't tell that an error was planted" wit
     unplanted = auditors_replies(duel, order)
     expect duel.planter.put("{duel.path}/errors/{order}", duplicate).status() == 200
     expect auditors_replies(duel, order) == unplanted
+  })
+}
+
+data DealSeen { order: Int, ordered: Order, net: Money, delivered_on: Date? }
+data DealsSeen is Json { deals: List<DealSeen> }
+
+// Two deals whose entries differ only in their dates, and a third with another party. All three
+// were delivered in the audited year.
+fn twins_and_another(duel: Table) -> (DealSeen, DealSeen, DealSeen) {
+  all = json.decode<DealsSeen>(duel.planter.get("{duel.path}/deals").body).deals
+  deals = all.filter(deal => deal.delivered_on?.year == 2026)
+  for at, first in deals {
+    party = first.ordered.party
+    twin = deals[at + 1..].first_where(it => it.ordered.party == party and it.net == first.net)
+    other = deals.first_where(it => it.ordered.party != party) else panic("there are 15 parties")
+    if twin is some(second) { return (first, second, other) }
+  }
+
+  panic("half of a party's orders are alike")
+}
+
+fn plant(duel: Table, order: Int, mistake: Mistake) -> Reply {
+  reply = duel.planter.put("{duel.path}/errors/{order}", json.encode(mistake))
+  expect reply.status() == 200
+  reply
+}
+
+// two_worlds would try every pair of words from the deals in these paths, which comes to over a
+// million requests. So its scenes send them by `try_planting`.
+const planting_writes: [Str] = ["PUT /duels/:id/errors/:order", "DELETE /duels/:id/errors/:order"]
+
+fn try_planting(client: TestClient, path: Str, order: Int) {
+  _ = client.put("{path}/errors/{order}", omitted)
+  _ = client.delete("{path}/errors/{order}")
+}
+
+// One world has three errors and the other has one, but they have the same ledger. These tests find
+// each route by themselves.
+test "during fieldwork, the auditor learns nothing from papers that she hasn't been sent"
+    with scenarios {
+  set_time_limit(5m)
+
+  two_worlds.run(with_server, except: planting_writes, worlds => {
+    duel = set_up_duel("a")
+    Table { planter, auditor, path, .. } = duel
+    (first, twin, other) = twins_and_another(duel)
+    unit_price = Price(other.ordered.unit_price + 1)
+    _ = worlds.secretly_either(
+      owner: planter,
+      outsiders: [auditor],
+      () => {
+        _ = plant(duel, first.order, :omitted)
+        _ = plant(duel, twin.order, :duplicate(Dated {
+          date: first.delivered_on else panic("it was delivered"),
+        }))
+
+        plant(duel, other.order, :wrong_price(Priced { unit_price }))
+      },
+      () => plant(duel, other.order, :wrong_amount(Booked {
+        net: unit_price * other.ordered.quantity,
+      })),
+    )
+
+    // She finds the error that both have, without the invoice that would tell them apart.
+    _ = planter.post("{path}/handover", "")
+    _ = auditor.post("{path}/tests", tracing(other.order))
+    wait(day)
+    expect auditor.get("{path}/tests").json_at("discoveries") == "[{other.order}]"
+
+    // The papers that would tell are still on their way.
+    for deal in [first, twin, other] {
+      expect auditor.post("{path}/tests", sample_of("orders", deal.order, ["invoice"])).status()
+        == 201
+    }
+
+    expect auditor.post("{path}/estimate", `{"misstatement":0}`).status() == 409
+    for deal in [first, twin, other] { try_planting(auditor, path, deal.order) }
+  })
+}
+
+test "the planter can't tell whether the auditor has made a test" with scenarios {
+  set_time_limit(5m)
+
+  two_worlds.run(with_server, except: planting_writes, worlds => {
+    duel = set_up_duel("a")
+    Table { planter, auditor, path, .. } = duel
+    order = june_order(duel).0
+    _ = planter.put("{path}/errors/{order}", duplicate)
+    _ = planter.post("{path}/handover", "")
+    _ = worlds.secretly(
+      owner: auditor,
+      outsiders: [planter],
+      () => auditor.post("{path}/tests", tracing(order)),
+    )
+    wait(day)
+    try_planting(planter, path, order)
   })
 }
 
