@@ -82,6 +82,8 @@ pub fn books(state: State, viewer: Viewer) -> Books {
 
 // The planter doesn't get to watch the auditor work.
 pub fn Viewer.must_see_tests(self) {
+  claim succeeds == (@role is not :planter or @stage() is :finished)
+
   if @role is :planter and @stage() is not :finished {
     fail error.forbidden("that's secret until the duel is over", code: "secret")
   }

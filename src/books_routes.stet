@@ -6,22 +6,17 @@ import server/verbs { Verbs }
 import ./access
 import ./books { Books, Source }
 import ./ledger { Entry, Money, Posting, Side }
-import ./state { database }
+import ./state { database, State }
 
 pub fn add_routes(edit router: http.Router<Text>) {
   router.read("GET /duels/:id/books", show_books)
   router.read("GET /duels/:id/ledger", show_ledger)
 }
 
-fn books_for(caller: SignedIn<Text>, id: Str) -> Books {
-  state = database.state()
-  access.books(state, access.viewer_for(state, caller.id, id, Clock.now()))
-}
-
 // Items up to `last_of_year` are dated in the audited year, and the rest in January.
-data SourceView { source: Source, count: Int, last_of_year: Int }
+pub data SourceView { source: Source, count: Int, last_of_year: Int }
 
-data BooksView is Json {
+pub data BooksView is Json {
   firm: Text,
   year: Int,
   profit: Money,
@@ -29,7 +24,13 @@ data BooksView is Json {
   sources: List<SourceView>,
 }
 
-fn show_books(caller: SignedIn<Text>, id: Str) -> BooksView { books_view(books_for(caller, id)) }
+fn show_books(caller: SignedIn<Text>, id: Str) -> BooksView {
+  books_reply(database.state(), caller.id, id, Clock.now())
+}
+
+pub fn books_reply(state: State, member_id: Str, id: Str, now: Moment) -> BooksView {
+  books_view(access.books(state, access.viewer_for(state, member_id, id, now)))
+}
 
 fn books_view(books: Books) -> BooksView {
   claim result.firm == books.firm and result.year == books.year
@@ -80,9 +81,15 @@ pub fn entry_view(books: Books, number: Int) -> EntryView {
   EntryView { number, date, side, party, net, postings }
 }
 
-data LedgerView is Json { entries: List<EntryView> }
+pub data LedgerView is Json { entries: List<EntryView> }
 
-fn show_ledger(caller: SignedIn<Text>, id: Str) -> LedgerView { ledger_view(books_for(caller, id)) }
+fn show_ledger(caller: SignedIn<Text>, id: Str) -> LedgerView {
+  ledger_reply(database.state(), caller.id, id, Clock.now())
+}
+
+pub fn ledger_reply(state: State, member_id: Str, id: Str, now: Moment) -> LedgerView {
+  ledger_view(access.books(state, access.viewer_for(state, member_id, id, now)))
+}
 
 fn ledger_view(books: Books) -> LedgerView {
   claim result.entries.size == books.entries.size

@@ -25,7 +25,7 @@ pub fn add_routes(edit router: http.Router<Text>) {
 }
 
 // A name is null once that member has left.
-data DuelView {
+pub data DuelView {
   id: Text,
   your_role: Role,
   trainer: Text?,
@@ -100,13 +100,17 @@ fn list(caller: SignedIn<Text>, request: Request, wanted: Wanted) -> DuelPage {
   database.read(request, state => {
     rows = state.duels.all_with_key(it => it.seated, caller.id).reversed()
     page = rows.page(wanted.from, wanted.limit, (id, _) => id)
-    duels = page.items.map(id => view(access.viewer_for(state, caller.id, id, now), people))
+    duels = page.items.map(id => duel_reply(state, people, caller.id, id, now))
     DuelPage { duels, next: page.next }
   })
 }
 
 fn show(caller: SignedIn<Text>, id: Str) -> DuelView {
-  view(access.viewer_for(database.state(), caller.id, id, Clock.now()), database.members())
+  duel_reply(database.state(), database.members(), caller.id, id, Clock.now())
+}
+
+pub fn duel_reply(state: State, people: Members, member_id: Str, id: Str, now: Moment) -> DuelView {
+  view(access.viewer_for(state, member_id, id, now), people)
 }
 
 fn delete(caller: SignedIn<Text>, request: Request, id: Str) -> Response {

@@ -15,7 +15,7 @@ import ./findings { Examined }
 import ./paperwork { DeliveryNote, Invoice, Order }
 import ./refusals
 import ./sampling { Sample }
-import ./state { database }
+import ./state { database, State }
 
 pub fn add_routes(edit router: http.Router<Text>) {
   router.write("POST /duels/:id/tests", request_papers)
@@ -23,10 +23,10 @@ pub fn add_routes(edit router: http.Router<Text>) {
 }
 
 // A paper with its number in its own source.
-data Numbered<T> { number: Int, paper: format.Flat<T> }
+pub data Numbered<T> { number: Int, paper: format.Flat<T> }
 
 // A paper is left out if it wasn't requested, and null if it doesn't exist.
-data ExaminedView {
+pub data ExaminedView {
   item: Int,
   order_number: Int,
   order: Order?,
@@ -91,7 +91,7 @@ fn examined_view(books: Books, examined: Examined) -> ExaminedView {
 }
 
 // `examined` is left out until the papers arrive.
-data TestView is Json {
+pub data TestView is Json {
   number: Int,
   source: Source,
   items: List<Int>,
@@ -136,7 +136,7 @@ fn test_view(duel: Duel, books: Books, number: Int, now: Moment) -> TestView {
   }
 }
 
-data TestsView is Json { minutes_left: Int, discoveries: List<Int>, tests: List<TestView> }
+pub data TestsView is Json { minutes_left: Int, discoveries: List<Int>, tests: List<TestView> }
 
 fn tests_view(duel: Duel, books: Books, now: Moment) -> TestsView {
   claim result.minutes_left == duel.hours * 60 - duel.tests.sum(test => test.minutes)
@@ -155,15 +155,22 @@ fn tests_view(duel: Duel, books: Books, now: Moment) -> TestsView {
 
 fn list_tests(caller: SignedIn<Text>, request: Request, id: Str) -> TestsView {
   now = Clock.now()
-  database.read(request, state => {
-    viewer = access.viewer_for(state, caller.id, id, now)
-    viewer.must_see_tests()
-    tests_view(viewer.duel, access.books(state, viewer), now)
-  })
+  database.read(request, state => tests_reply(state, caller.id, id, now))
+}
+
+pub fn tests_reply(state: State, member_id: Str, id: Str, now: Moment) -> TestsView {
+  viewer = access.viewer_for(state, member_id, id, now)
+  viewer.must_see_tests()
+  tests_view(viewer.duel, access.books(state, viewer), now)
 }
 
 // `random` is a number of items to draw, in place of naming them.
-data NewTest is Json { source: Source, items: List<Int>?, random: Size?, papers: List<Paper> = [] }
+pub data NewTest is Json {
+  source: Source,
+  items: List<Int>?,
+  random: Size?,
+  papers: List<Paper> = [],
+}
 
 fn chosen_items(new: NewTest, count: Size, seed: u64) -> List<Int> {
   claim succeeds
@@ -195,18 +202,32 @@ fn chosen_items(new: NewTest, count: Size, seed: u64) -> List<Int> {
 
 fn request_papers(caller: SignedIn<Text>, request: Request, id: Str, new: NewTest) -> Response {
   database.write(request, caller, (state, tx) => {
-    viewer = access.viewer_for(state, tx.user_id, id, tx.now)
-    viewer.must_be(:auditor)
-    books = access.books(state, viewer)
-    count = books.items(new.source).size
-    items = chosen_items(new, count, Random.bytes(8).load_le64(0))
-    sample = Sample(new.source, count, items, new.papers) catch refusal {
-      fail refusals.of_sample(refusal)
-    }
-
-    var duel = viewer.duel
-    duel.request(sample, tx.now) catch refusal { fail refusals.of_move(refusal) }
+    (duel, view) = with_new_test(state, tx.user_id, id, tx.now, new, Random.bytes(8).load_le64(0))
     state.duels.put(id, Private(id, duel))
-    Created(test_view(duel, books, duel.tests.size, tx.now)).respond()
+    Created(view).respond()
   })
+}
+
+// Returns the duel to save, and the reply.
+pub fn with_new_test(
+  state: State,
+  member_id: Str,
+  id: Str,
+  now: Moment,
+  new: NewTest,
+  seed: u64,
+) -> (Duel, TestView) {
+  viewer = access.viewer_for(state, member_id, id, now)
+  viewer.must_be(:auditor)
+  books = access.books(state, viewer)
+  count = books.items(new.source).size
+  items = chosen_items(new, count, seed)
+  sample = Sample(new.source, count, items, new.papers) catch refusal {
+    fail refusals.of_sample(refusal)
+  }
+
+  var duel = viewer.duel
+  duel.request(sample, now) catch refusal { fail refusals.of_move(refusal) }
+  view = test_view(duel, books, duel.tests.size, now)
+  (duel, view)
 }

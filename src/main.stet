@@ -16,6 +16,7 @@ import ./books_routes
 import ./duel_routes
 import ./fieldwork_routes
 import ./planting_routes
+import ./privacy
 import ./report_routes
 import ./state { database }
 
@@ -26,6 +27,21 @@ claim never uses private_rows.read_as except [
   state.State.rules,
   state.State.pass_deadline,
   state.State.remove_member,
+]
+
+// A firm's books and errors reach a reply only through the functions that privacy.stet covers. Add
+// a new one there too.
+claim never uses access.books except [
+  books_routes.books_reply,
+  books_routes.ledger_reply,
+  fieldwork_routes.tests_reply,
+  fieldwork_routes.with_new_test,
+]
+
+claim never uses access.truth except [
+  planting_routes.deals_reply,
+  planting_routes.errors_reply,
+  report_routes.report_reply,
 ]
 
 fn add_routes(edit router: http.Router<Text>) {

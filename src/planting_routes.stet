@@ -21,15 +21,18 @@ pub fn add_routes(edit router: http.Router<Text>) {
   router.write("POST /duels/:id/handover", hand_over)
 }
 
-data DealView { order: Int, ordered: Order, net: Money, delivered_on: Date? }
+pub data DealView { order: Int, ordered: Order, net: Money, delivered_on: Date? }
 DealView is Json { writes_null = true }
 
-data DealsView is Json { firm: Text, year: Int, deals: List<DealView> }
+pub data DealsView is Json { firm: Text, year: Int, deals: List<DealView> }
 
 // What really happened, for the planter to choose from.
 fn list_deals(caller: SignedIn<Text>, id: Str) -> DealsView {
-  state = database.state()
-  firm = access.truth(state, access.viewer_for(state, caller.id, id, Clock.now()))
+  deals_reply(database.state(), caller.id, id, Clock.now())
+}
+
+pub fn deals_reply(state: State, member_id: Str, id: Str, now: Moment) -> DealsView {
+  firm = access.truth(state, access.viewer_for(state, member_id, id, now))
   deals = List.filled_by(firm.deals.size, at => {
     deal = firm.deals[at]
     DealView {
@@ -43,15 +46,18 @@ fn list_deals(caller: SignedIn<Text>, id: Str) -> DealsView {
   DealsView { firm: firm.name, year: firm.year, deals }
 }
 
-data ErrorsView is Json { errors: List<Planted>, misstatement: Money }
+pub data ErrorsView is Json { errors: List<Planted>, misstatement: Money }
 
 fn errors_view(firm: Firm) -> ErrorsView {
   ErrorsView { errors: firm.planted(), misstatement: firm.misstatement() }
 }
 
 fn list_errors(caller: SignedIn<Text>, id: Str) -> ErrorsView {
-  state = database.state()
-  errors_view(access.truth(state, access.viewer_for(state, caller.id, id, Clock.now())))
+  errors_reply(database.state(), caller.id, id, Clock.now())
+}
+
+pub fn errors_reply(state: State, member_id: Str, id: Str, now: Moment) -> ErrorsView {
+  errors_view(access.truth(state, access.viewer_for(state, member_id, id, now)))
 }
 
 fn save(edit state: State, id: Str, take firm: Firm) -> Response {

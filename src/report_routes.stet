@@ -7,7 +7,7 @@ import ./access
 import ./duel { Estimate }
 import ./refusals
 import ./report { Report }
-import ./state { database }
+import ./state { database, State }
 
 pub fn add_routes(edit router: http.Router<Text>) {
   router.write("POST /duels/:id/estimate", submit)
@@ -27,12 +27,14 @@ fn submit(caller: SignedIn<Text>, request: Request, id: Str, new: NewEstimate) -
   })
 }
 
-// It has both players' secrets, so until the end only the trainer sees it.
 fn show_report(caller: SignedIn<Text>, request: Request, id: Str) -> Report {
   now = Clock.now()
-  database.read(request, state => {
-    viewer = access.viewer_for(state, caller.id, id, now)
-    viewer.must_see_tests()
-    Report(viewer.duel, access.truth(state, viewer), now)
-  })
+  database.read(request, state => report_reply(state, caller.id, id, now))
+}
+
+// It has both players' secrets, so until the end only the trainer sees it.
+pub fn report_reply(state: State, member_id: Str, id: Str, now: Moment) -> Report {
+  viewer = access.viewer_for(state, member_id, id, now)
+  viewer.must_see_tests()
+  Report(viewer.duel, access.truth(state, viewer), now)
 }
