@@ -1,7 +1,7 @@
 // Who may do what. Handlers look inside rows only through these functions, and don't test the
 // caller themselves.
 import error
-import server/private_rows { Reader }
+import server/private_rows { Private, Reader }
 import ./books { Books }
 import ./duel { Duel, Role, Stage }
 import ./firm { Firm }
@@ -16,10 +16,33 @@ pub check Viewer {
   pub readonly now: Moment,
 }
 
+// Whether the store has this duel under the id, and this firm.
+pub spec fn has_duel(state: State, id: Str, duel: Duel) -> Bool {
+  opaque
+
+  state.duels.row(id) is some(stored) and identical(stored, Private(id, duel))
+}
+
+pub spec fn has_firm(state: State, id: Str, firm: Firm) -> Bool {
+  opaque
+
+  state.firms.row(id) is some(stored) and identical(stored, Private(id, firm))
+}
+
 // Anyone else gets 404, as if the duel didn't exist.
 pub fn viewer_for(state: State, member_id: Str, duel_id: Str, now: Moment) -> Viewer {
   claim if succeeds {
     result.reader.owner == duel_id and result.duel.seats.role_of(member_id) == result.role
+  }
+
+  claim every saved: Duel {
+    if has_duel(state, duel_id, saved) {
+      if saved.seats.role_of(member_id) is none {
+        fails
+      } else {
+        succeeds and identical(result.duel, saved) and result.now == now
+      }
+    }
   }
 
   reader = private_rows.read_as(duel_id)
@@ -42,6 +65,10 @@ pub fn Viewer.must_be(self, role: Role) {
 }
 
 fn stored_firm(state: State, viewer: Viewer) -> Firm {
+  claim every firm: Firm {
+    if has_firm(state, viewer.duel_id(), firm) { identical(result, firm) }
+  }
+
   stored = state.firms.get(viewer.duel_id()) else panic("every duel has a firm")
   stored.read(viewer.reader) else panic("a firm's row is owned by its duel's id")
 }
@@ -71,6 +98,11 @@ pub fn firm_to_plant_in(state: State, viewer: Viewer) -> Firm {
 pub fn books(state: State, viewer: Viewer) -> Books {
   claim if succeeds {
     viewer.role is not :auditor or viewer.duel.saved_stage is not :planting
+  }
+
+  claim succeeds or (viewer.role is :auditor and viewer.duel.saved_stage is :planting)
+  claim every firm: Firm {
+    if succeeds and has_firm(state, viewer.duel_id(), firm) { identical(result, Books(firm)) }
   }
 
   if viewer.role is :auditor and viewer.duel.saved_stage is :planting {

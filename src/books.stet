@@ -33,6 +33,12 @@ pub spec fn Books.leads_to(self, source: Source, item: Int, order: Int) -> Bool 
   @sources.get(Int(source)) is some(items) and items.get(item - 1)?.order == order
 }
 
+// The numbers of all such items.
+pub spec fn Books.numbering(self, source: Source, order: Int) -> [Int] {
+  items = @sources.get(Int(source)) else return []
+  range_list(1, items.size + 1).filter(item => @leads_to(source, item, order))
+}
+
 // Whether these papers of an order disagree, with each other or with its entries.
 pub spec fn Books.disagree_on(self, order: Int, papers: [Paper]) -> Bool {
   @file(order) is some(file) and evidence.gather(file, papers).disagrees()
@@ -51,6 +57,23 @@ pub spec fn is_in(source: Source, file: Paperwork) -> Bool {
 // Whether some item of the source is filed under this order.
 pub spec fn Books.reaches(self, source: Source, order: Int) -> Bool {
   @sources.get(Int(source)) is some(items) and any item in items { item.order == order }
+}
+
+// Whether two sets of books are alike in all that's free to read: the ledger, and how many items
+// each source has, in all and in the audited year.
+pub spec fn Books.look_like(self, other: Books) -> Bool {
+  opaque
+
+  @firm == other.firm
+    and @year == other.year
+    and identical(@entries, other.entries)
+    and every source: Source {
+      @sources.get(Int(source)) is some(mine)
+        and other.sources.get(Int(source)) is some(theirs)
+        and mine.size == theirs.size
+        and mine.count(item => item.date.year == @year)
+          == theirs.count(item => item.date.year == @year)
+    }
 }
 
 pub fn Books.new(firm: Firm) -> Books {
@@ -165,11 +188,14 @@ pub fn Books.items(self, source: Source) -> [Item] { @sources[Int(source)] }
 
 // The numbers of a source's items that are filed under this order.
 pub fn Books.numbers(self, source: Source, order: Int) -> List<Int> {
+  claim result == @numbering(source, order)
   claim every number: Int { result.has(number) == @leads_to(source, number, order) }
   claim result.is_empty() == not @reaches(source, order)
 
   var found = List<Int>()
   for at, item in @items(source) {
+    invariant found == range_list(1, at + 1).filter(number => @leads_to(source, number, order))
+
     if item.order == order { found.push(at + 1) }
   }
 

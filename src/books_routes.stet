@@ -14,7 +14,7 @@ pub fn add_routes(edit router: http.Router<Text>) {
 }
 
 // Items up to `last_of_year` are dated in the audited year, and the rest in January.
-pub data SourceView { source: Source, count: Int, last_of_year: Int }
+data SourceView { source: Source, count: Int, last_of_year: Int }
 
 pub data BooksView is Json {
   firm: Text,
@@ -96,4 +96,11 @@ fn ledger_view(books: Books) -> LedgerView {
   claim every at, entry in result.entries { entry.number == at + 1 and entry.is_in(books) }
 
   LedgerView { entries: List.filled_by(books.entries.size, at => entry_view(books, at + 1)) }
+}
+
+pub proof fn free_views_keep_secrets(a: Books, b: Books) {
+  require a.look_like(b)
+
+  claim if books_view(a) returns one and books_view(b) returns other { identical(one, other) }
+  claim if ledger_view(a) returns one and ledger_view(b) returns other { identical(one, other) }
 }

@@ -1,4 +1,6 @@
 // The auditor's routes.
+part fieldwork_lemmas
+
 import error
 import format
 import json { Json }
@@ -23,10 +25,10 @@ pub fn add_routes(edit router: http.Router<Text>) {
 }
 
 // A paper with its number in its own source.
-pub data Numbered<T> { number: Int, paper: format.Flat<T> }
+data Numbered<T> { number: Int, paper: format.Flat<T> }
 
 // A paper is left out if it wasn't requested, and null if it doesn't exist.
-pub data ExaminedView {
+data ExaminedView {
   item: Int,
   order_number: Int,
   order: Order?,
@@ -47,6 +49,7 @@ spec fn ExaminedView.is_true_of(self, books: Books, sample: Sample) -> Bool {
     some(some(note)) => sample.papers.has(:delivery_note)
       and file.delivery_note == note.paper.value
       and books.leads_to(:delivery_notes, note.number, @order_number)
+      and books.numbering(:delivery_notes, @order_number).first() == note.number
   }
 
   has_invoice = match @invoice {
@@ -55,9 +58,10 @@ spec fn ExaminedView.is_true_of(self, books: Books, sample: Sample) -> Bool {
     some(some(invoice)) => sample.papers.has(:invoice)
       and file.invoice == invoice.paper.value
       and books.leads_to(:invoices, invoice.number, @order_number)
+      and books.numbering(:invoices, @order_number).first() == invoice.number
   }
 
-  has_entries = @entries.map(entry => entry.number) == books.numbers(:ledger, @order_number)
+  has_entries = @entries.map(entry => entry.number) == books.numbering(:ledger, @order_number)
     and every entry in @entries { entry.is_in(books) }
 
   books.leads_to(sample.source, @item, @order_number)
@@ -220,14 +224,22 @@ pub fn with_new_test(
   viewer = access.viewer_for(state, member_id, id, now)
   viewer.must_be(:auditor)
   books = access.books(state, viewer)
-  count = books.items(new.source).size
+  duel = requested(viewer.duel, new, books.items(new.source).size, seed, now)
+  view = test_view(duel, books, duel.tests.size, now)
+  (duel, view)
+}
+
+// It isn't given the books, so a refusal can tell her only the `count` of the source's items.
+fn requested(take duel: Duel, new: NewTest, count: Size, seed: u64, now: Moment) -> Duel {
+  claim if succeeds {
+    result.tests.last() is some(test) and not result.has_arrived(test, now)
+  }
+
   items = chosen_items(new, count, seed)
   sample = Sample(new.source, count, items, new.papers) catch refusal {
     fail refusals.of_sample(refusal)
   }
 
-  var duel = viewer.duel
   duel.request(sample, now) catch refusal { fail refusals.of_move(refusal) }
-  view = test_view(duel, books, duel.tests.size, now)
-  (duel, view)
+  duel
 }

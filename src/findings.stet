@@ -1,4 +1,6 @@
 // What the auditor's tests have turned up so far.
+part findings_lemmas
+
 import ./books { Books }
 import ./duel { Duel }
 import ./evidence { Evidence }
@@ -77,22 +79,14 @@ pub fn discoveries(seen: [Examined]) -> List<Int> {
   found
 }
 
-pub spec fn is_discovered(
-  duel: Duel,
-  tests: [Test],
-  books: Books,
-  order: Int,
-  now: Moment,
-) -> Bool {
-  any test in tests {
+pub spec fn is_discovered(duel: Duel, books: Books, order: Int, now: Moment) -> Bool {
+  any test in duel.tests {
     duel.has_arrived(test, now) and exposes(books, test.sample, order)
   }
 }
 
 pub fn discoveries_so_far(duel: Duel, books: Books, now: Moment) -> List<Int> {
-  claim every order: Int {
-    result.has(order) == is_discovered(duel, duel.tests, books, order, now)
-  }
+  claim every order: Int { result.has(order) == is_discovered(duel, books, order, now) }
 
   claim every order in result { result.count(other => other == order) == 1 }
   claim every firm: Firm {
@@ -101,13 +95,44 @@ pub fn discoveries_so_far(duel: Duel, books: Books, now: Moment) -> List<Int> {
     }
   }
 
+  discoveries_in(arrivals(duel, books, now))
+}
+
+// What each test has turned up, which is nothing while its papers are on their way.
+fn arrivals(duel: Duel, books: Books, now: Moment) -> List<List<Examined>> {
+  claim result.size == duel.tests.size
+  claim every at, test in duel.tests {
+    if duel.has_arrived(test, now) {
+      are_items_of(result[at], books, test.sample)
+    } else {
+      result[at].is_empty()
+    }
+  }
+
+  claim every at, test in duel.tests {
+    every order: Int {
+      has_exposed(result[at], order)
+        == (duel.has_arrived(test, now) and exposes(books, test.sample, order))
+    }
+  }
+
+  duel.tests.map(test => examined_by(duel, books, test, now) else [])
+}
+
+fn discoveries_in(arrived: [List<Examined>]) -> List<Int> {
+  claim every order: Int {
+    result.has(order) == any it in arrived { has_exposed(it, order) }
+  }
+
+  claim every order in result { result.count(other => other == order) == 1 }
+
   var seen = List<Examined>()
-  for at, test in duel.tests {
+  for at, examined in arrived {
     invariant every order: Int {
-      has_exposed(seen, order) == is_discovered(duel, duel.tests[..at], books, order, now)
+      has_exposed(seen, order) == any it in arrived[..at] { has_exposed(it, order) }
     }
 
-    if examined_by(duel, books, test, now) is some(examined) { seen.extend(examined) }
+    seen.extend(examined)
   }
 
   discoveries(seen)
@@ -132,4 +157,33 @@ pub proof fn exposed_papers_really_disagree(
 
   claim evidence.gather(firm.file(order), sample.papers)
     != evidence.gather(paperwork.honest(any_deal), sample.papers)
+}
+
+// Whether this item of a sample leads to the same order in both sets of books, where the entries
+// and the papers that were asked for are the same, and have the same numbers.
+pub spec fn is_same_item(a: Books, b: Books, sample: Sample, item: Int) -> Bool {
+  every order: Int {
+    if a.leads_to(sample.source, item, order) {
+      b.leads_to(sample.source, item, order)
+        and a.file(order) is some(one)
+        and b.file(order) is some(other)
+        and identical(evidence.gather(one, sample.papers), evidence.gather(other, sample.papers))
+        and a.numbering(:ledger, order) == b.numbering(:ledger, order)
+        and (not sample.papers.has(:delivery_note)
+          or a.numbering(:delivery_notes, order) == b.numbering(:delivery_notes, order))
+        and (not sample.papers.has(:invoice)
+          or a.numbering(:invoices, order) == b.numbering(:invoices, order))
+    }
+  }
+}
+
+// Whether two sets of books are alike in every paper that has arrived.
+pub spec fn send_same_papers(a: Books, b: Books, duel: Duel, now: Moment) -> Bool {
+  opaque
+
+  every test in duel.tests {
+    if duel.has_arrived(test, now) {
+      every item in test.sample.items { is_same_item(a, b, test.sample, item) }
+    }
+  }
 }

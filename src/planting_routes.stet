@@ -21,7 +21,7 @@ pub fn add_routes(edit router: http.Router<Text>) {
   router.write("POST /duels/:id/handover", hand_over)
 }
 
-pub data DealView { order: Int, ordered: Order, net: Money, delivered_on: Date? }
+data DealView { order: Int, ordered: Order, net: Money, delivered_on: Date? }
 DealView is Json { writes_null = true }
 
 pub data DealsView is Json { firm: Text, year: Int, deals: List<DealView> }

@@ -1,5 +1,5 @@
 // Proves that neither player's replies depend on the other's secret. Nothing calls this code. Each
-// proof asks a question, swaps the secret in the store for another, and asks again.
+// proof puts one question to two states that differ in the secret, and compares the answers.
 //
 // It trusts each handler to pass the real caller and time, and to send what it gets back. So keep
 // the handlers to that, and put any new logic in the functions that are named here.
@@ -7,14 +7,17 @@ import error
 import server/members { Members }
 import server/private_rows { Private }
 import ./access
+import ./books { Books }
 import ./books_routes { BooksView, LedgerView }
 import ./duel { Duel }
 import ./duel_routes { DuelView }
 import ./fieldwork_routes { NewTest, TestView, TestsView }
+import ./findings
+import ./firm { Firm }
 import ./planting_routes { DealsView, ErrorsView }
 import ./report { Report }
-import ./state { State }
 import ./report_routes
+import ./state { State }
 
 // Every GET route under /duels/:id, and a request for papers.
 pub type Route = duel | deals | errors | books | ledger | tests | report | new_test(NewTest, u64)
@@ -49,34 +52,79 @@ fn answer(state: State, people: Members, question: Question) -> Answer fails not
   }
 }
 
+fn holding(take state: State, id: Str, duel: Duel, firm: Firm) -> State {
+  claim access.has_duel(result, id, duel) and access.has_firm(result, id, firm)
+
+  state.duels.put(id, Private(id, duel))
+  state.firms.put(id, Private(id, firm))
+  state
+}
+
 // Until the duel is over, the planter is told the same whatever tests the auditor has made.
 pub fn planter_cannot_watch(
-  edit state: State,
+  state: State,
   people: Members,
   question: Question,
+  firm: Firm,
   one: Duel,
   other: Duel,
 ) -> ProofOnly<Bool> fails nothing {
   claim result
 
-  Question { member_id, id, now, .. } = question
+  Question { member_id, id, now, route } = question
   has_same_terms = one.seats == other.seats and one.hours == other.hours and one.week == other.week
   is_same_stage = one.stage_at(now) == other.stage_at(now) and one.stage_at(now) is not :finished
   if member_id != one.seats.planter or not has_same_terms or not is_same_stage {
     return proof_only(true)
   }
 
-  state.duels.put(id, Private(id, one))
-  before = answer(state, people, question)
-  state.duels.put(id, Private(id, other))
-  after = answer(state, people, question)
-  prove if question.route is :duel { identical(before, after) }
-  prove if question.route is :deals { identical(before, after) }
-  prove if question.route is :errors { identical(before, after) }
-  prove if question.route is :books { identical(before, after) }
-  prove if question.route is :ledger { identical(before, after) }
-  prove if question.route is :tests { identical(before, after) }
-  prove if question.route is :report { identical(before, after) }
-  prove if question.route is :new_test(_, _) { identical(before, after) }
-  proof_only(identical(before, after))
+  first = answer(holding(copy state, id, one, firm), people, question)
+  second = answer(holding(copy state, id, other, firm), people, question)
+  prove identical(first, second) by { cases route }
+  proof_only(identical(first, second))
+}
+
+// Until the duel is over, the auditor is told the same of any two firms that are alike in the
+// ledger, the sources' counts, and the papers that have arrived, with their numbers. Before the
+// handover, they needn't be alike at all.
+pub fn auditor_learns_only_what_she_paid_for(
+  state: State,
+  people: Members,
+  question: Question,
+  duel: Duel,
+  one: Firm,
+  other: Firm,
+) -> ProofOnly<Bool> fails nothing {
+  claim result
+
+  Question { member_id, id, now, route } = question
+  if member_id != duel.seats.auditor or duel.stage_at(now) is :finished { return proof_only(true) }
+
+  first = answer(holding(copy state, id, duel, one), people, question)
+  second = answer(holding(copy state, id, duel, other), people, question)
+  if duel.saved_stage is :planting {
+    prove identical(first, second) by { cases route }
+    return proof_only(identical(first, second))
+  }
+
+  (a, b) = (Books(one), Books(other))
+  spec are_alike = a.look_like(b) and findings.send_same_papers(a, b, duel, now)
+  prove if route is :duel | :deals | :errors | :report { identical(first, second) } by {
+    cases route
+  }
+
+  prove if are_alike and route is :books { identical(first, second) } by {
+    books_routes.free_views_keep_secrets(a, b)
+  }
+
+  prove if are_alike and route is :ledger { identical(first, second) } by {
+    books_routes.free_views_keep_secrets(a, b)
+  }
+
+  prove if are_alike and route is :tests { identical(first, second) } by {
+    fieldwork_routes.tests_view_keeps_secrets(a, b, duel, now)
+  }
+
+  prove if are_alike and route is :new_test(_, _) { identical(first, second) }
+  proof_only(if are_alike { identical(first, second) })
 }

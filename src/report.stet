@@ -172,7 +172,7 @@ pub fn Report.new(duel: Duel, firm: Firm, now: Moment) -> Report {
   claim every at, error in result.errors {
     Planted { order: error.order, mistake: error.mistake, effect: error.effect }
         == firm.planted()[at]
-      and error.was_found == findings.is_discovered(duel, duel.tests, Books(firm), error.order, now)
+      and error.was_found == findings.is_discovered(duel, Books(firm), error.order, now)
       and (every source: Source {
         error.sources.has(source) == Books(firm).reaches(source, error.order)
       })
