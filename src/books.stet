@@ -110,7 +110,15 @@ pub fn Books.new(firm: Firm) -> Books {
 
   files = List.filled_by(firm.deals.size, at => firm.file(at + 1))
   lines = ledger_lines(files)
-  proof files_add_up(firm, files, files.size)
+  entries = lines.map(line => line.entry)
+
+  // The files add up to the booked profit, and the ledger has the same entries in another order.
+  prove ledger.total_gain(entries, firm.year) == firm.booked_profit() by {
+    files_add_up(firm, files, files.size)
+    prove ledger.total_gain(entries, firm.year)
+      == files.sum(file => ledger.total_gain(file.entries, firm.year))
+  }
+
   sources = Source.all.map(source => match source {
     :ledger => lines.map(line => Item { order: line.order, date: line.entry.date })
     :orders => filed_by(files, file => file.order.date)
@@ -118,7 +126,7 @@ pub fn Books.new(firm: Firm) -> Books {
     :invoices => filed_by(files, file => file.invoice?.date)
   })
 
-  Books { firm: firm.name, year: firm.year, entries: lines.map(line => line.entry), files, sources }
+  Books { firm: firm.name, year: firm.year, entries, files, sources }
 }
 
 proof fn files_add_up(firm: Firm, files: [Paperwork], count: Int) {
@@ -128,10 +136,7 @@ proof fn files_add_up(firm: Firm, files: [Paperwork], count: Int) {
   claim files[..count].sum(file => ledger.total_gain(file.entries, firm.year))
     == range_list(0, count).sum(at => firm.booked_gain(at + 1))
 
-  if count > 0 {
-    files_add_up(firm, files, count - 1)
-    prove ledger.total_gain(files[count - 1].entries, firm.year) == firm.booked_gain(count)
-  }
+  if count > 0 { files_add_up(firm, files, count - 1) }
 }
 
 // Entries are put in order by what they show, and numbered afterward. So a planted error leaves no
@@ -194,8 +199,6 @@ pub fn Books.numbers(self, source: Source, order: Int) -> List<Int> {
 
   var found = List<Int>()
   for at, item in @items(source) {
-    invariant found == range_list(1, at + 1).filter(number => @leads_to(source, number, order))
-
     if item.order == order { found.push(at + 1) }
   }
 

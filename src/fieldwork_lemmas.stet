@@ -14,15 +14,6 @@ proof fn same_item_view(
   require one.item == other.item and one.is_true_of(a, sample) and other.is_true_of(b, sample)
 
   claim identical(one, other)
-
-  prove one.order_number == other.order_number
-  prove identical(one.order, other.order)
-  prove identical(one.delivery_note, other.delivery_note)
-  prove identical(one.invoice, other.invoice)
-  prove one.entries.size == other.entries.size
-  prove every at in 0..one.entries.size { one.entries[at].number == other.entries[at].number }
-  prove identical(one.entries, other.entries)
-  prove identical(one.disagreements, other.disagreements)
 }
 
 proof fn same_test_view(

@@ -235,6 +235,13 @@ fn requested(take duel: Duel, new: NewTest, count: Size, seed: u64, now: Moment)
     result.tests.last() is some(test) and not result.has_arrived(test, now)
   }
 
+  // The test that's saved is the one that was asked for.
+  claim if succeeds {
+    chosen_items(new, count, seed) returns chosen
+      and Sample(new.source, count, chosen, new.papers) returns asked
+      and result.tests.last()?.sample == asked
+  }
+
   items = chosen_items(new, count, seed)
   sample = Sample(new.source, count, items, new.papers) catch refusal {
     fail refusals.of_sample(refusal)

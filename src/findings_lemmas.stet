@@ -6,8 +6,6 @@ proof fn same_items(a: Books, b: Books, sample: Sample, one: [Examined], other: 
   require are_items_of(one, a, sample) and are_items_of(other, b, sample)
 
   claim identical(one, other)
-
-  prove every at in 0..one.size { identical(one[at], other[at]) }
 }
 
 pub proof fn same_papers_same_discoveries(a: Books, b: Books, duel: Duel, now: Moment) {
@@ -22,7 +20,5 @@ pub proof fn same_papers_same_discoveries(a: Books, b: Books, duel: Duel, now: M
     prove every at, test in duel.tests { identical(one[at], other[at]) } by {
       if duel.has_arrived(test, now) { same_items(a, b, test.sample, one[at], other[at]) }
     }
-
-    prove identical(one, other)
   }
 }
