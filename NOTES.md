@@ -17,7 +17,13 @@
 4. The auditor never spends more hours than she was given.
 5. Papers arrive the day after they're requested, and not before.
 6. The auditor isn't shown what was planted until the duel is over, and outsiders see nothing.
+   Until then she learns only the ledger, the sources' counts and numbering, and the papers that she
+   paid for and that have arrived.
 7. The books don't change once they're handed over, and no test or estimate is taken back.
+8. The planter can't watch the auditor's tests until the duel is over.
+9. A random sample is as likely to be any set of items as any other.
+10. The report's verdicts are true of each test, and its misstatement is the booked profit less the
+    honest profit.
 
 ## Other rules
 

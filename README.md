@@ -95,22 +95,58 @@ The report gives each test a verdict on each error:
 
 ## What's proved
 
+The proofs are about the calls that return, and take the libraries' word for how rows are stored.
+They end at the records that are sent: sign-in, the handlers' passing of the real caller and time,
+and the JSON are only tested.
+
+**The books**
 - Every ledger entry has equal debits and credits, whatever was planted, and so has the trial
-  balance. That each account has the right balance is only tested.
-- An honest deal's papers never disagree, in any combination, and every discovery is a planted error.
+  balance. Each account's balance is the total of its postings in the year. Which accounts an entry
+  posts to, and its tax, are only tested.
+- Every paper on file is in its source once, and each source is in order of date. The ledger's
+  entries come from the orders' files, and add up to the same profit.
+
+**Tests and discoveries**
+- A test shows the papers that were paid for and no others, as they are on file, each under its
+  number in its own source.
+- An order is discovered just when a test that has arrived sampled it, and the papers that this test
+  asked for disagree. No honest deal could have left those papers, so every discovery is a planted
+  error. Which disagreement is named for which error is only tested.
 - Any error that changes profit is exposed by its order and delivery note together.
-- No error is listed twice among the discoveries, however many papers or tests exposed it. That the
-  list takes in just the tests whose papers have arrived is only tested.
-- The minutes charged for a duel's tests never come to more than its hours.
+- No error is listed twice among the discoveries, however many papers or tests exposed it.
+- A sample costs the minutes given above, and a duel's tests never come to more than its hours.
+- A random sample has as many different items as were asked for. That every sample is equally
+  likely is only tested.
 - A request for papers is dated the duel's current day, and they're due as that day ends. They're
-  withheld until then, unless the duel is over, and an estimate is refused until all
-  are due.
-- The functions that hand out a duel refuse anyone without a seat in it, and those for its deals
-  and errors refuse the auditor until it's over. What each route then sends is only tested.
+  withheld until then, unless the duel is over, and an estimate is refused until all are due. When
+  each day ends is only tested.
 
-These are checked on every write, and tested: only the planter changes the books, and only before
-the handover; only the auditor adds a test or an estimate; and none is taken back.
+**The report**
+- Every verdict is true. After `not_sampled`, the same test on some one item does expose the error.
+  After `wrong_papers` no choice of items does, and after `not_in_source` no choice of papers does
+  either.
+- The misstatement is the booked profit less the honest profit, which is worked out from the deals
+  alone, and each error's effect is the same for its own order. The report's other numbers are those
+  of the duel and its books. What each kind of error does to the paperwork is only tested.
 
-These are only tested: the invented firms, each error's effect on profit, which disagreement is named
-for which error, the report's verdicts and totals, and that races, crashes and retries neither lose
-a test nor charge for one twice.
+**Secrets**
+- Anyone without a seat in a duel is refused it.
+- Until the duel is over, the auditor's replies and refusals depend on nothing in the firm but its
+  name and year, the ledger, the sources' counts in all and in the year, and the papers that she
+  paid for and that have arrived, with their numbers. Before the handover they depend on nothing
+  in it.
+- Until the duel is over, the planter's replies and refusals don't depend on the auditor's tests.
+- Those two cover each `GET` under `/duels/:id`, and the request for papers. `GET /duels` and the
+  other writes are only tested, by comparing two servers that differ in the secret. Nothing checks
+  how long a reply takes.
+
+**Every route and job** keeps these rules, which are also checked on each write:
+- Only the planter changes the books, and only before the handover, which is never undone.
+- Only the auditor adds a test or an estimate, and none is changed or taken back. The trainer can
+  delete the whole duel.
+
+The limit of 500 duels for a trainer is checked on each write, and isn't proved.
+
+These are only tested too: the invented firms, which errors may be planted where, that a valid move
+is accepted by its route, and that races, crashes and retries neither lose a test, charge for one
+twice, nor change books that the auditor has seen.
