@@ -115,8 +115,7 @@ pub fn Books.new(firm: Firm) -> Books {
   // The files add up to the booked profit, and the ledger has the same entries in another order.
   prove ledger.total_gain(entries, firm.year) == firm.booked_profit() by {
     files_add_up(firm, files, files.size)
-    prove ledger.total_gain(entries, firm.year)
-      == files.sum(file => ledger.total_gain(file.entries, firm.year))
+    entries_add_up(lines, entries, firm.year)
   }
 
   sources = Source.all.map(source => match source {
@@ -127,6 +126,17 @@ pub fn Books.new(firm: Firm) -> Books {
   })
 
   Books { firm: firm.name, year: firm.year, entries, files, sources }
+}
+
+proof fn entries_add_up(lines: [Line], entries: [Entry], year: Int) {
+  require entries.size == lines.size and every at, line in lines { entries[at] == line.entry }
+
+  claim ledger.total_gain(entries, year)
+    == lines.sum(line => ledger.gain(line.entry.side, line.entry.net, line.entry.date, year))
+
+  if lines.size > 0 {
+    entries_add_up(lines[..lines.size - 1], entries[..lines.size - 1], year)
+  }
 }
 
 proof fn files_add_up(firm: Firm, files: [Paperwork], count: Int) {
