@@ -1,5 +1,8 @@
 // These tests break each rule in `State.rules` on purpose. The routes never do, so nothing else
 // would notice if a rule were weakened or removed.
+import error
+import system { FakeDisk }
+import server/rules
 import ./sampling { Sample }
 import ./samples { small_firm, start, tested }
 import ./week { Week }
@@ -107,4 +110,21 @@ test "a removed trainer's duels are deleted, and a removed player's aren't" {
   }
 
   expect state.duels.all().keys() == ["tom"] and state.firms.all().keys() == ["tom"]
+}
+
+// A scene's full disk refuses even the store's reserve, so this has a disk that only runs out.
+test "a deadline is saved when the disk has no room for another duel"
+    with Fs, Disk, FileInfo, FileControl = FakeDisk.new() {
+  with saved_state.Store = database.open() {
+    database.change(rules.no_caller(), (state, _) => add_duel(edit state, "d", ""))
+    expect Clock.now() >= start + 168h
+    Disk.free_bytes = 0
+    expect database.change(rules.no_caller(), (state, _) => {
+      for i in 1..500 { add_duel(edit state, "{i}", "") }
+    }) fails error.Error { status: 507, .. }
+
+    database.change(rules.no_caller(), (state, tx) => state.pass_deadline(edit tx, "d"))
+    saved = database.state().duels.get("d")
+    expect saved?.read(private_rows.read_as("d"))?.saved_stage == :finished
+  }
 }
