@@ -31,6 +31,7 @@ pub const database = saved_state.Database<State>.new()
 
 // The job that runs at a duel's deadline.
 pub fn State.pass_deadline(edit self, edit tx: Tx, id: Str) {
+  tx.allow_when_full()  // Reads wait for this, and they should go on when the disk is full.
   stored = @duels.get(id) else panic("a row that's due is there")
   saved = stored.read(private_rows.read_as(id)) else panic("a duel's row is owned by its id")
   var duel = copy saved
