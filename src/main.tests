@@ -242,6 +242,19 @@ test "an error that's still being saved at the deadline doesn't change books tha
   })
 }
 
+test "the stage doesn't say fieldwork until the auditor can have the books" with scenarios {
+  with_server(() => {
+    Table { auditor, path, .. } = set_up_duel("a")
+    wait(2 * day - 2s)
+    scenarios.set_disk_fault(:slow(5s))
+    for (pause, status, stage) in [(3s, 409, "planting"), (1m, 200, "fieldwork")] {
+      wait(pause)
+      expect auditor.get("{path}/books").status() == status
+      expect auditor.get(path).text_at("stage") == stage
+    }
+  })
+}
+
 test "the deadline hands the books over if the planter doesn't" with scenarios {
   with_server(() => {
     Table { auditor, path, .. } = set_up_duel("a")
@@ -468,6 +481,47 @@ test "the estimate ends the duel, and opens the report to both players" with sce
     expect report.int_at("found") == 1 and report.int_at("missed") == 0
     for player in [planter, auditor] { expect player.get("{path}/report").body == report.body }
     expect planter.get("{path}/tests").status() == 200
+  })
+}
+
+test "an estimate that's still being saved as the week ends isn't left out of a final report"
+    with scenarios {
+  with_server(() => {
+    Table { trainer, auditor, path, .. } = set_up_duel("a")
+    wait(7 * day - 2s)
+    scenarios.set_disk_fault(:slow(5s))
+    replies = tasks.map_index(2, i => {
+      if i == 0 { return auditor.post("{path}/estimate", `{"misstatement":1}`) }
+      wait(3s)
+      trainer.get("{path}/report")
+    })
+
+    scenarios.set_disk_fault(:ok)
+    expect replies[0].status() == 204
+    (early, late) = (replies[1], trainer.get("{path}/report"))
+    expect late.text_at("stage") == "finished" and late.json_at("estimate") == "1.00"
+    expect early.json_at("estimate") == "null" and early.text_at("stage") == "fieldwork"
+  })
+}
+
+test "the auditor isn't shown the errors while a clock that's set back could still let her estimate"
+    with scenarios {
+  with_server(() => {
+    duel = set_up_duel("a")
+    Table { planter, auditor, path, .. } = duel
+    _ = planter.put("{path}/errors/{june_order(duel).0}", duplicate)
+    wait(7 * day - 2s)
+    scenarios.set_disk_fault(:slow(5s))
+    wait(3s)
+    peek = auditor.get("{path}/errors")
+
+    // The end of the week is lost, and the machine comes back with its clock a little behind.
+    scenarios.power_loss()
+    scenarios.set_disk_fault(:ok)
+    scenarios.move_clock(-5m)
+    start([])
+    expect auditor.post("{path}/estimate", `{"misstatement":1}`).status() == 204
+    expect peek.status() == 403
   })
 }
 
