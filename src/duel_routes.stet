@@ -42,6 +42,8 @@ pub data DuelView {
 DuelView is Json { writes_null = true }
 
 fn view(viewer: Viewer, people: Members) -> DuelView {
+  claim result.stage == viewer.duel.saved_stage
+
   (duel, stage) = (viewer.duel, viewer.stage())
   DuelView {
     id: viewer.duel_id(),

@@ -221,6 +221,11 @@ pub fn with_new_test(
   new: NewTest,
   seed: u64,
 ) -> (Duel, TestView) {
+  // The planter sees the stage, so a test mustn't move it.
+  claim every saved: Duel {
+    if succeeds and access.has_duel(state, id, saved) { result.0.saved_stage == saved.saved_stage }
+  }
+
   viewer = access.viewer_for(state, member_id, id, now)
   viewer.must_be(:auditor)
   books = access.books(state, viewer)

@@ -60,7 +60,8 @@ fn holding(take state: State, id: Str, duel: Duel, firm: Firm) -> State {
   state
 }
 
-// Until the duel is over, the planter is told the same whatever tests the auditor has made.
+// Until the duel is saved as over, the planter is told the same whatever tests the auditor has
+// made. A test doesn't move the saved stage, as `with_new_test` claims.
 pub fn planter_cannot_watch(
   state: State,
   people: Members,
@@ -71,9 +72,9 @@ pub fn planter_cannot_watch(
 ) -> ProofOnly<Bool> fails nothing {
   claim result
 
-  Question { member_id, id, now, route } = question
+  Question { member_id, id, route, .. } = question
   has_same_terms = one.seats == other.seats and one.hours == other.hours and one.week == other.week
-  is_same_stage = one.stage_at(now) == other.stage_at(now) and one.stage_at(now) is not :finished
+  is_same_stage = one.saved_stage == other.saved_stage and one.saved_stage is not :finished
   if member_id != one.seats.planter or not has_same_terms or not is_same_stage {
     return proof_only(true)
   }
@@ -84,8 +85,8 @@ pub fn planter_cannot_watch(
   proof_only(identical(first, second))
 }
 
-// Until the duel is over, the auditor is told the same of any two firms that are alike in the
-// ledger, the sources' counts, and the papers that have arrived, with their numbers. Before the
+// Until the duel is saved as over, the auditor is told the same of any two firms that are alike in
+// the ledger, the sources' counts, and the papers that have arrived, with their numbers. Before the
 // handover, they needn't be alike at all.
 pub fn auditor_learns_only_what_she_paid_for(
   state: State,
@@ -98,7 +99,7 @@ pub fn auditor_learns_only_what_she_paid_for(
   claim result
 
   Question { member_id, id, now, route } = question
-  if member_id != duel.seats.auditor or duel.stage_at(now) is :finished { return proof_only(true) }
+  if member_id != duel.seats.auditor or duel.saved_stage is :finished { return proof_only(true) }
 
   first = answer(holding(copy state, id, duel, one), people, question)
   second = answer(holding(copy state, id, duel, other), people, question)

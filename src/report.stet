@@ -161,7 +161,7 @@ pub fn Report.new(duel: Duel, firm: Firm, now: Moment) -> Report {
     result.off_by is some(off_by) and off_by == estimate - result.misstatement
   }
 
-  claim result.stage == duel.stage_at(now) and result.minutes_left == duel.minutes_left()
+  claim result.stage == duel.saved_stage and result.minutes_left == duel.minutes_left()
 
   claim result.tests.size == duel.tests.size
   claim every at, test in result.tests {
