@@ -31,7 +31,8 @@
   the next of those begins. Any time before the start is part of day 1. The start may be up to 366
   days ahead.
 - A stage that the clock has ended is saved as ended, so setting the clock back doesn't reopen it.
-  If the deadline ends planting, the auditor gets the books once that's saved, a moment later.
+  Moves stop at the deadline itself. The next stage is shown, with the books or the secrets that it
+  opens, once it's saved, a moment later.
 - The audited year is the one before the duel was set up. The books run on through the next January,
   and hold only trading on credit, with 20% tax: no cash and no stock. Profit is sales less
   purchases, and a deal belongs to the year of its delivery.

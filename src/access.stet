@@ -54,7 +54,9 @@ pub fn viewer_for(state: State, member_id: Str, duel_id: Str, now: Moment) -> Vi
 
 pub fn Viewer.duel_id(self) -> Str { @reader.owner }
 
-pub fn Viewer.stage(self) -> Stage { @duel.stage_at(@now) }
+// The stage that decides what's shown. A deadline counts only once it's saved. Until then, a move
+// that was made just in time may be on its way to the disk, or the clock may be set back.
+pub fn Viewer.stage(self) -> Stage { @duel.saved_stage }
 
 pub fn Viewer.must_be(self, role: Role) {
   claim succeeds == (@role == role)
@@ -85,16 +87,16 @@ pub fn truth(state: State, viewer: Viewer) -> Firm {
 }
 
 pub fn firm_to_plant_in(state: State, viewer: Viewer) -> Firm {
-  claim if succeeds { viewer.role is :planter and viewer.stage() is :planting }
+  claim if succeeds {
+    viewer.role is :planter and viewer.duel.stage_at(viewer.now) is :planting
+  }
 
   viewer.must_be(:planter)
   viewer.duel.must_be_in(:planting, viewer.now) catch refusal { fail refusals.of_move(refusal) }
   stored_firm(state, viewer)
 }
 
-// The auditor has to wait for the handover, or she could watch the errors go in. The deadline
-// counts only once its job has saved it, since an error that was planted just in time may still be
-// on its way to the disk.
+// The auditor has to wait for the handover, or she could watch the errors go in.
 pub fn books(state: State, viewer: Viewer) -> Books {
   claim if succeeds {
     viewer.role is not :auditor or viewer.duel.saved_stage is not :planting
@@ -105,7 +107,7 @@ pub fn books(state: State, viewer: Viewer) -> Books {
     if succeeds and has_firm(state, viewer.duel_id(), firm) { identical(result, Books(firm)) }
   }
 
-  if viewer.role is :auditor and viewer.duel.saved_stage is :planting {
+  if viewer.role is :auditor and viewer.stage() is :planting {
     fail error.conflict("the books haven't been handed over", code: "wrong_stage")
   }
 

@@ -46,7 +46,7 @@ pub type Duel {
   pub readonly hours: Hours,
   pub readonly week: Week,
 
-  // A deadline may have passed since this was saved, so ask `stage_at`.
+  // Reads go by this. A deadline may have passed since it was saved, so a move asks `stage_at`.
   pub readonly saved_stage: Stage = :planting,
   pub readonly tests: List<Test> = [],
   pub readonly estimate: Estimate? = none,

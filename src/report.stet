@@ -198,7 +198,7 @@ pub fn Report.new(duel: Duel, firm: Firm, now: Moment) -> Report {
   tests = List.filled_by(duel.tests.size, at => test_report(duel, books, planted, at + 1, now))
   (booked_profit, misstatement) = (ledger.profit(books.entries, firm.year), firm.misstatement())
   Report {
-    stage: duel.stage_at(now),
+    stage: duel.saved_stage,
     booked_profit,
     true_profit: booked_profit - misstatement,
     misstatement,
