@@ -87,6 +87,8 @@ fn invent_deals(edit rng: Rng, year: Year, side: Side, parties: [Str], count: In
 
 // Whoever knows the seed can work out the honest books, so it's never stored or shown.
 pub fn invent_firm(seed: u64, year: Year) -> Firm {
+  claim result.errors.is_empty()
+
   var rng = random.new(seed)
   name = "{pick(edit rng, founders)} {pick(edit rng, styles)}"
   var deals = invent_deals(edit rng, year, :sale, customers, sale_count)

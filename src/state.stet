@@ -55,6 +55,10 @@ pub fn State.remove_member(edit self, edit tx: Tx, _member_id: Str) {
   }
 }
 
+fn is_unplayed(duel: Duel) -> Bool {
+  duel.saved_stage is :planting and duel.tests.is_empty() and duel.estimate is none
+}
+
 // Whether someone in this role may turn one duel into the other.
 fn is_fair_move(was: Duel, duel: Duel, role: Role?, now: Moment) -> Bool {
   stage = was.stage_at(now)
@@ -98,7 +102,8 @@ pub State is saved_state.Stored {
     duels_follow_play = duels.all_changes(before.duels, (id, old_row, new_row) => {
       reader = private_rows.read_as(id)
       match (old_row?.read(reader), new_row?.read(reader)) {
-        (none, some(duel)) => old_row is none and duel.seats.trainer == tx.user_id
+        (none, some(duel)) =>
+          old_row is none and duel.seats.trainer == tx.user_id and is_unplayed(duel)
         (some(duel), none) => new_row is none and duel.seats.trainer == tx.user_id
         (some(was), some(duel)) => is_fair_move(was, duel, was.seats.role_of(tx.user_id), tx.now)
         (none, none) => false
@@ -115,9 +120,10 @@ pub State is saved_state.Stored {
     proved require kept_together
 
     only_planted = firms.all_changes(before.firms, (id, old_row, new_row) => {
-      if old_row is none or new_row is none { return true }
+      if new_row is none { return true }
       reader = private_rows.read_as(id)
       match (before.duels.get(id)?.read(reader), old_row?.read(reader), new_row?.read(reader)) {
+        (_, none, some(firm)) => old_row is none and firm.errors.is_empty()
         (some(duel), some(was), some(firm)) => {
           duel.seats.planter == tx.user_id
             and duel.stage_at(tx.now) is :planting

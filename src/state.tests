@@ -70,6 +70,20 @@ test "only its trainer sets up or deletes a duel" {
   expect not is_allowed("ada", state => state.remove_duel("d"))
 }
 
+test "a trainer can't set up a duel with the players' moves already made" {
+  var firm = small_firm()
+  firm.plant(1, :omitted)
+  expect not is_allowed("tess", state => {
+    add_duel(edit state, "e", "tess")
+    state.firms.put("e", Private("e", firm))
+  })
+
+  expect not is_allowed("tess", state => {
+    add_duel(edit state, "e", "tess")
+    state.duels.put("e", Private("e", each(tested([]), tested([one_invoice(1)]))))
+  })
+}
+
 test "a duel and its firm come and go together" {
   expect not is_allowed("tess", state => state.duels.remove("d"))
   expect not is_allowed("tess", state => state.firms.remove("d"))
