@@ -54,6 +54,16 @@ pub spec fn is_in(source: Source, file: Paperwork) -> Bool {
   }
 }
 
+// Whether an order's file has an entry or a paper of this date in this source.
+spec fn is_dated(source: Source, file: Paperwork, date: Date) -> Bool {
+  match source {
+    :ledger => any entry in file.entries { entry.date == date }
+    :orders => file.order.date == date
+    :delivery_notes => file.delivery_note?.date == date
+    :invoices => file.invoice?.date == date
+  }
+}
+
 // Whether some item of the source is filed under this order.
 pub spec fn Books.reaches(self, source: Source, order: Int) -> Bool {
   @sources.get(Int(source)) is some(items) and any item in items { item.order == order }
@@ -92,7 +102,13 @@ pub fn Books.new(firm: Firm) -> Books {
     == result.files.count(file => file.delivery_note is not none)
   claim result.items(:invoices).size == result.files.count(file => file.invoice is not none)
 
-  // Each source is in order of date.
+  // Each item has the date of its own paper, and each source is in order of those.
+  claim every source: Source {
+    every item in result.items(source) {
+      result.file(item.order) is some(file) and is_dated(source, file, item.date)
+    }
+  }
+
   claim every source: Source {
     every at in 1..result.items(source).size {
       result.items(source)[at - 1].date <= result.items(source)[at].date
@@ -102,7 +118,9 @@ pub fn Books.new(firm: Firm) -> Books {
   // The ledger's items are its entries, and each leads to the order that it was booked for.
   claim result.entries.size == result.items(:ledger).size
   claim every at, item in result.items(:ledger) {
-    result.file(item.order) is some(file) and file.entries.has(result.entries[at])
+    result.file(item.order) is some(file)
+      and file.entries.has(result.entries[at])
+      and item.date == result.entries[at].date
   }
 
   // So no entry is lost or repeated on its way there.
