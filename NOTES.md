@@ -3,11 +3,22 @@
 ## Open questions about the spec
 
 - **Who is a trainer?** The spec doesn't say. Any member may set up a duel between two others, and
-  is its trainer. The two aren't asked first.
+  is its trainer. The two aren't asked first, and can't remove it. Anyone may join, too, so a
+  stranger can fill the server's memory: an account's 500 duels take about 20 MB, and one address
+  may open 600 accounts an hour. Before the service is public, should an admin name the trainers?
 - **Who wins?** The spec names no winner, so the service doesn't. It reports the errors that were
   found and missed, and how far off the estimate was.
 - **Does the auditor have to spot a disagreement herself?** Here she doesn't. The papers arrive with
   their disagreements marked, so her skill is in what she samples and what she infers.
+- **How much should she learn for nothing?** Every firm has the same six products, prices and order
+  sizes, so after a few duels she can spot nearly any wrong price in the ledger alone. The invoices'
+  count less the delivery notes' is the number of fictitious deals. The alternative is prices that
+  vary from deal to deal, and counts that cost hours.
+- **May players begin before `starts_at`?** Here they may, and it all counts as day 1. So papers
+  that are requested three weeks early take three weeks and a day. The alternative is to refuse
+  moves until the start.
+- **May the books run past today?** A duel that's set up in January has papers from later that
+  month. The alternative is to audit the year before last until February.
 
 ## Rules that must always hold
 

@@ -103,8 +103,8 @@ and the JSON are only tested.
 - Every ledger entry has equal debits and credits, whatever was planted, and so has the trial
   balance. Each account's balance is the total of its postings in the year. Which accounts an entry
   posts to, and its tax, are only tested.
-- Every paper on file is in its source once, and each source is in order of date. The ledger's
-  entries come from the orders' files, and add up to the same profit.
+- Every paper on file is in its source once, and each source is in order of its papers' own dates.
+  The ledger's entries come from the orders' files, and add up to the same profit.
 
 **Tests and discoveries**
 - A test shows the papers that were paid for and no others, as they are on file, each under its
@@ -136,11 +136,14 @@ and the JSON are only tested.
   paid for and that have arrived, with their numbers. Before the handover they depend on nothing
   in it.
 - Until the duel is over, the planter's replies and refusals don't depend on the auditor's tests.
+- In both, "over" means saved as over, whatever the clock says. The stage that's shown is the saved
+  one too.
 - Those two cover each `GET` under `/duels/:id`, and the request for papers. `GET /duels` and the
   other writes are only tested, by comparing two servers that differ in the secret. Nothing checks
   how long a reply takes.
 
 **Every route and job** keeps these rules, which are also checked on each write:
+- A duel starts at planting, with no errors, tests or estimate.
 - Only the planter changes the books, and only before the handover, which is never undone.
 - Only the auditor adds a test or an estimate, and none is changed or taken back. The trainer can
   delete the whole duel.
@@ -148,5 +151,5 @@ and the JSON are only tested.
 The limit of 500 duels for a trainer is checked on each write, and isn't proved.
 
 These are only tested too: the invented firms, which errors may be planted where, that a valid move
-is accepted by its route, and that races, crashes and retries neither lose a test, charge for one
-twice, nor change books that the auditor has seen.
+is accepted by its route, that a deadline gets saved, and that races, crashes and retries neither
+lose a test, charge for one twice, nor change books that the auditor has seen.
