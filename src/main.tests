@@ -37,17 +37,16 @@ fn add_duel(trainer: TestClient, name: Str) -> Text {
   "/duels/{id}"
 }
 
-// The order number of a sale that was delivered in June, and what it's worth.
-fn june_order(duel: Table) -> (Int, Text) {
-  deals = duel.planter.get("{duel.path}/deals")
-  for at in 60..deals.int_at("deals.size") {
-    is_sale = deals.text_at("deals.{at}.ordered.side") == "sale"
-    if is_sale and deals.json_at("deals.{at}.delivered_on").contains("2026-06") {
-      return (at + 1, deals.json_at("deals.{at}.net"))
-    }
-  }
+// The order number of the last sale that was delivered before July, and what it's worth.
+fn midyear_sale(duel: Table) -> (Int, Text) {
+  body = duel.planter.get("{duel.path}/deals").body
+  seen = json.try_decode<DealsSeen>(body) else panic("the planter is shown the deals")
+  july = Date { year: 2026, month: 7, day: 1 }
+  sale = seen.deals.last_where(deal => {
+    deal.ordered.side is :sale and deal.delivered_on is some(date) and date < july
+  }) else panic("no sale was delivered in half a year")
 
-  panic("no sale was delivered in June")
+  (sale.order, sale.net.text())
 }
 
 const one_invoice = `{"source":"invoices","items":[1]}`
@@ -182,7 +181,7 @@ test "the planter can change her errors until she hands over" with scenarios {
   with_server(() => {
     duel = set_up_duel("a")
     Table { trainer, planter, auditor, path } = duel
-    (order, net) = june_order(duel)
+    (order, net) = midyear_sale(duel)
     error = "{path}/errors/{order}"
     for other in [trainer, auditor] { expect other.put(error, omitted).status() == 403 }
     expect planter.put("{path}/errors/241", omitted).status() == 404
@@ -207,7 +206,7 @@ test "an error that races the handover is either in the books or refused" with s
   with_server(() => {
     duel = set_up_duel("a")
     Table { planter, path, .. } = duel
-    order = june_order(duel).0
+    order = midyear_sale(duel).0
     statuses = simulate(only: [], () => tasks.map_index(2, i => {
       if i == 0 {
         return planter.put("{path}/errors/{order}", omitted).status()
@@ -226,7 +225,7 @@ test "an error that's still being saved at the deadline doesn't change books tha
   with_server(() => {
     duel = set_up_duel("a")
     Table { planter, auditor, path, .. } = duel
-    order = june_order(duel).0
+    order = midyear_sale(duel).0
     wait(2 * day - 2s)
     scenarios.set_disk_fault(:slow(5s))
     replies = tasks.map_index(2, i => {
@@ -276,7 +275,7 @@ test "the auditor gets the books at the handover, balanced and with the errors i
     duel = set_up_duel("a")
     Table { planter, auditor, path, .. } = duel
     honest = planter.get("{path}/books")
-    effect = cents(planter.put("{path}/errors/{june_order(duel).0}", duplicate), "misstatement")
+    effect = cents(planter.put("{path}/errors/{midyear_sale(duel).0}", duplicate), "misstatement")
     for part in ["books", "ledger"] { expect auditor.get("{path}/{part}").status() == 409 }
     _ = planter.post("{path}/handover", "")
 
@@ -362,7 +361,7 @@ test "papers arrive the next day, and an error that's found twice counts once" w
   with_server(() => {
     duel = set_up_duel("a")
     Table { trainer, planter, auditor, path } = duel
-    (order, tests) = (june_order(duel).0, "{path}/tests")
+    (order, tests) = (midyear_sale(duel).0, "{path}/tests")
     _ = planter.put("{path}/errors/{order}", duplicate)
     _ = planter.post("{path}/handover", "")
     expect not auditor.post(tests, tracing(order)).contains("examined")
@@ -384,7 +383,7 @@ test "papers arrive the next day, and an error that's found twice counts once" w
     wait(day)
     second = auditor.get(tests)
     expect second.json_at("tests.1.examined.0.disagreements") == `["booked_twice"]`
-    expect second.json_at("tests.1.examined.0.invoice.net") == june_order(duel).1
+    expect second.json_at("tests.1.examined.0.invoice.net") == midyear_sale(duel).1
     expect second.json_at("discoveries") == "[{order}]" and second.int_at("minutes_left") == 1755
     expect trainer.get(tests).body == second.body and planter.get(tests).status() == 403
   })
@@ -400,7 +399,7 @@ test "a test shows the papers that were paid for, each under its number in its o
   with_server(() => {
     duel = set_up_duel("a")
     Table { planter, auditor, path, .. } = duel
-    (order, tests) = (june_order(duel).0, "{path}/tests")
+    (order, tests) = (midyear_sale(duel).0, "{path}/tests")
     _ = planter.post("{path}/handover", "")
     _ = auditor.post(tests, sample_of("orders", order, ["delivery_note", "invoice"]))
     wait(day)
@@ -454,7 +453,7 @@ test "the estimate ends the duel, and opens the report to both players" with sce
   with_server(() => {
     duel = set_up_duel("a")
     Table { trainer, planter, auditor, path } = duel
-    (order, net) = june_order(duel)
+    (order, net) = midyear_sale(duel)
     (estimate, guess) = ("{path}/estimate", `{"misstatement":-N}`.replace("N", net))
     _ = planter.put("{path}/errors/{order}", omitted)
     expect auditor.post(estimate, guess).text_at("error") == "wrong_stage"
@@ -509,7 +508,7 @@ test "the auditor isn't shown the errors while a clock that's set back could sti
   with_server(() => {
     duel = set_up_duel("a")
     Table { planter, auditor, path, .. } = duel
-    _ = planter.put("{path}/errors/{june_order(duel).0}", duplicate)
+    _ = planter.put("{path}/errors/{midyear_sale(duel).0}", duplicate)
     wait(7 * day - 2s)
     scenarios.set_disk_fault(:slow(5s))
     wait(3s)
@@ -544,7 +543,7 @@ fn auditors_replies(duel: Table, order: Int) -> List<Text> {
 test "before the handover, the auditor can't tell that an error was planted" with scenarios {
   with_server(() => {
     duel = set_up_duel("a")
-    order = june_order(duel).0
+    order = midyear_sale(duel).0
     unplanted = auditors_replies(duel, order)
     expect duel.planter.put("{duel.path}/errors/{order}", duplicate).status() == 200
     expect auditors_replies(duel, order) == unplanted
@@ -634,7 +633,7 @@ test "the planter can't tell whether the auditor has made a test" with scenarios
   two_worlds.run(with_server, except: planting_writes, worlds => {
     duel = set_up_duel("a")
     Table { planter, auditor, path, .. } = duel
-    order = june_order(duel).0
+    order = midyear_sale(duel).0
     _ = planter.put("{path}/errors/{order}", duplicate)
     _ = planter.post("{path}/handover", "")
     _ = worlds.secretly(
@@ -672,7 +671,7 @@ test "a paper that doesn't exist arrives as null, which exposes only a deal that
 fn set_up_customer(name: Str) -> Customer {
   duel = set_up_duel(name)
   Table { trainer, planter, auditor, path } = duel
-  _ = planter.put("{path}/errors/{june_order(duel).0}", duplicate)
+  _ = planter.put("{path}/errors/{midyear_sale(duel).0}", duplicate)
 
   // Other duels are left at the later stages, so that every route has something to work on.
   over = add_duel(trainer, name)
