@@ -1,5 +1,6 @@
 import ./books { Books }
 import ./ledger { Money }
+import ./mistake { Counted, Mistake, Priced }
 
 test "a firm's deals are in order, on working days and inside its books" (seed: u64, year: Year) {
   deals = invent_firm(seed, year).deals
@@ -45,4 +46,71 @@ test "an honest ledger has many amounts that a returning auditor hasn't seen, an
 
   alike = entries.group_by(entry => (entry.party, entry.net)).values()
   expect alike.filter(group => group.size > 1).sum(group => group.size) >= 60
+}
+
+// The lowest and highest unit prices, as README.md gives them.
+table price_range(product: Str, side: Side) -> (Money, Money) {
+  "Paper cups, case"     | :sale     => (12.92, 15.78)
+  "Paper cups, case"     | :purchase => (10.08, 12.32)
+  "Breakfast tea, chest" | :sale     => (25.11, 30.69)
+  "Breakfast tea, chest" | :purchase => (19.31, 23.59)
+  "Cocoa, sack"          | :sale     => (34.79, 42.51)
+  "Cocoa, sack"          | :purchase => (27.09, 33.11)
+  "House coffee, sack"   | :sale     => (47.25, 57.73)
+  "House coffee, sack"   | :purchase => (36.68, 44.82)
+  "Green tea, chest"     | :sale     => (59.58, 72.82)
+  "Green tea, chest"     | :purchase => (46.80, 57.18)
+  "Estate coffee, sack"  | :sale     => (85.50, 104.48)
+  "Estate coffee, sack"  | :purchase => (65.97, 80.63)
+  _                      | _         => panic("there are six products")
+}
+
+// Whatever honest orders never have, an auditor can learn to look for in the ledger. The seeds are
+// fixed, so this can't fail by chance.
+test "honest orders have every price and quantity in the ranges, and no others" {
+  var prices = Map<(Text, Side), Set<Money>>(), quantities = Map<(Text, Side), Set<Int>>()
+  var mixes = Set<(Text, Text, Int, Int)>()
+  for seed in 0..4000 {
+    for order in orders_of(u64(seed)) {
+      Order { side, party, product, quantity, unit_price, .. } = order
+      prices.get_or_insert((product, side), Set()).add(unit_price)
+      quantities.get_or_insert((product, side), Set()).add(quantity)
+
+      (low, high) = price_range(product, side)
+      quarter = 4 * (unit_price - low).units / ((high - low).units + 1)
+      mixes.add((party, product, quarter, (quantity - 1) / 50))
+    }
+  }
+
+  expect prices.size == 12
+  for (product, side), seen in prices {
+    (low, high) = price_range(product, side)
+    expect seen.size == (high - low).units + 1 and seen.all(price => low <= price <= high)
+  }
+
+  for _, seen in quantities {
+    expect seen.size == 241 and seen.all(quantity => 10 <= quantity <= 250)
+  }
+
+  // Each party orders each product, in each quarter of its prices and each fifty of the quantities.
+  expect mixes.size == 15 * 6 * 4 * 5
+}
+
+test "a wrong price or quantity inside the ranges is booked at an amount that could be honest" (
+  seed: u64,
+) {
+  var firm = invent_firm(seed, 2026), rng = random.new(seed)
+  at = rng.below(firm.deals.size)
+  Order { side, product, .. } = firm.deals[at].order
+  (low, high) = price_range(product, side)
+  mistake: Mistake = each(
+    :wrong_price(Priced { unit_price: Money.units(rng.between(low.units, high.units)) }),
+    :wrong_quantity(Counted { quantity: rng.between(10, 250) }),
+  )
+
+  firm.plant(at + 1, mistake) catch :canceled | :no_effect { return }
+  net = firm.file(at + 1).entries[0].net
+  expect List.filled_by(241, step => 10 + step).any(quantity => {
+    net.units % quantity == 0 and low * quantity <= net <= high * quantity
+  })
 }
