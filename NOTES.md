@@ -10,10 +10,6 @@
   found and missed, and how far off the estimate was.
 - **Does the auditor have to spot a disagreement herself?** Here she doesn't. The papers arrive with
   their disagreements marked, so her skill is in what she samples and what she infers.
-- **How much should she learn for nothing?** Every firm has the same six products, prices and order
-  sizes, so after a few duels she can spot nearly any wrong price in the ledger alone. The invoices'
-  count less the delivery notes' is the number of fictitious deals. The alternative is prices that
-  vary from deal to deal, and counts that cost hours.
 - **May players begin before `starts_at`?** Here they may, and it all counts as day 1. So papers
   that are requested three weeks early take three weeks and a day. The alternative is to refuse
   moves until the start.
@@ -35,6 +31,8 @@
 9. A random sample is as likely to be any set of items as any other.
 10. The report's verdicts are true of each test, and its misstatement is the booked profit less the
     honest profit.
+11. In a new firm, a wrong price or quantity that's inside README.md's ranges leaves a ledger amount
+    that an honest order could have had.
 
 ## Other rules
 
@@ -47,7 +45,9 @@
 - The audited year is the one before the duel was set up. The books run on through the next January,
   and hold only trading on credit, with 20% tax: no cash and no stock. Profit is sales less
   purchases, and a deal belongs to the year of its delivery.
-- Each duel has a new firm with 240 orders, of which 16 were canceled.
+- Each duel has a new firm with 240 orders, of which 16 were canceled. A party's usual order is for
+  20 to 44, and about one in six of the other orders is for more than 60. A typical profit is about
+  142,000.
 - An order holds at most one error. An error has to change the audited year's profit, and be dated
   inside the books. The planter may plant none.
 - Entries and papers are numbered after the planting, so there are no gaps. But a sharp auditor can

@@ -62,6 +62,26 @@ overstated.
 The auditor gets the books and the ledger at the handover. Once the duel is over, all three can read
 everything.
 
+### Prices and quantities
+
+In a new firm, an order's quantity is any whole number from 10 to 250, and mostly 60 or fewer. Its
+unit price is any whole cent in its product's range, which is 10% either side of a list price.
+
+| Product | Sold at | Bought at |
+|-|-|-|
+| Paper cups, case | 12.92 to 15.78 | 10.08 to 12.32 |
+| Breakfast tea, chest | 25.11 to 30.69 | 19.31 to 23.59 |
+| Cocoa, sack | 34.79 to 42.51 | 27.09 to 33.11 |
+| House coffee, sack | 47.25 to 57.73 | 36.68 to 44.82 |
+| Green tea, chest | 59.58 to 72.82 | 46.80 to 57.18 |
+| Estate coffee, sack | 85.50 to 104.48 | 65.97 to 80.63 |
+
+About half of a party's orders repeat its usual one exactly, so a duplicate of one of those doesn't
+stand out. A duel keeps the firm that it was set up with.
+
+**Planters, take care: an error outside these ranges may show in the ledger,** which the auditor
+reads for free. So may a `wrong_amount` that isn't such a price times such a quantity.
+
 ### Errors
 
 | `kind` | With | What the clerk did | One paper that exposes it |
@@ -150,6 +170,7 @@ and the JSON are only tested.
 
 The limit of 500 duels for a trainer is checked on each write, and isn't proved.
 
-These are only tested too: the invented firms, which errors may be planted where, that a valid move
-is accepted by its route, that a deadline gets saved, and that races, crashes and retries neither
-lose a test, charge for one twice, nor change books that the auditor has seen.
+These are only tested too: the invented firms, that an error inside the ranges leaves an amount that
+an honest order could have had, which errors may be planted where, that a valid move is accepted by
+its route, that a deadline gets saved, and that races, crashes and retries neither lose a test,
+charge for one twice, nor change books that the auditor has seen.

@@ -35,3 +35,8 @@ test "the books balance after each error, and profit moves by the misstatement" 
 test "an invented firm makes a profit" {
   expect booked_profit(invent.invent_firm(u64(each(0..50)), 2026)) > 0
 }
+
+test "a typical firm's profit is within 5% of 142,000" {
+  profits = List.filled_by(1001, seed => booked_profit(invent.invent_firm(u64(seed), 2026)))
+  expect 134_900 <= profits.sorted()[500] <= 149_100
+}

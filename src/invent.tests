@@ -65,6 +65,30 @@ table price_range(product: Str, side: Side) -> (Money, Money) {
   _                      | _         => panic("there are six products")
 }
 
+test "one firm's prices and quantities vary, and most of its orders are small" (seed: u64) {
+  orders = orders_of(seed)
+  for order in orders {
+    (low, high) = price_range(order.product, order.side)
+    expect low <= order.unit_price <= high and 10 <= order.quantity <= 250
+  }
+
+  expect orders.count(order => order.quantity <= 60) >= 160
+  expect Set.of(orders.map(order => order.unit_price)).size >= 60
+  expect Set.of(orders.map(order => order.quantity)).size >= 30
+}
+
+test "about half of a party's orders repeat its usual one exactly" {
+  var repeats = 0
+  for seed in 0..100 {
+    for _, orders in orders_of(u64(seed)).group_by(order => order.party) {
+      alike = orders.group_by(order => (order.product, order.quantity, order.unit_price))
+      repeats += alike.map((_, group) => group.size).max() else panic("a group has an order")
+    }
+  }
+
+  expect 115 * 100 <= repeats <= 125 * 100
+}
+
 // Whatever honest orders never have, an auditor can learn to look for in the ledger. The seeds are
 // fixed, so this can't fail by chance.
 test "honest orders have every price and quantity in the ranges, and no others" {

@@ -389,6 +389,26 @@ test "papers arrive the next day, and an error that's found twice counts once" w
   })
 }
 
+test "with nothing planted, all the papers of every entry agree" with scenarios {
+  with_server(() => {
+    Table { trainer, planter, auditor, .. } = set_up_duel("a")
+    terms = `{"planter":"a_planter","auditor":"a_auditor","hours":168}`
+    path = "/duels/{trainer.post("/duels", terms).text_at("id")}"
+    _ = planter.post("{path}/handover", "")
+    papers: List<Text> = ["order", "delivery_note", "invoice"]
+    items = List.filled_by(224, at => at + 1)
+    sample = json.object().put("source", "ledger").put("items", items).put("papers", papers)
+    expect auditor.post("{path}/tests", sample.finish()).int_at("minutes") == 10_080
+    wait(day)
+
+    tests = auditor.get("{path}/tests")
+    examined = json.parse(tests.json_at("tests.0.examined"))
+    found = examined.root().items().map(item => item.at("disagreements").json())
+    expect found.size == 224 and found.all(disagreements => disagreements == "[]")
+    expect tests.json_at("discoveries") == "[]"
+  })
+}
+
 fn sample_of(source: Str, item: Int, papers: List<Text>) -> Text {
   items: List<Int> = [item]
   json.object().put("source", source).put("items", items).put("papers", papers).finish()
