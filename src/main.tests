@@ -177,6 +177,79 @@ test "a duel can be set up ahead of its week, but not after its first day" with 
   })
 }
 
+const first_order = `{"source":"orders","items":[1]}`
+const no_misstatement = `{"misstatement":0}`
+
+// Scenes begin on 1 March, so this is 21 days ahead.
+const late_start = "2027-03-22T09:00:00Z"
+
+fn set_up_early_duel() -> Table {
+  duel = set_up_duel("a")
+  Table { ..duel, path: "/duels/{duel.trainer.post("/duels", starting(late_start)).text_at("id")}" }
+}
+
+fn is_refused(reply: Reply, code: Str) -> Bool {
+  reply.status() == 409 and reply.text_at("error") == code
+}
+
+test "before the start, the auditor may read the books, but not request papers or estimate"
+    with scenarios {
+  with_server(() => {
+    duel = set_up_early_duel()
+    Table { planter, auditor, path, .. } = duel
+    (tests, estimate) = ("{path}/tests", "{path}/estimate")
+    expect is_refused(auditor.post(tests, first_order), "wrong_stage")
+    expect is_refused(auditor.post(estimate, no_misstatement), "wrong_stage")
+    expect planter.put("{path}/errors/{midyear_sale(duel).0}", omitted).status() == 200
+    expect planter.post("{path}/handover", "").status() == 204
+    for part in ["books", "ledger"] { expect auditor.get("{path}/{part}").status() == 200 }
+
+    expect is_refused(auditor.post(tests, first_order), "not_started")
+    expect is_refused(auditor.post(tests, `{"source":"orders","random":240}`), "not_started")
+    expect is_refused(auditor.post(estimate, no_misstatement), "not_started")
+
+    // The other refusals come first.
+    expect planter.post(tests, first_order).status() == 403
+    expect planter.post(estimate, no_misstatement).status() == 403
+    expect auditor.post(tests, sample_of("orders", 241, [])).text_at("error") == "no_such_item"
+    expect auditor.post(estimate, `{"misstatement":0.001}`).status() == 400
+
+    left = auditor.get(tests)
+    expect left.int_at("tests.size") == 0 and left.int_at("minutes_left") == 1800
+    expect auditor.get(path).text_at("stage") == "fieldwork"
+  })
+}
+
+fn set_clock(to: Moment) {
+  scenarios.move_clock(to - Moment.from_ms(scenarios.checkpoint().at))
+}
+
+test "fieldwork opens at the start exactly, even to a request that was refused before it"
+    with scenarios {
+  with_server(() => {
+    Table { planter, auditor, path, .. } = set_up_early_duel()
+    _ = planter.post("{path}/handover", "")
+    starts_at = time.parse(late_start) else panic("that's a time")
+    retrying = auditor.with_header("idempotency-key", "k")
+    set_clock(starts_at - 1ms)
+    expect is_refused(retrying.post("{path}/tests", first_order), "not_started")
+
+    set_clock(starts_at)
+    made = retrying.post("{path}/tests", first_order)
+    expect made.status() == 201 and made.int_at("minutes") == 15
+    expect time.parse(made.text_at("arrives_at")) == starts_at + 86_400s
+    expect is_refused(auditor.post("{path}/estimate", no_misstatement), "papers_on_their_way")
+  })
+}
+
+test "a duel with no starts_at is open for fieldwork at once" with scenarios {
+  with_server(() => {
+    Table { planter, auditor, path, .. } = set_up_duel("a")
+    _ = planter.post("{path}/handover", "")
+    expect auditor.post("{path}/tests", first_order).status() == 201
+  })
+}
+
 test "the planter can change her errors until she hands over" with scenarios {
   with_server(() => {
     duel = set_up_duel("a")
