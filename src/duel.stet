@@ -102,7 +102,7 @@ pub fn Duel.minutes_left(self) -> Int { @hours * 60 - @tests.sum(test => test.mi
 pub fn Duel.request(edit self, sample: Sample, now: Moment) {
   claim succeeds
     == ((old self).stage_at(now) is :fieldwork
-      and now < @week.end_of(week.days - 1)
+      and @week.starts_at <= now < @week.end_of(week.days - 1)
       and sample.minutes() <= (old self).minutes_left())
   claim if fails { identical(self, old self) }
   claim if succeeds {
@@ -113,6 +113,11 @@ pub fn Duel.request(edit self, sample: Sample, now: Moment) {
       and @week.day_at(now) == test.day
       and @arrival_of(test) == @week.end_of(test.day)
       and now < @arrival_of(test) < @week.end_of(week.days)
+  }
+
+  // She never waits more than one of the duel's days for what she has paid for.
+  claim if succeeds {
+    @tests.last() is some(test) and @arrival_of(test) - now <= @week.day_seconds * 1s
   }
 
   @must_be_in(:fieldwork, now)
@@ -133,10 +138,11 @@ pub fn Duel.has_arrived(self, test: Test, now: Moment) -> Bool {
 
 // Ends the duel. She has to wait for her papers, or they'd count as found without her seeing them.
 pub fn Duel.submit(edit self, estimate: Estimate, now: Moment) {
-  claim if succeeds {
-    every test in @tests { now >= @arrival_of(test) }
-  }
-
+  claim succeeds
+    == ((old self).stage_at(now) is :fieldwork
+      and now >= @week.starts_at
+      and every test in @tests { now >= @arrival_of(test) })
+  claim if fails { identical(self, old self) }
   claim if succeeds { @estimate == estimate and @saved_stage is :finished }
 
   @must_be_in(:fieldwork, now)

@@ -63,7 +63,7 @@ fn is_unplayed(duel: Duel) -> Bool {
 fn is_fair_move(was: Duel, duel: Duel, role: Role?, now: Moment) -> Bool {
   stage = was.stage_at(now)
   is_handover = role == :planter and stage is :planting and duel.saved_stage is :fieldwork
-  is_auditing = role == :auditor and stage is :fieldwork
+  is_auditing = role == :auditor and stage is :fieldwork and now >= was.week.starts_at
   is_estimate = is_auditing and duel.saved_stage is :finished and duel.estimate is not none
 
   same_terms = duel.seats == was.seats and duel.hours == was.hours and duel.week == was.week
@@ -83,6 +83,14 @@ pub proof fn fair_moves_take_nothing_back(was: Duel, duel: Duel, role: Role?, no
   claim was.tests.is_prefix_of(duel.tests)
   claim if was.saved_stage is :finished { duel.tests == was.tests }
   claim if was.estimate is not none { duel.estimate == was.estimate }
+}
+
+// Nor does a fair move spend any hours, or end the duel, before its week has begun.
+pub proof fn fair_moves_wait_for_the_start(was: Duel, duel: Duel, role: Role?, now: Moment) {
+  require is_fair_move(was, duel, role, now) and now < was.week.starts_at
+
+  claim duel.tests == was.tests and duel.estimate == was.estimate
+  claim (duel.saved_stage is :finished) == (was.saved_stage is :finished)
 }
 
 // Whether a change that added or removed either of a duel's rows left it with both, or neither.

@@ -56,6 +56,13 @@ test "only the auditor estimates, and only once" {
   expect not is_fair_move(first, second, :auditor, now)
 }
 
+test "the auditor can't add a test or an estimate before the start" {
+  var estimated = tested([])
+  estimated.submit(1, start)
+  (moved, now) = (each(tested([one_invoice(1)]), estimated), each(start - 1us, start))
+  expect is_fair_move(tested([]), moved, :auditor, now) == (now == start)
+}
+
 test "only the planter hands over, and nobody hurries the clock or changes the terms" {
   user = each("tess", "pia", "ada", "")
   expect may_move(user, duel => duel.hand_over(start)) == (user == "pia")
