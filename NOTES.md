@@ -10,9 +10,6 @@
   found and missed, and how far off the estimate was.
 - **Does the auditor have to spot a disagreement herself?** Here she doesn't. The papers arrive with
   their disagreements marked, so her skill is in what she samples and what she infers.
-- **May players begin before `starts_at`?** Here they may, and it all counts as day 1. So papers
-  that are requested three weeks early take three weeks and a day. The alternative is to refuse
-  moves until the start.
 - **May the books run past today?** A duel that's set up in January has papers from later that
   month. The alternative is to audit the year before last until February.
 
@@ -22,7 +19,8 @@
 2. A test exposes an error only if the papers it examined really disagree.
 3. Finding one error through two different documents counts as a single discovery.
 4. The auditor never spends more hours than she was given.
-5. Papers arrive the day after they're requested, and not before.
+5. Papers arrive the day after they're requested, and not before. Those of any newly accepted
+   request are due no more than one of the duel's days later.
 6. The auditor isn't shown what was planted until the duel is over, and outsiders see nothing.
    Until then she learns only the ledger, the sources' counts and numbering, and the papers that she
    paid for and that have arrived.
@@ -33,12 +31,16 @@
     honest profit.
 11. In a new firm, a wrong price or quantity that's inside README.md's ranges leaves a ledger amount
     that an honest order could have had.
+12. No test or estimate is added before `starts_at`.
 
 ## Other rules
 
 - A duel's days are counted from `starts_at`, and not by the calendar, so "the next day" is when
-  the next of those begins. Any time before the start is part of day 1. The start may be up to 366
-  days ahead.
+  the next of those begins. Before the start, the day is shown as 1, and the planter may plant and
+  hand over. The start may be up to 366 days ahead.
+- `not_started` comes before `out_of_hours` and `papers_on_their_way`, and after a move's other
+  refusals. A stored test that was requested before the start keeps its charge, and its papers
+  arrive as day 1 ends.
 - A stage that the clock has ended is saved as ended, so setting the clock back doesn't reopen it.
   Moves stop at the deadline itself. The next stage is shown, with the books or the secrets that it
   opens, once it's saved, a moment later.

@@ -54,13 +54,14 @@ overstated.
 | `POST /duels/:id/handover` | planter | Ends planting, as the end of day 2 does |
 | `GET /duels/:id/books` | all three | Profit, the trial balance, and how many items each source has |
 | `GET /duels/:id/ledger` | all three | The entries |
-| `POST /duels/:id/tests` | auditor | Requests papers for a sample, up to the end of day 6 |
+| `POST /duels/:id/tests` | auditor | Requests papers for a sample, from `starts_at` to the end of day 6 |
 | `GET /duels/:id/tests` | auditor, trainer | The papers that have arrived, where they disagree, and the discoveries |
 | `POST /duels/:id/estimate` | auditor | Gives the `misstatement` and ends the duel, as the end of day 7 does |
 | `GET /duels/:id/report` | trainer | The debrief so far |
 
-The auditor gets the books and the ledger at the handover. Once the duel is over, all three can read
-everything.
+The auditor gets the books and the ledger at the handover, even if that's before `starts_at`. But
+until `starts_at`, a request for papers or an estimate gets 409 `not_started`, and costs nothing.
+Once the duel is over, all three can read everything.
 
 ### Prices and quantities
 
@@ -137,9 +138,10 @@ and the JSON are only tested.
 - A sample costs the minutes given above, and a duel's tests never come to more than its hours.
 - A random sample has as many different items as were asked for. That every sample is equally
   likely is only tested.
-- A request for papers is dated the duel's current day, and they're due as that day ends. They're
-  withheld until then, unless the duel is over, and an estimate is refused until all are due. When
-  each day ends is only tested.
+- A request for papers is dated the duel's current day, and they're due as that day ends, which for
+  a new request is at most one of the duel's days later. They're withheld until then, unless the
+  duel is over, and an estimate is refused until all are due. Just when each day ends is only
+  tested, and so is which code a refusal has.
 
 **The report**
 - Every verdict is true. After `not_sampled`, the same test on some one item does expose the error.
@@ -165,8 +167,8 @@ and the JSON are only tested.
 **Every route and job** keeps these rules, which are also checked on each write:
 - A duel starts at planting, with no errors, tests or estimate.
 - Only the planter changes the books, and only before the handover, which is never undone.
-- Only the auditor adds a test or an estimate, and none is changed or taken back. The trainer can
-  delete the whole duel.
+- Only the auditor adds a test or an estimate, never before `starts_at`, and none is changed or
+  taken back. The trainer can delete the whole duel.
 
 The limit of 500 duels for a trainer is checked on each write, and isn't proved.
 

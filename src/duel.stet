@@ -82,6 +82,7 @@ pub fn Duel.catch_up(edit self, now: Moment) { @saved_stage = @stage_at(now) }
 
 pub type MoveRefusal =
   | wrong_stage(needed: Stage, actual: Stage)
+  | not_started
   | last_day
   | out_of_hours(needed: Int, left: Int)
   | papers_on_their_way
@@ -89,6 +90,12 @@ pub type MoveRefusal =
 pub fn Duel.must_be_in(self, needed: Stage, now: Moment) {
   actual = @stage_at(now)
   if actual != needed { fail MoveRefusal.wrong_stage(needed, actual) }
+}
+
+// The books may be handed over early, but the auditor's moves wait for the week to begin.
+fn Duel.must_be_open_for_fieldwork(self, now: Moment) {
+  @must_be_in(:fieldwork, now)
+  if now < @week.starts_at { fail MoveRefusal.not_started }
 }
 
 pub fn Duel.hand_over(edit self, now: Moment) {
@@ -120,7 +127,7 @@ pub fn Duel.request(edit self, sample: Sample, now: Moment) {
     @tests.last() is some(test) and @arrival_of(test) - now <= @week.day_seconds * 1s
   }
 
-  @must_be_in(:fieldwork, now)
+  @must_be_open_for_fieldwork(now)
   day = @week.day_at(now) else panic("fieldwork ends with the week")
   if day == week.days { fail MoveRefusal.last_day }
   (minutes, left) = (sample.minutes(), @minutes_left())
@@ -145,7 +152,7 @@ pub fn Duel.submit(edit self, estimate: Estimate, now: Moment) {
   claim if fails { identical(self, old self) }
   claim if succeeds { @estimate == estimate and @saved_stage is :finished }
 
-  @must_be_in(:fieldwork, now)
+  @must_be_open_for_fieldwork(now)
   if not @tests.all(test => @has_arrived(test, now)) { fail MoveRefusal.papers_on_their_way }
   @estimate = estimate
   @saved_stage = :finished

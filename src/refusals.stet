@@ -8,6 +8,7 @@ pub fn of_move(refusal: MoveRefusal) -> Error {
   match refusal {
     :wrong_stage(needed, actual) =>
       error.conflict("that's for {needed}, but the stage is {actual}", code: "wrong_stage")
+    :not_started => error.conflict("the duel's week hasn't started", code: "not_started")
     :papers_on_their_way => error.conflict("wait for your papers", code: "papers_on_their_way")
     :last_day => error.conflict("the papers would arrive after the week is over", code: "last_day")
     :out_of_hours(needed, left) =>
