@@ -1,5 +1,7 @@
 // These tests run the real server on a simulated network, disk and clock.
+import codec
 import json { Json }
+import sha256
 import tasks
 import time { Date }
 import server/access_test { Customer }
@@ -247,6 +249,36 @@ test "a duel with no starts_at is open for fieldwork at once" with scenarios {
     Table { planter, auditor, path, .. } = set_up_duel("a")
     _ = planter.post("{path}/handover", "")
     expect auditor.post("{path}/tests", first_order).status() == 201
+  })
+}
+
+// An earlier build saved this on 9 January 2027. It has a duel that starts on the 30th, whose firm
+// has the old fixed prices, and whose auditor has already requested one order. The tokens, hashes
+// and numbers below are from that build's replies, and the accounts exist only in these files.
+const old_data = embed "old_data/"
+
+fn hash_of(reply: Reply) -> Text { codec.hex(sha256.sha256(reply.body)) }
+
+test "a stored duel keeps its firm, and a test that was requested before the start" with scenarios {
+  scenarios.run(main, autostart: false, () => {
+    for (name, bytes) in old_data { scenarios.write_file("data/{name}", bytes) }
+    set_clock(time.parse("2027-01-09T02:00:00Z") else panic("that's a time"))
+    start([])
+    path = "/duels/066498becf7ee05e51f04fcb14d6c693"
+    planter =
+      as_user("pia").with_header("authorization", "Bearer [REDACTED]")
+    auditor =
+      as_user("ada").with_header("authorization", "Bearer [REDACTED]")
+    expect hash_of(planter.get("{path}/deals"))
+      == "ad2d8e669d6bb7c5000d798a53cbca09cf8b192877b32217be3a94e7de47e329"
+    expect hash_of(auditor.get("{path}/ledger"))
+      == "538a50fa88f57910dab48ae45d29bcd845d424b2425df2527936a721890f4770"
+
+    expect is_refused(auditor.post("{path}/tests", first_order), "not_started")
+    expect is_refused(auditor.post("{path}/estimate", no_misstatement), "not_started")
+    tests = auditor.get("{path}/tests")
+    expect tests.int_at("tests.size") == 1 and tests.int_at("minutes_left") == 1785
+    expect tests.text_at("tests.0.arrives_at") == "2027-01-31T02:00:00.000Z"
   })
 }
 

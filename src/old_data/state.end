@@ -1,0 +1,2 @@
+
+3946456732 36667 13 2 4289

@@ -1,0 +1,1 @@
+.IÌÔ>ŒG[h%cU›ÇèS¹„ªµvî•¿CÈVË(ÑV
