@@ -2,16 +2,9 @@
 
 ## Open questions about the spec
 
-- **Who is a trainer?** The spec doesn't say. Any member may set up a duel between two others, and
-  is its trainer. The two aren't asked first, and can't remove it. Anyone may join, too, so a
-  stranger can fill the server's memory: an account's 500 duels take about 20 MB, and one address
-  may open 600 accounts an hour. Before the service is public, should an admin name the trainers?
-- **Who wins?** The spec names no winner, so the service doesn't. It reports the errors that were
-  found and missed, and how far off the estimate was.
-- **Does the auditor have to spot a disagreement herself?** Here she doesn't. The papers arrive with
-  their disagreements marked, so her skill is in what she samples and what she infers.
-- **May the books run past today?** A duel that's set up in January has papers from later that
-  month. The alternative is to audit the year before last until February.
+- **Should an order that isn't a party's usual one sometimes recur too?** Two such orders almost
+  never come to the same amount, so a duplicate of one shows in the ledger as a pair. README.md
+  warns the planter. The alternative is for a party to repeat a few of its other orders once.
 
 ## Rules that must always hold
 
@@ -46,18 +39,22 @@
   opens, once it's saved, a moment later.
 - The audited year is the one before the duel was set up. The books run on through the next January,
   and hold only trading on credit, with 20% tax: no cash and no stock. Profit is sales less
-  purchases, and a deal belongs to the year of its delivery.
+  purchases, and a deal belongs to the year of its delivery. In a duel that's set up in January, the
+  books may run past today.
 - Each duel has a new firm with 240 orders, of which 16 were canceled. A party's usual order is for
   20 to 44, and about one in six of the other orders is for more than 60. A typical profit is about
   142,000.
 - An order holds at most one error. An error has to change the audited year's profit, and be dated
   inside the books. The planter may plant none.
 - Entries and papers are numbered after the planting, so there are no gaps. But a sharp auditor can
-  compare the sources' counts and numbers to narrow down a missing or extra entry. That's fair play,
-  and isn't a discovery until she has examined the papers.
+  compare the sources' counts, which are free, and their numbers to narrow down a missing or extra
+  entry. That's part of the job, and isn't a discovery until she has examined the papers.
+- Papers arrive with their disagreements marked, so she doesn't have to spot them herself.
 - A paper that doesn't exist costs as much as one that does. An item that's named twice in one test
   is charged once, and in two tests twice.
 - The estimate is refused while papers are on their way. If the week ends without one, the report
   has none.
+- Players can't decline or remove a duel.
 - A trainer has at most 500 duels, which are deleted with their account. If a player leaves, the
   duel runs on by the clock, and their name is null.
+- The report names no winner.

@@ -12,6 +12,10 @@ caught.
     tmp/main
 
 It listens on 127.0.0.1:8080 and keeps its data in data/. `HOST`, `PORT` and `DATA` change those.
+
+**The service is for a training team's own network.** Anyone who can reach it can join, and fill its
+memory with duels. Any member may be a trainer, and names the players without asking them.
+
 This plays a duel whose days last five seconds:
 
 ```sh
