@@ -85,7 +85,8 @@ About half of a party's orders repeat its usual one exactly, so a duplicate of o
 stand out. A duel keeps the firm that it was set up with.
 
 **Planters, take care: an error outside these ranges may show in the ledger,** which the auditor
-reads for free. So may a `wrong_amount` that isn't such a price times such a quantity.
+reads for free. So may a `wrong_amount` that isn't such a price times such a quantity, and a
+duplicate of an order that isn't its party's usual one.
 
 ### Errors
 
