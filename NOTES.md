@@ -2,9 +2,7 @@
 
 ## Open questions about the spec
 
-- **Should an order that isn't a party's usual one sometimes recur too?** Two such orders almost
-  never come to the same amount, so a duplicate of one shows in the ledger as a pair. README.md
-  warns the planter. The alternative is for a party to repeat a few of its other orders once.
+None.
 
 ## Rules that must always hold
 
@@ -16,15 +14,20 @@
    request are due no more than one of the duel's days later.
 6. The auditor isn't shown what was planted until the duel is over, and outsiders see nothing.
    Until then she learns only the ledger, the sources' counts and numbering, and the papers that she
-   paid for and that have arrived.
+   paid for and that have arrived. Her schedule of differences tells her no more than those do.
 7. The books don't change once they're handed over, and no test or estimate is taken back.
-8. The planter can't watch the auditor's tests until the duel is over.
+8. The planter learns nothing of the auditor's tests until the duel is over.
 9. A random sample is as likely to be any set of items as any other.
 10. The report's verdicts are true of each test, and its misstatement is the booked profit less the
     honest profit.
 11. In a new firm, a wrong price or quantity that's inside README.md's ranges leaves a ledger amount
     that an honest order could have had.
 12. No test or estimate is added before `starts_at`.
+13. Each effect in the schedule is that error's effect in the report, to the cent, and no error is
+    counted twice.
+14. The sizes of the planted effects never total more than three times the duel's materiality, if it
+    has one. Materiality never changes.
+15. Nobody wins until the duel is over, or in a duel without materiality.
 
 ## Other rules
 
@@ -43,7 +46,8 @@
   books may run past today.
 - Each duel has a new firm with 240 orders, of which 16 were canceled. A party's usual order is for
   20 to 44, and about one in six of the other orders is for more than 60. A typical profit is about
-  142,000.
+  142,000. Only a party's usual order recurs, so that looking for matching entries is a test that
+  works.
 - An order holds at most one error. An error has to change the audited year's profit, and be dated
   inside the books. The planter may plant none.
 - Entries and papers are numbered after the planting, so there are no gaps. But a sharp auditor can
@@ -57,4 +61,5 @@
 - Players can't decline or remove a duel.
 - A trainer has at most 500 duels, which are deleted with their account. If a player leaves, the
   duel runs on by the clock, and their name is null.
-- The report names no winner.
+- A discovery whose effect is still null is a discovery all the same, so it saves the auditor from
+  `no_evidence`.
