@@ -24,7 +24,8 @@ field() { sed "s/.*\"$1\":\"\([^\"]*\)\".*/\1/"; }
 join() { curl -s 127.0.0.1:8080/join -d "name=$1&password=a+long+password" | field token; }
 tess=$(join tess) pia=$(join pia) ada=$(join ada)
 
-duel=/duels/$(call $tess POST /duels '{"planter":"pia","auditor":"ada","day_seconds":5}' | field id)
+terms='{"planter":"pia","auditor":"ada","materiality":5000,"day_seconds":5}'
+duel=/duels/$(call $tess POST /duels $terms | field id)
 
 # If order 7 happens to have been canceled, this is refused. GET $duel/deals shows them all.
 call $pia PUT $duel/errors/7 '{"kind":"duplicate","date":"'$(($(date +%Y) - 1))'-09-15"}'
@@ -48,7 +49,7 @@ overstated.
 
 | Route | Who | What |
 |-|-|-|
-| `POST /duels` | any member, as trainer | Names the `planter` and `auditor`. May set `hours` (30, up to 168), `starts_at` (now) and `day_seconds` (86400, or fewer) |
+| `POST /duels` | any member, as trainer | Names the `planter` and `auditor`. May set `hours` (30, up to 168), `materiality` (none, or 100.00 to 1,000,000.00), `starts_at` (now) and `day_seconds` (86400, or fewer) |
 | `GET /duels` | any member | Their duels, newest first. Pass a page's `next` as `?from=` |
 | `GET /duels/:id` | all three | The day, and the stage: `planting`, `fieldwork` or `finished` |
 | `DELETE /duels/:id` | trainer | Deletes the duel |

@@ -2,6 +2,7 @@
 
 import server/store
 import ./ledger { Money }
+import ./materiality { Materiality }
 import ./sampling { Sample, Test }
 import ./week { Week }
 
@@ -45,6 +46,7 @@ pub type Duel {
   pub readonly seats: Seats,
   pub readonly hours: Hours,
   pub readonly week: Week,
+  pub readonly materiality: Materiality? = none,  // Without it, there's no limit and no winner.
 
   // Reads go by this. A deadline may have passed since it was saved, so a move asks `stage_at`.
   pub readonly saved_stage: Stage = :planting,
@@ -56,7 +58,22 @@ pub type Duel {
 
 pub Duel is store.Row
 
-pub fn Duel.new(take seats: Seats, hours: Hours, week: Week) -> Duel { Duel { seats, hours, week } }
+pub fn Duel.new(
+  take seats: Seats,
+  hours: Hours,
+  week: Week,
+  materiality: Materiality? = none,
+) -> Duel {
+  Duel { seats, hours, week, materiality }
+}
+
+// Whether two duels are alike in all that the trainer set, none of which ever changes.
+pub fn Duel.has_terms_of(self, other: Duel) -> Bool {
+  @seats == other.seats
+    and @hours == other.hours
+    and @week == other.week
+    and @materiality == other.materiality
+}
 
 pub fn Duel.stage_at(self, now: Moment) -> Stage {
   claim Int(result) >= Int(@saved_stage)

@@ -11,6 +11,7 @@ import ./access { Viewer }
 import ./duel { Duel, Hours, Role, Seats, Stage }
 import ./firm { Year }
 import ./invent
+import ./materiality { Materiality }
 import ./state { database, State }
 import ./week { DaySeconds, Week }
 
@@ -32,6 +33,7 @@ pub data DuelView {
   planter: Text?,
   auditor: Text?,
   hours: Int,
+  materiality: Materiality?,
   starts_at: Moment,
   day_seconds: Int,
   day: Int?,
@@ -52,6 +54,7 @@ fn view(viewer: Viewer, people: Members) -> DuelView {
     planter: people.get(duel.seats.planter)?.name,
     auditor: people.get(duel.seats.auditor)?.name,
     hours: duel.hours,
+    materiality: duel.materiality,
     starts_at: duel.week.starts_at,
     day_seconds: duel.week.day_seconds,
     day: if stage is :finished { none } else { duel.week.day_at(viewer.now) },
@@ -66,6 +69,7 @@ data NewDuel is Json {
   planter: Text,
   auditor: Text,
   hours: Hours = 30,
+  materiality: Materiality?,
   starts_at: Moment?,
   day_seconds: DaySeconds = 86_400,
 }
@@ -85,7 +89,7 @@ fn create(caller: SignedIn<Text>, request: Request, new: NewDuel) -> Response {
 
     last_year = Year.of(time.date(tx.now).year - 1) else panic("the clock is set")
     state.firms.insert(id, Private(id, invent.invent_firm(Random.bytes(8).load_le64(0), last_year)))
-    state.duels.insert(id, Private(id, Duel(seats, new.hours, week)))
+    state.duels.insert(id, Private(id, Duel(seats, new.hours, week, new.materiality)))
     Created(view(access.viewer_for(state, tx.user_id, id, tx.now), tx.members)).respond()
   })
 }

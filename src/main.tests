@@ -279,6 +279,11 @@ test "a stored duel keeps its firm, and a test that was requested before the sta
     tests = auditor.get("{path}/tests")
     expect tests.int_at("tests.size") == 1 and tests.int_at("minutes_left") == 1785
     expect tests.text_at("tests.0.arrives_at") == "2027-01-31T02:00:00.000Z"
+
+    // It was saved before there was any materiality.
+    expect auditor.get(path).json_at("materiality") == "null"
+    errors = planter.get("{path}/errors")
+    expect errors.json_at("errors") == `[{"order":1,"mistake":{"kind":"omitted"},"effect":280.00}]`
   })
 }
 
@@ -834,5 +839,33 @@ test "an old session needs the password to delete the account" with scenarios {
     wait(day)
     expect ann.delete("/me").status() == 403
     expect ann.call("DELETE", "/me", `{"password":"ann password"}`).status() == 204
+  })
+}
+
+// The terms of a duel for the people of `set_up_duel("a")`.
+fn with_materiality(amount: Str) -> Text {
+  `{"planter":"a_planter","auditor":"a_auditor","materiality":N}`.replace("N", amount)
+}
+
+fn Table.people(self) -> List<TestClient> { [@trainer, @planter, @auditor] }
+
+test "a duel may have a materiality, which all three people see" with scenarios {
+  with_server(() => {
+    duel = set_up_duel("a")
+    Table { trainer, path, .. } = duel
+    expect trainer.get(path).json_at("materiality") == "null"
+    for (amount, shown) in [("100", "100.00"), ("1000000", "1000000.00"), ("5000", "5000.00")] {
+      made = trainer.post("/duels", with_materiality(amount))
+      expect made.status() == 201 and made.json_at("materiality") == shown
+      for client in duel.people() {
+        expect client.get("/duels/{made.text_at("id")}").json_at("materiality") == shown
+        expect client.get("/duels").json_at("duels.0.materiality") == shown
+      }
+    }
+
+    for amount in ["99.99", "1000000.01", "5000.005", "0", "-5000"] {
+      refused = trainer.post("/duels", with_materiality(amount))
+      expect refused.status() == 400 and refused.text_at("error") == "bad_request"
+    }
   })
 }

@@ -73,9 +73,8 @@ pub fn planter_cannot_watch(
   claim result
 
   Question { member_id, id, route, .. } = question
-  has_same_terms = one.seats == other.seats and one.hours == other.hours and one.week == other.week
   is_same_stage = one.saved_stage == other.saved_stage and one.saved_stage is not :finished
-  if member_id != one.seats.planter or not has_same_terms or not is_same_stage {
+  if member_id != one.seats.planter or not one.has_terms_of(other) or not is_same_stage {
     return proof_only(true)
   }
 

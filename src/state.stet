@@ -66,12 +66,11 @@ fn is_fair_move(was: Duel, duel: Duel, role: Role?, now: Moment) -> Bool {
   is_auditing = role == :auditor and stage is :fieldwork and now >= was.week.starts_at
   is_estimate = is_auditing and duel.saved_stage is :finished and duel.estimate is not none
 
-  same_terms = duel.seats == was.seats and duel.hours == was.hours and duel.week == was.week
   fair_stage = duel.saved_stage == stage or is_handover or is_estimate
   fair_tests = duel.tests.first_items(was.tests.size) == was.tests
     and (duel.tests.size == was.tests.size or is_auditing)
   fair_estimate = duel.estimate == was.estimate or is_estimate
-  same_terms and fair_stage and fair_tests and fair_estimate
+  duel.has_terms_of(was) and fair_stage and fair_tests and fair_estimate
 }
 
 // Whoever makes a fair move, and whatever the clock says, it undoes nothing. So the books stay

@@ -68,6 +68,7 @@ test "only the planter hands over, and nobody hurries the clock or changes the t
   expect may_move(user, duel => duel.hand_over(start)) == (user == "pia")
   expect not may_move(user, duel => duel.catch_up(start + 168h))
   expect not may_move(user, duel => duel = Duel(duel.seats, 31, duel.week))
+  expect not may_move(user, duel => duel = Duel(duel.seats, duel.hours, duel.week, 200))
 }
 
 test "only its trainer sets up or deletes a duel" {
