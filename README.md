@@ -55,7 +55,7 @@ overstated.
 | `DELETE /duels/:id` | trainer | Deletes the duel |
 | `GET /duels/:id/deals` | planter, trainer | What really happened, by order number |
 | `PUT`, `DELETE /duels/:id/errors/:order` | planter | Plants, replaces or withdraws that order's error |
-| `GET /duels/:id/errors` | planter, trainer | The errors, and their effect on profit |
+| `GET /duels/:id/errors` | planter, trainer | The errors, their effect on profit, and `limit_left` |
 | `POST /duels/:id/handover` | planter | Ends planting, as the end of day 2 does |
 | `GET /duels/:id/books` | all three | Profit, the trial balance, and how many items each source has |
 | `GET /duels/:id/ledger` | all three | The entries |
@@ -102,6 +102,12 @@ duplicate of an order that isn't its party's usual one.
 | `fictitious` | `date` | Invoiced and booked a canceled order | the missing delivery note |
 
 An entry that's dated before its order is also exposed by that order.
+
+An amount's *size* ignores its sign. **The sizes of the errors' effects may total at most three times
+the duel's `materiality`,** so errors that cancel out still use up the limit. One that would go over
+gets 409 `over_limit`, unless it's refused for another reason, and changes nothing. An error that's
+being replaced doesn't count. Each reply from `/errors` has `limit_left`, which is null in a duel
+without materiality, where there's no limit.
 
 ### Tests
 

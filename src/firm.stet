@@ -33,10 +33,18 @@ pub fn Firm.new(name: Str, year: Year, take deals: List<Deal>) -> Firm {
   Firm { name, year, deals }
 }
 
-pub type PlantRefusal = no_such_order | too_many | outside_books | delivered | canceled | no_effect
+pub type PlantRefusal =
+  | no_such_order
+  | too_many
+  | outside_books
+  | delivered
+  | canceled
+  | no_effect
+  | over_limit
 
-// Plants an error in an order, in place of any that it had.
-pub fn Firm.plant(edit self, order: Int, mistake: Mistake) {
+// Plants an error in an order, in place of any that it had. `limit` is the most that the gross
+// misstatement may come to.
+pub fn Firm.plant(edit self, order: Int, mistake: Mistake, limit: Money? = none) {
   claim if fails { identical(self, old self) }
   claim if succeeds {
     @errors.get(order) == mistake and mistake.effect(@deals[order - 1], @year) != 0
@@ -56,7 +64,11 @@ pub fn Firm.plant(edit self, order: Int, mistake: Mistake) {
   }
 
   if mistake.effect(deal, @year) == 0 { fail PlantRefusal.no_effect }
-  @errors[order] = mistake
+
+  var replanted = copy self
+  replanted.errors[order] = mistake
+  if not replanted.is_within(limit) { fail PlantRefusal.over_limit }
+  self = replanted
 }
 
 // Returns false if the order has no error.
@@ -120,4 +132,11 @@ pub fn Firm.misstatement(self) -> Money {
   planted = @planted()
   proof effects_add_up(self, planted, @deals.size)
   planted.sum(error => error.effect)
+}
+
+// The total of the effects' sizes, in which an overstatement and an understatement don't cancel.
+pub fn Firm.gross_misstatement(self) -> Money { @planted().sum(error => error.effect.abs()) }
+
+pub fn Firm.is_within(self, limit: Money?) -> Bool {
+  @gross_misstatement() <= (limit else return true)
 }

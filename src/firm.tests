@@ -47,3 +47,18 @@ test "there are at most five errors, and each can be replaced or withdrawn" {
   expect firm.planted().map(error => error.order) == [1, 2, 3, 5, 6]
   expect firm.misstatement() == 150.3
 }
+
+test "the limit is the last refusal, and an error that's being replaced doesn't count" {
+  var firm = small_firm()
+  for order in [1, 2, 4, 5] { firm.plant(order, :omitted, limit: 200.4) }
+  full = copy firm
+  expect firm.plant(3, :fictitious(on("2026-07-01")), limit: 200.4) fails :over_limit
+  expect firm.plant(1, :wrong_amount(Booked { net: 100.21 }), limit: 200.4) fails :over_limit
+  expect firm.plant(6, :omitted, limit: 0) fails :no_effect
+  expect firm.errors == full.errors
+
+  firm.plant(1, :wrong_amount(Booked { net: 100.2 }), limit: 200.4)
+  firm.plant(3, :fictitious(on("2026-07-01")), limit: 250.5)
+  expect firm.gross_misstatement() == 250.5 and firm.misstatement() == 50.1
+  expect firm.plant(6, :wrong_year(on("2026-12-30")), limit: 250.5) fails :too_many
+}

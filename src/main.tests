@@ -284,6 +284,7 @@ test "a stored duel keeps its firm, and a test that was requested before the sta
     expect auditor.get(path).json_at("materiality") == "null"
     errors = planter.get("{path}/errors")
     expect errors.json_at("errors") == `[{"order":1,"mistake":{"kind":"omitted"},"effect":280.00}]`
+    expect errors.json_at("limit_left") == "null"
   })
 }
 
@@ -867,5 +868,71 @@ test "a duel may have a materiality, which all three people see" with scenarios 
       refused = trainer.post("/duels", with_materiality(amount))
       expect refused.status() == 400 and refused.text_at("error") == "bad_request"
     }
+  })
+}
+
+// Another duel for the same people, with a materiality of 5,000.
+fn Table.scored(self) -> Table {
+  Table { ..self, path: "/duels/{@trainer.post("/duels", with_materiality("5000")).text_at("id")}" }
+}
+
+fn Table.deals(self) -> List<DealSeen> {
+  json.decode<DealsSeen>(@planter.get("{@path}/deals").body).deals
+}
+
+// Two sales and a purchase, all delivered in the audited year.
+fn Table.sales_and_purchase(self) -> (DealSeen, DealSeen, DealSeen) {
+  deals = @deals().filter(deal => deal.delivered_on?.year == 2026)
+  sales = deals.filter(deal => deal.ordered.side is :sale)
+  (sales[0], sales[1], deals.filter(deal => deal.ordered.side is :purchase)[0])
+}
+
+fn Table.book_too_high(self, deal: DealSeen, excess: Money) -> Reply {
+  mistake: Mistake = :wrong_amount(Booked { net: deal.net + excess })
+  @planter.put("{@path}/errors/{deal.order}", json.encode(mistake))
+}
+
+test "the sizes of the errors may total three times materiality, and no more" with scenarios {
+  with_server(() => {
+    duel = set_up_duel("a").scored()
+    Table { trainer, planter, path, .. } = duel
+    (a, b, p) = duel.sales_and_purchase()
+    errors = "{path}/errors"
+    expect planter.get(errors).json_at("limit_left") == "15000.00"
+    expect duel.book_too_high(a, 9000).json_at("limit_left") == "6000.00"
+    full = duel.book_too_high(p, 6000)
+    expect full.json_at("misstatement") == "3000.00" and full.json_at("limit_left") == "0.00"
+
+    expect is_refused(duel.book_too_high(b, 0.01), "over_limit")
+    expect is_refused(duel.book_too_high(a, 9000.01), "over_limit")
+    canceled = duel.book_too_high(duel.deals().filter(it => it.delivered_on is none)[0], 1)
+    expect canceled.status() == 400 and canceled.text_at("error") == "canceled"
+    expect trainer.get(errors).body == full.body
+    expect full.json_at("errors.{if a.order < p.order { 0 } else { 1 }}.effect") == "9000.00"
+
+    expect duel.book_too_high(a, 8000).json_at("limit_left") == "1000.00"
+    expect planter.delete("{errors}/{p.order}").json_at("limit_left") == "7000.00"
+    expect not trainer.get("{path}/report").contains("limit_left")
+  })
+}
+
+test "without materiality, the planter has no limit" with scenarios {
+  with_server(() => {
+    duel = set_up_duel("a")
+    largest = plant(duel, midyear_sale(duel).0, :wrong_amount(Booked { net: 100_000_000 }))
+    expect largest.json_at("limit_left") == "null"
+  })
+}
+
+test "errors that race for the last of the limit can't all have it" with scenarios {
+  with_server(() => {
+    duel = set_up_duel("a").scored()
+    (a, b, p) = duel.sales_and_purchase()
+    statuses = simulate(only: [], () => {
+      tasks.map([a, b, p], deal => duel.book_too_high(deal, 7500).status())
+    })
+
+    expect statuses.sorted() == [200, 200, 409]
+    expect duel.planter.get("{duel.path}/errors").json_at("limit_left") == "0.00"
   })
 }

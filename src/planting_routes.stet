@@ -5,9 +5,10 @@ import time { Date }
 import server/http { Request, Response, SignedIn }
 import server/private_rows { Private }
 import server/verbs { Verbs }
-import ./access
+import ./access { Viewer }
 import ./firm { Firm, Planted }
 import ./ledger { Money }
+import ./materiality { planting_limit }
 import ./mistake { Mistake }
 import ./paperwork { Order }
 import ./refusals
@@ -46,10 +47,16 @@ pub fn deals_reply(state: State, member_id: Str, id: Str, now: Moment) -> DealsV
   DealsView { firm: firm.name, year: firm.year, deals }
 }
 
-pub data ErrorsView is Json { errors: List<Planted>, misstatement: Money }
+pub data ErrorsView { errors: List<Planted>, misstatement: Money, limit_left: Money? }
+pub ErrorsView is Json { writes_null = true }
 
-fn errors_view(firm: Firm) -> ErrorsView {
-  ErrorsView { errors: firm.planted(), misstatement: firm.misstatement() }
+fn errors_view(viewer: Viewer, firm: Firm) -> ErrorsView {
+  limit = planting_limit(viewer.duel.materiality)
+  ErrorsView {
+    errors: firm.planted(),
+    misstatement: firm.misstatement(),
+    limit_left: limit.map(most => most - firm.gross_misstatement()),
+  }
 }
 
 fn list_errors(caller: SignedIn<Text>, id: Str) -> ErrorsView {
@@ -57,11 +64,12 @@ fn list_errors(caller: SignedIn<Text>, id: Str) -> ErrorsView {
 }
 
 pub fn errors_reply(state: State, member_id: Str, id: Str, now: Moment) -> ErrorsView {
-  errors_view(access.truth(state, access.viewer_for(state, member_id, id, now)))
+  viewer = access.viewer_for(state, member_id, id, now)
+  errors_view(viewer, access.truth(state, viewer))
 }
 
-fn save(edit state: State, id: Str, take firm: Firm) -> Response {
-  response = http.json_of(200, errors_view(firm))
+fn save(edit state: State, viewer: Viewer, take firm: Firm) -> Response {
+  (id, response) = (viewer.duel_id(), http.json_of(200, errors_view(viewer, firm)))
   state.firms.put(id, Private(id, firm))
   response
 }
@@ -74,17 +82,20 @@ fn plant(
   mistake: Mistake,
 ) -> Response {
   database.write(request, caller, (state, tx) => {
-    var firm = access.firm_to_plant_in(state, access.viewer_for(state, tx.user_id, id, tx.now))
-    firm.plant(order, mistake) catch refusal { fail refusals.of_planting(refusal) }
-    save(edit state, id, firm)
+    viewer = access.viewer_for(state, tx.user_id, id, tx.now)
+    var firm = access.firm_to_plant_in(state, viewer)
+    limit = planting_limit(viewer.duel.materiality)
+    firm.plant(order, mistake, limit) catch refusal { fail refusals.of_planting(refusal) }
+    save(edit state, viewer, firm)
   })
 }
 
 fn withdraw(caller: SignedIn<Text>, request: Request, id: Str, order: Int) -> Response {
   database.write(request, caller, (state, tx) => {
-    var firm = access.firm_to_plant_in(state, access.viewer_for(state, tx.user_id, id, tx.now))
+    viewer = access.viewer_for(state, tx.user_id, id, tx.now)
+    var firm = access.firm_to_plant_in(state, viewer)
     if not firm.withdraw(order) { fail error.not_found("that order has no error") }
-    save(edit state, id, firm)
+    save(edit state, viewer, firm)
   })
 }
 

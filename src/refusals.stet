@@ -20,6 +20,8 @@ pub fn of_planting(refusal: PlantRefusal) -> Error {
   reason: error.Sentence = match refusal {
     :no_such_order => return error.not_found("there's no such order")
     :too_many => return error.conflict("{firm.max_errors} errors are the most", code: "too_many")
+    :over_limit =>
+      return error.conflict("the errors may total three times materiality", code: "over_limit")
     :outside_books => "the books run from January to the end of the next January"
     :delivered => "only a canceled order can be made into a fictitious deal"
     :canceled => "that order was canceled, so it has no invoice or entry to get wrong"

@@ -4,6 +4,7 @@ import server/saved_state { Tx }
 import server/store
 import ./duel { Duel, Role, Seats }
 import ./firm { Firm }
+import ./materiality { planting_limit }
 
 pub const max_duels_per_trainer = 500
 
@@ -147,6 +148,21 @@ pub State is saved_state.Stored {
       only_planted,
     )
     proved require kept_books
+
+    // A firm starts with no errors, and its duel's materiality never changes, by the rules above.
+    within_limit = firms.all_changes(before.firms, (id, old_row, new_row) => {
+      reader = private_rows.read_as(id)
+      match (before.duels.get(id)?.read(reader), old_row?.read(reader), new_row?.read(reader)) {
+        (some(duel), some(was), some(firm)) => {
+          limit = planting_limit(duel.materiality)
+          firm.is_within(limit) or not was.is_within(limit)
+        }
+        _ => true
+      }
+    })
+
+    kept_limit = tx.keeps_rule("the errors never go over the planter's limit", within_limit)
+    proved require kept_limit
 
     tx.guard_rule(
       "a trainer has at most 500 duels",

@@ -3,6 +3,7 @@
 import error
 import system { FakeDisk }
 import server/rules
+import ./mistake { Booked }
 import ./sampling { Sample }
 import ./samples { small_firm, start, tested }
 import ./week { Week }
@@ -20,7 +21,8 @@ fn is_allowed(user_id: Str, now: Moment = start, make_edit: fn(edit State)) -> B
 
 fn add_duel(edit state: State, id: Str, trainer: Str) {
   seats = Seats { trainer, planter: "pia", auditor: "ada" }
-  state.duels.put(id, Private(id, Duel(seats, 30, Week { starts_at: start, day_seconds: 86_400 })))
+  week = Week { starts_at: start, day_seconds: 86_400 }
+  state.duels.put(id, Private(id, Duel(seats, 30, week, materiality: 100)))
   state.firms.put(id, Private(id, small_firm()))
 }
 
@@ -67,8 +69,9 @@ test "only the planter hands over, and nobody hurries the clock or changes the t
   user = each("tess", "pia", "ada", "")
   expect may_move(user, duel => duel.hand_over(start)) == (user == "pia")
   expect not may_move(user, duel => duel.catch_up(start + 168h))
-  expect not may_move(user, duel => duel = Duel(duel.seats, 31, duel.week))
+  expect not may_move(user, duel => duel = Duel(duel.seats, 31, duel.week, duel.materiality))
   expect not may_move(user, duel => duel = Duel(duel.seats, duel.hours, duel.week, 200))
+  expect not may_move(user, duel => duel = Duel(duel.seats, duel.hours, duel.week, none))
 }
 
 test "only its trainer sets up or deletes a duel" {
@@ -104,6 +107,14 @@ test "only the planter changes the books, and only before the handover" {
   expect is_allowed(user, now, state => state.firms.put("d", Private("d", firm)))
     == (user == "pia" and now < start + 48h)
   expect not is_allowed(user, state => state.firms.put("d", Private("d", Firm("Small", 2026, []))))
+}
+
+test "the errors can't go over three times materiality, even if they cancel out" {
+  var firm = small_firm()
+  firm.plant(1, :wrong_amount(Booked { net: 200.1 }))
+  firm.plant(2, :wrong_amount(Booked { net: each(200.1, 200.11) }))
+  expect is_allowed("pia", state => state.firms.put("d", Private("d", firm)))
+    == (firm.misstatement() == 0)
 }
 
 test "an early handover closes the books too, and can't be undone" {
