@@ -115,7 +115,7 @@ A test draws from a `source`, which is `ledger`, `orders`, `delivery_notes` or `
 numbered from 1 in order of date. The auditor names the `items`, or asks for a `random` number of
 them, and lists the `papers` to examine for each: an `order` takes 15 minutes, a `delivery_note` 20
 and an `invoice` 10. The source's own paper is always one of them, and the ledger entries for the
-same order come free.
+same order come free. Every paper shows its `side`, which is `sale` or `purchase`.
 
 The report gives each test a verdict on each error:
 

@@ -936,3 +936,24 @@ test "errors that race for the last of the limit can't all have it" with scenari
     expect duel.planter.get("{duel.path}/errors").json_at("limit_left") == "0.00"
   })
 }
+
+test "an examined delivery note or invoice shows its side" with scenarios {
+  with_server(() => {
+    duel = set_up_duel("a")
+    Table { planter, auditor, path, .. } = duel
+    (a, _, p) = duel.sales_and_purchase()
+    _ = planter.post("{path}/handover", "")
+    for deal in [a, p] {
+      _ = auditor.post("{path}/tests", sample_of("orders", deal.order, [
+        "delivery_note", "invoice",
+      ]))
+    }
+
+    wait(day)
+    tests = auditor.get("{path}/tests")
+    for paper in ["delivery_note", "invoice"] {
+      expect [0, 1].map(at => tests.text_at("tests.{at}.examined.0.{paper}.side"))
+        == ["sale", "purchase"]
+    }
+  })
+}

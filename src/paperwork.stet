@@ -28,10 +28,17 @@ pub spec fn Deal.true_gain(self, year: Int) -> Money {
 }
 
 // It has no prices, so it can't confirm an amount.
-pub data DeliveryNote is Json { date: Date, party: Text, product: Text, quantity: Quantity }
+pub data DeliveryNote is Json {
+  date: Date,
+  side: Side,
+  party: Text,
+  product: Text,
+  quantity: Quantity,
+}
 
 pub data Invoice is Json {
   date: Date,
+  side: Side,
   party: Text,
   product: Text,
   quantity: Quantity,
@@ -54,7 +61,18 @@ pub fn Paperwork.bill(edit self, billed: Order, date: Date) {
   Order { side, party, product, quantity, unit_price, .. } = billed
   net = billed.net()
   tax = ledger.tax_on(net)
-  @invoice = Invoice { date, party, product, quantity, unit_price, net, tax, total: net + tax }
+  @invoice = Invoice {
+    date,
+    side,
+    party,
+    product,
+    quantity,
+    unit_price,
+    net,
+    tax,
+    total: net + tax,
+  }
+
   @entries = [Entry(date, side, party, net)]
 }
 
@@ -66,8 +84,8 @@ pub fn honest(deal: Deal) -> Paperwork {
 
   var file = Paperwork { order: deal.order }
   date = deal.delivered_on else return file
-  Order { party, product, quantity, .. } = deal.order
-  file.delivery_note = DeliveryNote { date, party, product, quantity }
+  Order { side, party, product, quantity, .. } = deal.order
+  file.delivery_note = DeliveryNote { date, side, party, product, quantity }
   file.bill(deal.order, date)
   file
 }
