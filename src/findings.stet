@@ -99,7 +99,7 @@ pub fn discoveries_so_far(duel: Duel, books: Books, now: Moment) -> List<Int> {
 }
 
 // What each test has turned up, which is nothing while its papers are on their way.
-fn arrivals(duel: Duel, books: Books, now: Moment) -> List<List<Examined>> {
+pub fn arrivals(duel: Duel, books: Books, now: Moment) -> List<List<Examined>> {
   claim result.size == duel.tests.size
   claim every at, test in duel.tests {
     if duel.has_arrived(test, now) {
@@ -119,7 +119,7 @@ fn arrivals(duel: Duel, books: Books, now: Moment) -> List<List<Examined>> {
   duel.tests.map(test => examined_by(duel, books, test, now) else [])
 }
 
-fn discoveries_in(arrived: [List<Examined>]) -> List<Int> {
+pub fn discoveries_in(arrived: [List<Examined>]) -> List<Int> {
   claim every order: Int {
     result.has(order) == any it in arrived { has_exposed(it, order) }
   }

@@ -1,5 +1,6 @@
 import ./mistake { Priced }
-import ./samples { Attempt, on, planted, small_firm, start, tested }
+import ./samples { Attempt, SmallOrder, on, planted, small_firm, start, tested }
+import ./schedule { Schedule }
 
 const next_day = start + 24h
 
@@ -59,4 +60,35 @@ test "a test could have caught just the errors that a full sample does catch" (
   expect small.found == verdicts(small, 0).count(it => it is :caught)
   expect full.found + full.missed == firm.errors.size and full.true_profit == 100.2
   expect full.errors.all(error => not error.papers.is_empty())
+}
+
+// A sample of the small firm, if its source has such items.
+data Draw { source: Source, first: SmallOrder, second: SmallOrder, papers: List<Paper> }
+
+test "the schedule agrees with the report on every discovery" (
+  attempts: List<Attempt>,
+  draws: List<Draw>,
+) {
+  firm = planted(attempts)
+  books = Books(firm)
+  duel = tested(draws.first_items(100).filter_map(draw => {
+    count = books.items(draw.source).size
+    some(Sample(draw.source, count, [draw.first, draw.second], draw.papers)) catch _ { none }
+  }))
+
+  (schedule, report) = (Schedule(duel, books, next_day), Report(duel, firm, next_day))
+  expect schedule.differences.map(it => it.order)
+    == findings.discoveries_so_far(duel, books, next_day)
+  for line in schedule.differences {
+    error = report.errors.filter(it => it.order == line.order)[0]
+    expect line.effect == error.effect or (line.effect is none and error.mistake is :omitted)
+    caught = report.tests.filter(test => {
+      (test.outcomes else []).any(it => it.order == line.order and it.verdict is :caught)
+    })
+
+    expect line.tests == caught.map(test => test.number)
+  }
+
+  expect schedule.net == schedule.overstated + schedule.understated
+  if report.missed == 0 and schedule.unmeasured == 0 { expect schedule.net == report.misstatement }
 }

@@ -3,6 +3,7 @@ import time { Date }
 import ./duel { Duel, Hours, Seats }
 import ./firm { Firm }
 import ./ledger { Side }
+import ./materiality { Materiality }
 import ./mistake { Dated, Mistake }
 import ./paperwork { Deal, Order }
 import ./sampling { Sample }
@@ -56,14 +57,14 @@ pub fn planted(attempts: [Attempt]) -> Firm {
 pub const start = Moment.from_seconds(1_800_000_000)
 
 // A duel that Tess set up at `start`, for Pia to plant and Ada to audit.
-pub fn new_duel(hours: Hours) -> Duel {
+pub fn new_duel(hours: Hours, materiality: Materiality? = none) -> Duel {
   seats = Seats { trainer: "tess", planter: "pia", auditor: "ada" }
-  Duel(seats, hours, Week { starts_at: start, day_seconds: 86_400 })
+  Duel(seats, hours, Week { starts_at: start, day_seconds: 86_400 }, materiality)
 }
 
 // A duel in which these samples were all requested on the first day.
-pub fn tested(samples: [Sample]) -> Duel {
-  var duel = new_duel(168)
+pub fn tested(samples: [Sample], materiality: Materiality? = none) -> Duel {
+  var duel = new_duel(168, materiality)
   duel.hand_over(start)
   for sample in samples { duel.request(sample, start) }
   duel
