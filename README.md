@@ -35,6 +35,7 @@ call $ada GET $duel/books
 call $ada POST $duel/tests '{"source":"orders","items":[7],"papers":["invoice"]}'
 sleep 5
 call $ada GET $duel/tests
+call $ada GET $duel/differences
 call $ada POST $duel/estimate '{"misstatement":1500.00}'
 call $tess GET $duel/report
 ```
@@ -61,6 +62,7 @@ overstated.
 | `GET /duels/:id/ledger` | all three | The entries |
 | `POST /duels/:id/tests` | auditor | Requests papers for a sample, from `starts_at` to the end of day 6 |
 | `GET /duels/:id/tests` | auditor, trainer | The papers that have arrived, where they disagree, and the discoveries |
+| `GET /duels/:id/differences` | auditor, trainer | The schedule of what those discoveries do to profit |
 | `POST /duels/:id/estimate` | auditor | Gives the `misstatement` and ends the duel, as the end of day 7 does |
 | `GET /duels/:id/report` | trainer | The debrief so far |
 
@@ -125,6 +127,23 @@ The report gives each test a verdict on each error:
 | `not_sampled` | It could have caught the error, with the right item in its sample |
 | `wrong_papers` | It couldn't have, since the papers that it asked for agree |
 | `not_in_source` | It couldn't have, since no item of its source leads there |
+
+### The schedule of differences
+
+It works in any duel, and counts only the tests that have arrived. An amount is *material* if its
+size is at least the duel's materiality.
+
+| Field | Meaning |
+|-|-|
+| `differences` | A line for each discovery, in the order of `discoveries`, with its `order`, the numbers of the `tests` that exposed it, and its `effect` on profit, as the report will give it |
+| `overstated`, `understated`, `net` | The totals of the positive effects, of the negative ones, and of both |
+| `unmeasured` | How many effects are null |
+| `is_material` | Whether `net` is material, or null without materiality |
+| `untested` | The total net of the audited year's entries, sales and purchases alike, that no test has shown her |
+
+A delivery note has no price. So for goods that were never booked, `effect` is null until some test
+has examined their order or invoice, even a test that exposed nothing. The end of the duel doesn't
+fill it in. No other effect is null.
 
 ## What's proved
 

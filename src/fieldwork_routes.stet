@@ -17,11 +17,13 @@ import ./findings { Examined }
 import ./paperwork { DeliveryNote, Invoice, Order }
 import ./refusals
 import ./sampling { Sample }
+import ./schedule { Schedule }
 import ./state { database, State }
 
 pub fn add_routes(edit router: http.Router<Text>) {
   router.write("POST /duels/:id/tests", request_papers)
   router.read("GET /duels/:id/tests", list_tests)
+  router.read("GET /duels/:id/differences", show_schedule)
 }
 
 // A paper with its number in its own source.
@@ -166,6 +168,17 @@ pub fn tests_reply(state: State, member_id: Str, id: Str, now: Moment) -> TestsV
   viewer = access.viewer_for(state, member_id, id, now)
   viewer.must_see_tests()
   tests_view(viewer.duel, access.books(state, viewer), now)
+}
+
+fn show_schedule(caller: SignedIn<Text>, request: Request, id: Str) -> Schedule {
+  now = Clock.now()
+  database.read(request, state => schedule_reply(state, caller.id, id, now))
+}
+
+pub fn schedule_reply(state: State, member_id: Str, id: Str, now: Moment) -> Schedule {
+  viewer = access.viewer_for(state, member_id, id, now)
+  viewer.must_see_tests()
+  Schedule(viewer.duel, access.books(state, viewer), now)
 }
 
 // `random` is a number of items to draw, in place of naming them.

@@ -34,6 +34,7 @@ claim never uses private_rows.read_as except [
 claim never uses access.books except [
   books_routes.books_reply,
   books_routes.ledger_reply,
+  fieldwork_routes.schedule_reply,
   fieldwork_routes.tests_reply,
   fieldwork_routes.with_new_test,
 ]

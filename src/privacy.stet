@@ -17,10 +17,20 @@ import ./firm { Firm }
 import ./planting_routes { DealsView, ErrorsView }
 import ./report { Report }
 import ./report_routes
+import ./schedule { Schedule }
 import ./state { State }
 
 // Every GET route under /duels/:id, and a request for papers.
-pub type Route = duel | deals | errors | books | ledger | tests | report | new_test(NewTest, u64)
+pub type Route =
+  | duel
+  | deals
+  | errors
+  | books
+  | ledger
+  | tests
+  | schedule
+  | report
+  | new_test(NewTest, u64)
 
 pub data Question { member_id: Text, id: Text, now: Moment, route: Route }
 
@@ -31,6 +41,7 @@ type Answer =
   | books(BooksView)
   | ledger(LedgerView)
   | tests(TestsView)
+  | schedule(Schedule)
   | report(Report)
   | new_test(TestView)
   | refused(error.Error)
@@ -44,6 +55,7 @@ fn answer(state: State, people: Members, question: Question) -> Answer fails not
     :books => :books(books_routes.books_reply(state, member_id, id, now))
     :ledger => :ledger(books_routes.ledger_reply(state, member_id, id, now))
     :tests => :tests(fieldwork_routes.tests_reply(state, member_id, id, now))
+    :schedule => :schedule(fieldwork_routes.schedule_reply(state, member_id, id, now))
     :report => :report(report_routes.report_reply(state, member_id, id, now))
     :new_test(new, seed) =>
       :new_test(fieldwork_routes.with_new_test(state, member_id, id, now, new, seed).1)

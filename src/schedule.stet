@@ -9,6 +9,7 @@ import ./measure
 
 // `tests` are the numbers of those that exposed it. `effect` is null until she has seen a price.
 pub data Difference { order: Int, tests: List<Int>, effect: Money? }
+pub Difference is Json { writes_null = true }
 
 // `arrived` is what each test has turned up. It isn't given the books, which would tell her more.
 fn difference(arrived: [List<Examined>], order: Int, year: Int) -> Difference {
