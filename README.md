@@ -4,7 +4,7 @@ An HTTP service for training auditors. A trainer pairs two players for a week, a
 invents a wholesaler's orders, delivery notes, invoices and ledger. The *planter* hides up to five
 errors in them. The *auditor* spends limited hours on samples, whose papers arrive the next day, and
 then estimates how far profit is misstated. The report says what each test could and couldn't have
-caught.
+caught, and who won.
 
 ## Running it
 
@@ -51,8 +51,8 @@ overstated.
 | Route | Who | What |
 |-|-|-|
 | `POST /duels` | any member, as trainer | Names the `planter` and `auditor`. May set `hours` (30, up to 168), `materiality` (none, or 100.00 to 1,000,000.00), `starts_at` (now) and `day_seconds` (86400, or fewer) |
-| `GET /duels` | any member | Their duels, newest first. Pass a page's `next` as `?from=` |
-| `GET /duels/:id` | all three | The day, and the stage: `planting`, `fieldwork` or `finished` |
+| `GET /duels` | any member | Their duels, newest first, each with its `winner` and `why`. Pass a page's `next` as `?from=` |
+| `GET /duels/:id` | all three | The terms, the day, the stage (`planting`, `fieldwork` or `finished`), `winner` and `why` |
 | `DELETE /duels/:id` | trainer | Deletes the duel |
 | `GET /duels/:id/deals` | planter, trainer | What really happened, by order number |
 | `PUT`, `DELETE /duels/:id/errors/:order` | planter | Plants, replaces or withdraws that order's error |
@@ -144,6 +144,27 @@ size is at least the duel's materiality.
 A delivery note has no price. So for goods that were never booked, `effect` is null until some test
 has examined their order or invoice, even a test that exposed nothing. The end of the duel doesn't
 fill it in. No other effect is null.
+
+### Who wins
+
+The trainer sets `materiality` with the duel, all three people see it, and it never changes. Without
+it, nobody wins. `winner` and `why` are in the duel, in `GET /duels` and in the report. Both are null
+until the duel is over, and then the first row that fits decides:
+
+| When | `winner` | `why` |
+|-|-|-|
+| She gave no estimate | `planter` | `no_estimate` |
+| The report's `off_by`, which is her estimate less the misstatement, is material | `planter` | `too_far_off` |
+| The misstatement is material, and she has no discovery | `planter` | `no_evidence` |
+| Otherwise | `auditor` | `close_enough` |
+
+**Auditors,** estimate before the week ends, and be off by less than materiality. With 5,000, being
+off by 4,999.99 is close enough, and 5,000.00 isn't. If profit is materially misstated, you also need
+at least one discovery, because a lucky guess isn't an audit. Your schedule's `net` has only what
+you've found and measured, and `untested` is how much of the ledger you haven't looked behind.
+
+**Planters,** aim to leave a material amount that she neither finds nor guesses, within your limit.
+If your errors net to less than materiality, an estimate of 0 beats you.
 
 ## What's proved
 

@@ -12,6 +12,7 @@ import ./duel { Duel, Hours, Role, Seats, Stage }
 import ./firm { Year }
 import ./invent
 import ./materiality { Materiality }
+import ./scoring { Why, Winner }
 import ./state { database, State }
 import ./week { DaySeconds, Week }
 
@@ -39,11 +40,13 @@ pub data DuelView {
   day: Int?,
   stage: Stage,
   stage_ends_at: Moment?,
+  winner: Winner?,
+  why: Why?,
 }
 
 DuelView is Json { writes_null = true }
 
-fn view(viewer: Viewer, people: Members) -> DuelView {
+fn view(viewer: Viewer, people: Members, why: Why?) -> DuelView {
   claim result.stage == viewer.duel.saved_stage
 
   (duel, stage) = (viewer.duel, viewer.stage())
@@ -60,6 +63,8 @@ fn view(viewer: Viewer, people: Members) -> DuelView {
     day: if stage is :finished { none } else { duel.week.day_at(viewer.now) },
     stage,
     stage_ends_at: duel.deadline(stage),
+    winner: why?.winner,
+    why,
   }
 }
 
@@ -90,7 +95,7 @@ fn create(caller: SignedIn<Text>, request: Request, new: NewDuel) -> Response {
     last_year = Year.of(time.date(tx.now).year - 1) else panic("the clock is set")
     state.firms.insert(id, Private(id, invent.invent_firm(Random.bytes(8).load_le64(0), last_year)))
     state.duels.insert(id, Private(id, Duel(seats, new.hours, week, new.materiality)))
-    Created(view(access.viewer_for(state, tx.user_id, id, tx.now), tx.members)).respond()
+    Created(duel_reply(state, tx.members, tx.user_id, id, tx.now)).respond()
   })
 }
 
@@ -116,7 +121,17 @@ fn show(caller: SignedIn<Text>, id: Str) -> DuelView {
 }
 
 pub fn duel_reply(state: State, people: Members, member_id: Str, id: Str, now: Moment) -> DuelView {
-  view(access.viewer_for(state, member_id, id, now), people)
+  viewer = access.viewer_for(state, member_id, id, now)
+
+  // The firm is secret until the end, and isn't worth reading unless there's a winner to find.
+  is_scored = viewer.stage() is :finished and viewer.duel.materiality is not none
+  why = if is_scored {
+    scoring.decide(viewer.duel, access.truth(state, viewer), now)
+  } else {
+    none
+  }
+
+  view(viewer, people, why)
 }
 
 fn delete(caller: SignedIn<Text>, request: Request, id: Str) -> Response {

@@ -40,6 +40,7 @@ claim never uses access.books except [
 ]
 
 claim never uses access.truth except [
+  duel_routes.duel_reply,
   planting_routes.deals_reply,
   planting_routes.errors_reply,
   report_routes.report_reply,

@@ -282,7 +282,10 @@ test "a stored duel keeps its firm, and a test that was requested before the sta
     expect tests.text_at("tests.0.arrives_at") == "2027-01-31T02:00:00.000Z"
 
     // It was saved before there was any materiality.
-    expect auditor.get(path).json_at("materiality") == "null"
+    for field in ["materiality", "winner", "why"] {
+      expect auditor.get(path).json_at(field) == "null"
+    }
+
     errors = planter.get("{path}/errors")
     expect errors.json_at("errors") == `[{"order":1,"mistake":{"kind":"omitted"},"effect":280.00}]`
     expect errors.json_at("limit_left") == "null"
@@ -1102,5 +1105,86 @@ test "the schedule measures each kind of error from the fewest papers that expos
     wait(day)
     expect duel.schedule().json_at("differences")
       == "[{three},{line(a, [6], a.ordered.unit_price * 10)}]"
+  })
+}
+
+fn result_in(reply: Reply, prefix: Str = "") -> Text {
+  "{reply.json_at("{prefix}winner")} {reply.json_at("{prefix}why")}".replace(`"`, "")
+}
+
+// The winner and why, as all three people are shown it. It has to be their newest duel.
+fn Table.result(self) -> Text {
+  shown = result_in(@trainer.get("{@path}/report"))
+  is_over = @trainer.get(@path).text_at("stage") == "finished"
+  for client in @people() {
+    expect result_in(client.get(@path)) == shown
+    expect result_in(client.get("/duels"), "duels.0.") == shown
+    if is_over { expect result_in(client.get("{@path}/report")) == shown }
+  }
+
+  shown
+}
+
+test "an estimate wins if it's off by less than materiality" with scenarios {
+  with_server(() => {
+    cases: List<(Money?, Text)> = [
+      (4000.01, "auditor close_enough"),
+      (13_999.99, "auditor close_enough"),
+      (4000, "planter too_far_off"),
+      (14_000, "planter too_far_off"),
+      (none, "planter no_estimate"),
+    ]
+
+    (estimate, expected) = each(cases)
+    duel = set_up_duel("a").scored()
+    expect duel.result() == "null null"
+    a = duel.sales_and_purchase().0
+    _ = duel.book_too_high(a, 9000)
+    duel.hand_over()
+    duel.request("orders", [a.order])
+    wait(day)
+    expect duel.schedule().json_at("is_material") == "true" and duel.result() == "null null"
+
+    if estimate is some(amount) { duel.estimate(amount) } else { wait(6 * day + 1m) }
+    expect duel.result() == expected
+    kill()
+    start([])
+    expect duel.result() == expected
+  })
+}
+
+test "with no discovery, she wins only if the misstatement isn't material" with scenarios {
+  with_server(() => {
+    people = set_up_duel("a")
+    cases: List<(Money, Money, Money, Text)> = [
+      (0, 0, 0, "auditor close_enough"),
+      (4999.99, 0, 0, "auditor close_enough"),
+      (5000, 0, 0, "planter too_far_off"),
+      (5000, 0, 5000, "planter no_evidence"),
+      (0, 6000, -6000, "planter no_evidence"),
+    ]
+
+    for (sale_excess, purchase_excess, estimate, expected) in cases {
+      duel = people.scored()
+      (a, _, p) = duel.sales_and_purchase()
+      for (deal, excess) in [(a, sale_excess), (p, purchase_excess)] {
+        if excess > 0 { expect duel.book_too_high(deal, excess).status() == 200 }
+      }
+
+      duel.hand_over()
+      duel.estimate(estimate)
+      expect duel.result() == expected
+    }
+  })
+}
+
+test "a new duel has no winner, and one without materiality never has" with scenarios {
+  with_server(() => {
+    duel = set_up_duel("a")
+    duel.hand_over()
+    if each(false, true) { duel.estimate(0) } else { wait(7 * day + 1m) }
+    expect duel.auditor.get(duel.path).text_at("stage") == "finished"
+    expect duel.result() == "null null"
+    expect result_in(duel.trainer.post("/duels", with_materiality("5000"))) == "null null"
   })
 }

@@ -8,6 +8,7 @@ import ./firm { Firm, Planted }
 import ./ledger { Money }
 import ./mistake { Mistake }
 import ./sampling { Sample }
+import ./scoring { Why, Winner }
 
 // How one test fared against one error. The last two couldn't have caught it with any sample.
 type Verdict =
@@ -143,6 +144,8 @@ pub data Report {
   misstatement: Money,
   estimate: Money?,
   off_by: Money?,
+  winner: Winner?,
+  why: Why?,
   found: Int,
   missed: Int,
   minutes_left: Int,
@@ -197,6 +200,7 @@ pub fn Report.new(duel: Duel, firm: Firm, now: Moment) -> Report {
 
   tests = List.filled_by(duel.tests.size, at => test_report(duel, books, planted, at + 1, now))
   (booked_profit, misstatement) = (ledger.profit(books.entries, firm.year), firm.misstatement())
+  why = scoring.decide(duel, firm, now)
   Report {
     stage: duel.saved_stage,
     booked_profit,
@@ -204,6 +208,8 @@ pub fn Report.new(duel: Duel, firm: Firm, now: Moment) -> Report {
     misstatement,
     estimate: duel.estimate,
     off_by: duel.estimate.map(estimate => estimate - misstatement),
+    winner: why?.winner,
+    why,
     found: errors.count(error => error.was_found),
     missed: errors.count(error => not error.was_found),
     minutes_left: duel.minutes_left(),
