@@ -21,22 +21,28 @@ fn sign_up(name: Str) -> TestClient {
   as_user(name).with_login(anonymous().post("/join", "name={name}&password={name}+password", :form))
 }
 
-fn new_duel(planter: Str, auditor: Str) -> Text {
-  json.object().put("planter", planter).put("auditor", auditor).finish()
+fn new_duel(planter: Str, auditor: Str, materiality: Int? = none) -> Text {
+  terms = json.object().put("planter", planter).put("auditor", auditor)
+  if materiality is some(amount) {
+    terms.put("materiality", amount).finish()
+  } else {
+    terms.finish()
+  }
 }
 
 // The three people in a duel, and its path.
 data Table { trainer: TestClient, planter: TestClient, auditor: TestClient, path: Text }
 
-fn set_up_duel(name: Str) -> Table {
+fn set_up_duel(name: Str, materiality: Int? = none) -> Table {
   trainer = sign_up("{name}_trainer")
   planter = sign_up("{name}_planter")
   auditor = sign_up("{name}_auditor")
-  Table { trainer, planter, auditor, path: add_duel(trainer, name) }
+  Table { trainer, planter, auditor, path: add_duel(trainer, name, materiality) }
 }
 
-fn add_duel(trainer: TestClient, name: Str) -> Text {
-  id = trainer.post("/duels", new_duel("{name}_planter", "{name}_auditor")).text_at("id")
+fn add_duel(trainer: TestClient, name: Str, materiality: Int? = none) -> Text {
+  id = trainer.post("/duels", new_duel("{name}_planter", "{name}_auditor", materiality))
+    .text_at("id")
   "/duels/{id}"
 }
 
@@ -659,6 +665,9 @@ test "the auditor isn't shown the errors while a clock that's set back could sti
   })
 }
 
+// Its limit has room for the whole of any order.
+const roomy_materiality = 10_000
+
 // The auditor's reply from each of a duel's routes.
 fn auditors_replies(duel: Table, order: Int) -> List<Text> {
   Table { auditor, path, .. } = duel
@@ -677,7 +686,7 @@ fn auditors_replies(duel: Table, order: Int) -> List<Text> {
 
 test "before the handover, the auditor can't tell that an error was planted" with scenarios {
   with_server(() => {
-    duel = set_up_duel("a")
+    duel = set_up_duel("a", each(none, some(roomy_materiality)))
     order = midyear_sale(duel).0
     unplanted = auditors_replies(duel, order)
     expect duel.planter.put("{duel.path}/errors/{order}", duplicate).status() == 200
@@ -725,7 +734,7 @@ test "during fieldwork, the auditor learns nothing from papers that she hasn't b
   set_time_limit(5m)
 
   two_worlds.run(with_server, except: planting_writes, worlds => {
-    duel = set_up_duel("a")
+    duel = set_up_duel("a", roomy_materiality)
     Table { planter, auditor, path, .. } = duel
     (first, twin, other) = twins_and_another(duel)
     unit_price = Price(other.ordered.unit_price + 1)
@@ -766,7 +775,7 @@ test "the planter can't tell whether the auditor has made a test" with scenarios
   set_time_limit(5m)
 
   two_worlds.run(with_server, except: planting_writes, worlds => {
-    duel = set_up_duel("a")
+    duel = set_up_duel("a", roomy_materiality)
     Table { planter, auditor, path, .. } = duel
     order = midyear_sale(duel).0
     _ = planter.put("{path}/errors/{order}", duplicate)
@@ -804,12 +813,12 @@ test "a paper that doesn't exist arrives as null, which exposes only a deal that
 
 // A customer is the three people in a duel. The next two tests find each route by themselves.
 fn set_up_customer(name: Str) -> Customer {
-  duel = set_up_duel(name)
+  duel = set_up_duel(name, roomy_materiality)
   Table { trainer, planter, auditor, path } = duel
   _ = planter.put("{path}/errors/{midyear_sale(duel).0}", duplicate)
 
   // Other duels are left at the later stages, so that every route has something to work on.
-  over = add_duel(trainer, name)
+  over = add_duel(trainer, name, roomy_materiality)
   _ = planter.post("{over}/handover", "")
   _ = auditor.post("{over}/estimate", `{"misstatement":0}`)
   later = add_duel(trainer, name)
@@ -875,11 +884,6 @@ test "a duel may have a materiality, which all three people see" with scenarios 
   })
 }
 
-// Another duel for the same people, with a materiality of 5,000.
-fn Table.scored(self) -> Table {
-  Table { ..self, path: "/duels/{@trainer.post("/duels", with_materiality("5000")).text_at("id")}" }
-}
-
 fn Table.deals(self) -> List<DealSeen> {
   json.decode<DealsSeen>(@planter.get("{@path}/deals").body).deals
 }
@@ -898,7 +902,7 @@ fn Table.book_too_high(self, deal: DealSeen, excess: Money) -> Reply {
 
 test "the sizes of the errors may total three times materiality, and no more" with scenarios {
   with_server(() => {
-    duel = set_up_duel("a").scored()
+    duel = set_up_duel("a", materiality: 5000)
     Table { trainer, planter, path, .. } = duel
     (a, b, p) = duel.sales_and_purchase()
     errors = "{path}/errors"
@@ -930,7 +934,7 @@ test "without materiality, the planter has no limit" with scenarios {
 
 test "errors that race for the last of the limit can't all have it" with scenarios {
   with_server(() => {
-    duel = set_up_duel("a").scored()
+    duel = set_up_duel("a", materiality: 5000)
     (a, b, p) = duel.sales_and_purchase()
     statuses = simulate(only: [], () => {
       tasks.map([a, b, p], deal => duel.book_too_high(deal, 7500).status())
@@ -999,7 +1003,7 @@ fn totals(schedule: Reply) -> List<Text> {
 
 test "the schedule lists each discovery's effect once its papers arrive" with scenarios {
   with_server(() => {
-    duel = set_up_duel("a").scored()
+    duel = set_up_duel("a", materiality: 5000)
     Table { trainer, planter, auditor, path } = duel
     (a, _, p) = duel.sales_and_purchase()
     _ = duel.book_too_high(a, 9000)
@@ -1136,7 +1140,7 @@ test "an estimate wins if it's off by less than materiality" with scenarios {
     ]
 
     (estimate, expected) = each(cases)
-    duel = set_up_duel("a").scored()
+    duel = set_up_duel("a", materiality: 5000)
     expect duel.result() == "null null"
     a = duel.sales_and_purchase().0
     _ = duel.book_too_high(a, 9000)
@@ -1165,7 +1169,7 @@ test "with no discovery, she wins only if the misstatement isn't material" with 
     ]
 
     for (sale_excess, purchase_excess, estimate, expected) in cases {
-      duel = people.scored()
+      duel = Table { ..people, path: add_duel(people.trainer, "a", materiality: 5000) }
       (a, _, p) = duel.sales_and_purchase()
       for (deal, excess) in [(a, sale_excess), (p, purchase_excess)] {
         if excess > 0 { expect duel.book_too_high(deal, excess).status() == 200 }

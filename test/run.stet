@@ -6,6 +6,8 @@ import tasks
 import unix
 import web
 
+type Money = Decimal(2)
+
 data Login is Json { name: Text, password: Text }
 data Joined is Json { token: Text }
 data Duel is Json { id: Text }
@@ -13,7 +15,8 @@ data Deal { order: Int, delivered_on: Text? }
 data Deals is Json { deals: List<Deal> }
 data Test is Json { number: Int, arrives_at: Moment }
 data Tests is Json { minutes_left: Int, discoveries: List<Int> }
-data Report is Json { stage: Text, found: Int, missed: Int }
+data Schedule is Json { net: Money, unmeasured: Int }
+data Report is Json { stage: Text, found: Int, missed: Int, off_by: Money, winner: Text }
 
 data People { trainer: web.Client, planter: web.Client, auditor: web.Client }
 
@@ -48,6 +51,7 @@ fn largest_duel(people: People, day_seconds: Int) -> Text {
     .put("planter", "pia")
     .put("auditor", "ada")
     .put("hours", 168)
+    .put("materiality", 1_000_000)
     .put("day_seconds", day_seconds)
   id = people.trainer.post_json<Duel>("/duels", terms.finish()).id
   deals = people.planter.get_json<Deals>("/duels/{id}/deals").deals
@@ -88,9 +92,15 @@ fn main() {
     auditor.get_json<Tests>("/duels/{thorough}/tests").discoveries.size == 5,
     "an error isn't found",
   )
-  send(auditor, "POST", "/duels/{thorough}/estimate", `{"misstatement":0}`)
+
+  // She has found everything, so her schedule gives the misstatement to the cent.
+  schedule = auditor.get_json<Schedule>("/duels/{thorough}/differences")
+  check(schedule.unmeasured == 0, "an invoice didn't give its price")
+  estimate = json.object().put("misstatement", schedule.net).finish()
+  send(auditor, "POST", "/duels/{thorough}/estimate", estimate)
   report = people.planter.get_json<Report>("/duels/{thorough}/report")
-  check(report == Report { stage: "finished", found: 5, missed: 0 }, "the report is wrong")
+  expected = Report { stage: "finished", found: 5, missed: 0, off_by: 0, winner: "auditor" }
+  check(report == expected, "the report is wrong")
 
   // On Windows, :term is a kill.
   stopped = exec.stop(server, :term, 10s)
