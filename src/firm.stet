@@ -50,6 +50,9 @@ pub fn Firm.plant(edit self, order: Int, mistake: Mistake, limit: Money? = none)
     @errors.get(order) == mistake and mistake.effect(@deals[order - 1], @year) != 0
   }
 
+  claim identical(self, Firm { ..old self, errors: @errors })
+  claim if succeeds and limit is some(most) { @total_wrong() <= most }
+
   if not 1 <= order <= @deals.size { fail PlantRefusal.no_such_order }
   if @errors.size == max_errors and not @errors.has(order) { fail PlantRefusal.too_many }
   if mistake.date() is some(date) and not first_day(@year) <= date <= last_day(@year) {
@@ -72,7 +75,12 @@ pub fn Firm.plant(edit self, order: Int, mistake: Mistake, limit: Money? = none)
 }
 
 // Returns false if the order has no error.
-pub fn Firm.withdraw(edit self, order: Int) -> Bool { @errors.swap_remove(order) is not none }
+pub fn Firm.withdraw(edit self, order: Int) -> Bool {
+  claim identical(self, Firm { ..old self, errors: @errors })
+  claim @total_wrong() <= (old self).total_wrong()
+
+  @errors.swap_remove(order) is not none
+}
 
 // What's on file about an order, with its error if it has one.
 pub fn Firm.file(self, order: Int) -> Paperwork {
@@ -134,9 +142,27 @@ pub fn Firm.misstatement(self) -> Money {
   planted.sum(error => error.effect)
 }
 
+// How far an order's entries are from what it really adds to the year's profit, either way.
+pub spec fn Firm.wrong_by(self, order: Int) -> Money {
+  deal = @deals.get(order - 1) else return 0
+  ledger.size_of(@booked_gain(order) - deal.true_gain(@year))
+}
+
+pub spec fn Firm.total_wrong(self) -> Money {
+  range_list(0, @deals.size).sum(at => @wrong_by(at + 1))
+}
+
 // The total of the effects' sizes, in which an overstatement and an understatement don't cancel.
-pub fn Firm.gross_misstatement(self) -> Money { @planted().sum(error => error.effect.abs()) }
+pub fn Firm.gross_misstatement(self) -> Money {
+  claim result == @total_wrong()
+
+  planted = @planted()
+  proof sizes_add_up(self, planted, @deals.size)
+  planted.sum(error => error.effect.abs())
+}
 
 pub fn Firm.is_within(self, limit: Money?) -> Bool {
+  claim result == if limit is some(most) { @total_wrong() <= most }
+
   @gross_misstatement() <= (limit else return true)
 }

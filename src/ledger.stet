@@ -3,6 +3,11 @@ import time { Date }
 
 pub type Money = Decimal(2)
 
+// An amount without its sign.
+pub spec fn size_of(amount: Money) -> Money {
+  if amount < 0 { -amount } else { amount }
+}
+
 // What goods are billed at, before tax.
 pub type Net = Money where 0.01 <= it <= 100_000_000
 

@@ -51,6 +51,11 @@ pub data ErrorsView { errors: List<Planted>, misstatement: Money, limit_left: Mo
 pub ErrorsView is Json { writes_null = true }
 
 fn errors_view(viewer: Viewer, firm: Firm) -> ErrorsView {
+  claim (result.limit_left is none) == (viewer.duel.materiality is none)
+  claim if viewer.duel.materiality is some(threshold) and result.limit_left is some(left) {
+    left == threshold * 3 - firm.total_wrong()
+  }
+
   limit = planting_limit(viewer.duel.materiality)
   ErrorsView {
     errors: firm.planted(),
