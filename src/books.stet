@@ -33,6 +33,11 @@ pub spec fn Books.leads_to(self, source: Source, item: Int, order: Int) -> Bool 
   @sources.get(Int(source)) is some(items) and items.get(item - 1)?.order == order
 }
 
+// The order that it's filed under.
+pub spec fn Books.order_of(self, source: Source, item: Int) -> Int? {
+  (try @sources.get(Int(source))).get(item - 1)?.order
+}
+
 // The numbers of all such items.
 pub spec fn Books.numbering(self, source: Source, order: Int) -> [Int] {
   items = @sources.get(Int(source)) else return []

@@ -98,17 +98,24 @@ pub fn discoveries_so_far(duel: Duel, books: Books, now: Moment) -> List<Int> {
   discoveries_in(arrivals(duel, books, now))
 }
 
-// What each test has turned up, which is nothing while its papers are on their way.
-pub fn arrivals(duel: Duel, books: Books, now: Moment) -> List<List<Examined>> {
-  claim result.size == duel.tests.size
-  claim every at, test in duel.tests {
+pub spec fn are_arrivals_of(
+  arrived: [List<Examined>],
+  duel: Duel,
+  books: Books,
+  now: Moment,
+) -> Bool {
+  arrived.size == duel.tests.size and every at, test in duel.tests {
     if duel.has_arrived(test, now) {
-      are_items_of(result[at], books, test.sample)
+      are_items_of(arrived[at], books, test.sample)
     } else {
-      result[at].is_empty()
+      arrived[at].is_empty()
     }
   }
+}
 
+// What each test has turned up, which is nothing while its papers are on their way.
+pub fn arrivals(duel: Duel, books: Books, now: Moment) -> List<List<Examined>> {
+  claim are_arrivals_of(result, duel, books, now)
   claim every at, test in duel.tests {
     every order: Int {
       has_exposed(result[at], order)

@@ -8,6 +8,20 @@ proof fn same_items(a: Books, b: Books, sample: Sample, one: [Examined], other: 
   claim identical(one, other)
 }
 
+pub proof fn same_papers_same_arrivals(a: Books, b: Books, duel: Duel, now: Moment) {
+  require send_same_papers(a, b, duel, now)
+
+  claim if arrivals(duel, a, now) returns one and arrivals(duel, b, now) returns other {
+    identical(one, other)
+  }
+
+  if arrivals(duel, a, now) returns one and arrivals(duel, b, now) returns other {
+    prove every at, test in duel.tests { identical(one[at], other[at]) } by {
+      if duel.has_arrived(test, now) { same_items(a, b, test.sample, one[at], other[at]) }
+    }
+  }
+}
+
 pub proof fn same_papers_same_discoveries(a: Books, b: Books, duel: Duel, now: Moment) {
   require send_same_papers(a, b, duel, now)
 
@@ -16,9 +30,5 @@ pub proof fn same_papers_same_discoveries(a: Books, b: Books, duel: Duel, now: M
     one == other
   }
 
-  if arrivals(duel, a, now) returns one and arrivals(duel, b, now) returns other {
-    prove every at, test in duel.tests { identical(one[at], other[at]) } by {
-      if duel.has_arrived(test, now) { same_items(a, b, test.sample, one[at], other[at]) }
-    }
-  }
+  same_papers_same_arrivals(a, b, duel, now)
 }

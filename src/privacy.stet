@@ -137,6 +137,10 @@ pub fn auditor_learns_only_what_she_paid_for(
     fieldwork_routes.tests_view_keeps_secrets(a, b, duel, now)
   }
 
+  prove if are_alike and route is :schedule { identical(first, second) } by {
+    schedule.schedule_keeps_secrets(a, b, duel, now)
+  }
+
   prove if are_alike and route is :new_test(_, _) { identical(first, second) }
   proof_only(if are_alike { identical(first, second) })
 }

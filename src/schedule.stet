@@ -1,4 +1,6 @@
 // The auditor's schedule of differences: what each discovery does to profit, and what's untested.
+part schedule_lemmas
+
 import json { Json }
 import ./books { Books }
 import ./duel { Duel }
@@ -22,16 +24,32 @@ fn difference(arrived: [List<Examined>], order: Int, year: Int) -> Difference {
   Difference { order, tests, effect: measure.effect(measure.pooled(found), year) }
 }
 
+spec fn is_tested(arrived: [List<Examined>], order: Int) -> Bool {
+  any seen in arrived {
+    any it in seen { it.order == order }
+  }
+}
+
 // A test shows all the entries of each order that it leads to.
-fn is_tested(arrived: [List<Examined>], order: Int) -> Bool {
-  arrived.any(seen => seen.any(it => it.order == order))
+spec fn is_shown(books: Books, arrived: [List<Examined>], number: Int) -> Bool {
+  books.order_of(:ledger, number) is some(order) and is_tested(arrived, order)
+}
+
+spec fn unshown_net(books: Books, arrived: [List<Examined>], number: Int) -> Money {
+  entry = books.entries.get(number - 1) else return 0
+  if entry.date.year == books.year and not is_shown(books, arrived, number) { entry.net } else { 0 }
 }
 
 fn untested(books: Books, arrived: [List<Examined>]) -> Money {
+  claim result == range_list(0, books.entries.size).sum(at => unshown_net(books, arrived, at + 1))
+
   var total: Money = 0
-  for at, item in books.items(:ledger) {
-    entry = books.entries[at]
-    if entry.date.year == books.year and not is_tested(arrived, item.order) { total += entry.net }
+  for at, entry in books.entries {
+    invariant total == range_list(0, at).sum(done => unshown_net(books, arrived, done + 1))
+
+    order = books.items(:ledger)[at].order
+    was_shown = arrived.any(seen => seen.any(it => it.order == order))
+    if entry.date.year == books.year and not was_shown { total += entry.net }
   }
 
   total

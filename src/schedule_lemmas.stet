@@ -1,0 +1,45 @@
+// Why the schedule depends on nothing but the ledger and the papers that have arrived.
+part of schedule
+
+// An order that was tested has the same entries, under the same numbers, in both sets of books.
+proof fn same_entries_tested(
+  a: Books,
+  b: Books,
+  duel: Duel,
+  now: Moment,
+  arrived: [List<Examined>],
+  order: Int,
+) {
+  require findings.send_same_papers(a, b, duel, now)
+  require findings.are_arrivals_of(arrived, duel, a, now) and is_tested(arrived, order)
+
+  claim a.numbering(:ledger, order) == b.numbering(:ledger, order)
+}
+
+pub proof fn schedule_keeps_secrets(a: Books, b: Books, duel: Duel, now: Moment) {
+  require a.look_like(b) and findings.send_same_papers(a, b, duel, now)
+
+  claim if Schedule.new(duel, a, now) returns one and Schedule.new(duel, b, now) returns other {
+    identical(one, other)
+  }
+
+  findings.same_papers_same_arrivals(a, b, duel, now)
+  if findings.arrivals(duel, a, now) returns arrived { same_untested(a, b, duel, now, arrived) }
+}
+
+proof fn same_untested(a: Books, b: Books, duel: Duel, now: Moment, arrived: [List<Examined>]) {
+  require a.look_like(b) and findings.send_same_papers(a, b, duel, now)
+  require findings.are_arrivals_of(arrived, duel, a, now)
+
+  claim if untested(a, arrived) returns one and untested(b, arrived) returns other { one == other }
+
+  prove every order: Int {
+    if is_tested(arrived, order) { a.numbering(:ledger, order) == b.numbering(:ledger, order) }
+  } by {
+    if is_tested(arrived, order) { same_entries_tested(a, b, duel, now, arrived, order) }
+  }
+
+  prove every at in 0..a.entries.size {
+    is_shown(a, arrived, at + 1) == is_shown(b, arrived, at + 1)
+  }
+}
