@@ -35,6 +35,17 @@ pub fn gather(file: Paperwork, papers: [Paper]) -> Evidence {
   }
 }
 
+// Whether this has the file's entries, and no paper that isn't as it is on file.
+pub spec fn Evidence.is_from(self, file: Paperwork) -> Bool {
+  @entries == file.entries
+    and (@order is none or @order == file.order)
+    and (@delivery_note is none or @delivery_note == some(file.delivery_note))
+    and (@invoice is none or @invoice == some(file.invoice))
+}
+
+// Whether the order or the invoice was requested. A delivery note has no price.
+pub spec fn Evidence.has_price(self) -> Bool { @order is not none or @invoice is not none }
+
 pub type Disagreement =
   | booked_twice
   | never_booked

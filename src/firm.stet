@@ -33,6 +33,14 @@ pub fn Firm.new(name: Str, year: Year, take deals: List<Deal>) -> Firm {
   Firm { name, year, deals }
 }
 
+// A firm starts with no errors, and `plant` and `withdraw`, which alone change them, keep this
+// true.
+pub spec fn Firm.errors_all_count(self) -> Bool {
+  every order, mistake in @errors {
+    @deals.get(order - 1) is some(deal) and mistake.counts_in(deal, @year)
+  }
+}
+
 pub type PlantRefusal =
   | no_such_order
   | too_many
@@ -51,6 +59,7 @@ pub fn Firm.plant(edit self, order: Int, mistake: Mistake, limit: Money? = none)
   }
 
   claim identical(self, Firm { ..old self, errors: @errors })
+  claim if (old self).errors_all_count() { @errors_all_count() }
   claim if succeeds and limit is some(most) { @total_wrong() <= most }
 
   if not 1 <= order <= @deals.size { fail PlantRefusal.no_such_order }
@@ -77,6 +86,7 @@ pub fn Firm.plant(edit self, order: Int, mistake: Mistake, limit: Money? = none)
 // Returns false if the order has no error.
 pub fn Firm.withdraw(edit self, order: Int) -> Bool {
   claim identical(self, Firm { ..old self, errors: @errors })
+  claim if (old self).errors_all_count() { @errors_all_count() }
   claim @total_wrong() <= (old self).total_wrong()
 
   @errors.swap_remove(order) is not none

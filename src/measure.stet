@@ -1,10 +1,20 @@
 // What an error does to profit, worked out from the auditor's evidence alone.
 import ./evidence { Evidence }
+import ./firm { Firm }
 import ./ledger { Money, Side }
+import ./paperwork { Paperwork }
 
 // All that several tests saw of one order, taken together.
 pub fn pooled(found: [Evidence]) -> Evidence {
   require not found.is_empty()
+  claim result.has_price() == any it in found { it.has_price() }
+  claim every file: Paperwork {
+    if every it in found { it.is_from(file) } {
+      result.is_from(file) and every it in found {
+        if it.disagrees() { result.disagrees() }
+      }
+    }
+  }
 
   Evidence {
     order: found.filter_map(it => it.order).first(),
@@ -35,6 +45,22 @@ fn worth(seen: Evidence) -> Money? {
 // second entry is one too many for `year`, and one that's dated before its order doesn't belong in
 // it. Other goods were delivered in it, unless their note says otherwise.
 pub fn effect(seen: Evidence, year: Int) -> Money? {
+  claim every firm: Firm {
+    every order, mistake in firm.errors {
+      if firm.year == year
+          and firm.errors_all_count()
+          and seen.is_from(firm.file(order))
+          and seen.disagrees() {
+        if result is some(amount) {
+          amount == firm.booked_gain(order) - firm.deals[order - 1].true_gain(year)
+            and (mistake is not :omitted or seen.has_price())
+        } else {
+          mistake is :omitted and not seen.has_price()
+        }
+      }
+    }
+  }
+
   if seen.shows(:booked_twice) { return worth(seen) }
 
   booked = ledger.profit(seen.entries, year)

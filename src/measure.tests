@@ -1,5 +1,4 @@
 import ./evidence { Paper, gather }
-import ./firm { Firm }
 import ./mistake { Booked, Counted, Mistake, Priced }
 import ./samples { Attempt, on, planted, small_firm }
 

@@ -29,6 +29,13 @@ pub fn Mistake.date(self) -> Date? {
   }
 }
 
+// Whether this changes the profit of `year`, and isn't dated before it, as every planted error
+// must.
+pub spec fn Mistake.counts_in(self, deal: Deal, year: Int) -> Bool {
+  ledger.total_gain(@applied_to(deal).entries, year) != deal.true_gain(year)
+    and (@date()?.year else year) >= year
+}
+
 // The deal's paperwork with this error in it. An error that doesn't suit the deal changes nothing.
 pub fn Mistake.applied_to(self, deal: Deal) -> Paperwork {
   var file = paperwork.honest(deal)
