@@ -9,7 +9,7 @@ import server/private_rows { Private }
 import server/verbs { Verbs }
 import ./access { Viewer }
 import ./duel { Duel, Hours, Role, Seats, Stage }
-import ./firm { Year }
+import ./firm { Firm, Year }
 import ./invent
 import ./materiality { Materiality }
 import ./scoring { Why, Winner }
@@ -121,6 +121,14 @@ fn show(caller: SignedIn<Text>, id: Str) -> DuelView {
 }
 
 pub fn duel_reply(state: State, people: Members, member_id: Str, id: Str, now: Moment) -> DuelView {
+  claim every duel: Duel {
+    every firm: Firm {
+      if succeeds and access.has_duel(state, id, duel) and access.has_firm(state, id, firm) {
+        result.why == scoring.decide(duel, firm, now) and result.winner == result.why?.winner
+      }
+    }
+  }
+
   viewer = access.viewer_for(state, member_id, id, now)
 
   // The firm is secret until the end, and isn't worth reading unless there's a winner to find.

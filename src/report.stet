@@ -164,6 +164,7 @@ pub fn Report.new(duel: Duel, firm: Firm, now: Moment) -> Report {
     result.off_by is some(off_by) and off_by == estimate - result.misstatement
   }
 
+  claim result.why == scoring.decide(duel, firm, now) and result.winner == result.why?.winner
   claim result.stage == duel.saved_stage and result.minutes_left == duel.minutes_left()
 
   claim result.tests.size == duel.tests.size
