@@ -203,6 +203,17 @@ and the JSON are only tested.
   alone, and each error's effect is the same for its own order. The report's other numbers are those
   of the duel and its books. What each kind of error does to the paperwork is only tested.
 
+**The schedule and the winner**
+- The schedule has one line for each discovery, in order, with just the arrived tests that exposed
+  it. So no error is counted twice.
+- Each effect in it is that error's effect in the report, to the cent. It's null just for an
+  `omitted` error whose order and invoice no arrived test has examined. That holds for any errors
+  that planting accepts, and doesn't cover stored files that were edited by hand.
+- Its totals, `unmeasured`, `is_material` and `untested` are as described above.
+- There's a winner just when a duel with materiality is saved as over, and it goes by the table
+  above. The duel and the report name the same one. That `GET /duels` does too is only tested.
+- An auditor whose estimate is exact, and who has a discovery if anything was planted, never loses.
+
 **Secrets**
 - Anyone without a seat in a duel is refused it.
 - Until the duel is over, the auditor's replies and refusals depend on nothing in the firm but its
@@ -218,7 +229,10 @@ and the JSON are only tested.
 
 **Every route and job** keeps these rules, which are also checked on each write:
 - A duel starts at planting, with no errors, tests or estimate.
+- Its terms, including materiality, never change.
 - Only the planter changes the books, and only before the handover, which is never undone.
+- The sizes of the planted effects never come to more than three times materiality. That an error
+  within the limit is accepted is only tested.
 - Only the auditor adds a test or an estimate, never before `starts_at`, and none is changed or
   taken back. The trainer can delete the whole duel.
 
