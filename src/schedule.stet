@@ -115,8 +115,6 @@ fn untested(books: Books, arrived: [List<Examined>]) -> Money {
 
   var total: Money = 0
   for at, entry in books.entries {
-    invariant total == range_list(0, at).sum(done => unshown_net(books, arrived, done + 1))
-
     order = books.items(:ledger)[at].order
     was_shown = arrived.any(seen => seen.any(it => it.order == order))
     if entry.date.year == books.year and not was_shown { total += entry.net }

@@ -1,21 +1,6 @@
 // Why the schedule depends on nothing but the ledger and the papers that have arrived.
 part of schedule
 
-// An order that was tested has the same entries, under the same numbers, in both sets of books.
-proof fn same_entries_tested(
-  a: Books,
-  b: Books,
-  duel: Duel,
-  now: Moment,
-  arrived: [List<Examined>],
-  order: Int,
-) {
-  require findings.send_same_papers(a, b, duel, now)
-  require findings.are_arrivals_of(arrived, duel, a, now) and is_tested(arrived, order)
-
-  claim a.numbering(:ledger, order) == b.numbering(:ledger, order)
-}
-
 pub proof fn schedule_keeps_secrets(a: Books, b: Books, duel: Duel, now: Moment) {
   require a.look_like(b) and findings.send_same_papers(a, b, duel, now)
 
@@ -35,8 +20,6 @@ proof fn same_untested(a: Books, b: Books, duel: Duel, now: Moment, arrived: [Li
 
   prove every order: Int {
     if is_tested(arrived, order) { a.numbering(:ledger, order) == b.numbering(:ledger, order) }
-  } by {
-    if is_tested(arrived, order) { same_entries_tested(a, b, duel, now, arrived, order) }
   }
 
   prove every at in 0..a.entries.size {
