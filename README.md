@@ -27,7 +27,7 @@ tess=$(join tess) pia=$(join pia) ada=$(join ada)
 terms='{"planter":"pia","auditor":"ada","materiality":5000,"day_seconds":5}'
 duel=/duels/$(call $tess POST /duels $terms | field id)
 
-# If order 7 happens to have been canceled, this is refused. GET $duel/deals shows them all.
+# This is refused if order 7 was canceled, or is over the limit. GET $duel/deals shows them all.
 call $pia PUT $duel/errors/7 '{"kind":"duplicate","date":"'$(($(date +%Y) - 1))'-09-15"}'
 call $pia POST $duel/handover
 
@@ -105,11 +105,11 @@ duplicate of an order that isn't its party's usual one.
 
 An entry that's dated before its order is also exposed by that order.
 
-An amount's *size* ignores its sign. **The sizes of the errors' effects may total at most three times
-the duel's `materiality`,** so errors that cancel out still use up the limit. One that would go over
-gets 409 `over_limit`, unless it's refused for another reason, and changes nothing. An error that's
-being replaced doesn't count. Each reply from `/errors` has `limit_left`, which is null in a duel
-without materiality, where there's no limit.
+An amount's *size* ignores its sign. **The sizes of the errors' effects may total at most three
+times the duel's `materiality`,** so errors that cancel out still use up the limit. One that would
+go over gets 409 `over_limit`, unless it's refused for another reason, and changes nothing. An error
+that's being replaced doesn't count. Each reply from `/errors` has `limit_left`, which is null in a
+duel without materiality, where there's no limit.
 
 ### Tests
 
@@ -148,8 +148,8 @@ fill it in. No other effect is null.
 ### Who wins
 
 The trainer sets `materiality` with the duel, all three people see it, and it never changes. Without
-it, nobody wins. `winner` and `why` are in the duel, in `GET /duels` and in the report. Both are null
-until the duel is over, and then the first row that fits decides:
+it, nobody wins. `winner` and `why` are in the duel, in `GET /duels` and in the report. Both are
+null until the duel is over, and then the first row that fits decides:
 
 | When | `winner` | `why` |
 |-|-|-|
@@ -159,9 +159,9 @@ until the duel is over, and then the first row that fits decides:
 | Otherwise | `auditor` | `close_enough` |
 
 **Auditors,** estimate before the week ends, and be off by less than materiality. With 5,000, being
-off by 4,999.99 is close enough, and 5,000.00 isn't. If profit is materially misstated, you also need
-at least one discovery, because a lucky guess isn't an audit. Your schedule's `net` has only what
-you've found and measured, and `untested` is how much of the ledger you haven't looked behind.
+off by 4,999.99 is close enough, and 5,000.00 isn't. If profit is materially misstated, you also
+need at least one discovery, because a lucky guess isn't an audit. Your schedule's `net` has only
+what you've found and measured, and `untested` is how much of the ledger you haven't looked behind.
 
 **Planters,** aim to leave a material amount that she neither finds nor guesses, within your limit.
 If your errors net to less than materiality, an estimate of 0 beats you.
