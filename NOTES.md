@@ -2,7 +2,11 @@
 
 ## Open questions about the spec
 
-None.
+- May a replaced player come back on the other side? The ticket for replacements refuses only the
+  trainer and the other player of the moment. But a former planter could read the real deals and the
+  errors, so making her the auditor would break rule 6. And a former auditor who left once there was
+  a test would break rule 8 as the planter. Those rules win, so both get 400 `same_person`. An
+  auditor who left before any test may become the planter.
 
 ## Rules that must always hold
 
@@ -28,6 +32,10 @@ None.
 14. The sizes of the planted effects never total more than three times the duel's materiality, if it
     has one. Materiality never changes.
 15. Nobody wins until the duel is over, or in a duel without materiality.
+16. A replacement changes only who has that seat. The books, the tests, the hours and the deadlines
+    stay as they were.
+17. Only the trainer gives a seat to someone, and never once the duel is over.
+18. Nobody has two seats in a duel at once.
 
 ## Other rules
 
@@ -60,6 +68,10 @@ None.
   has none.
 - Players can't decline or remove a duel.
 - A trainer has at most 500 duels, which are deleted with their account. If a player leaves, the
-  duel runs on by the clock, and their name is null.
+  duel runs on by the clock, and their name is null until the trainer gives the seat to someone.
+- In a replacement, `wrong_role` comes before `wrong_stage`, and that before any refusal of the
+  name. So once the duel is over, even naming the seat's own player gets 409.
+- A replaced player gets 404 even for a repeat of an earlier write's `Idempotency-Key`. If they get
+  the seat back, or the duel is deleted, the repeat gets its first reply again.
 - A discovery whose effect is still null is a discovery all the same, so it saves the auditor from
   `no_evidence`.
