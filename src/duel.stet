@@ -8,6 +8,9 @@ import ./week { Week }
 
 pub type Role = trainer | planter | auditor
 
+// The seats that can change hands.
+pub type Player = planter | auditor
+
 // Each seat holds a member's id.
 pub data Seats { trainer: Text, planter: Text, auditor: Text }
   where trainer != planter and trainer != auditor and planter != auditor
@@ -31,6 +34,13 @@ pub fn Seats.role_of(self, member_id: Str) -> Role? {
   if member_id == @planter { return :planter }
   if member_id == @auditor { return :auditor }
   none
+}
+
+pub fn Seats.holder(self, seat: Player) -> Str {
+  match seat {
+    :planter => @planter
+    :auditor => @auditor
+  }
 }
 
 // The auditor's hours, which have to fit in the week.
@@ -67,9 +77,9 @@ pub fn Duel.new(
   Duel { seats, hours, week, materiality }
 }
 
-// Whether two duels are alike in all that the trainer set, none of which ever changes.
+// Whether two duels have the same trainer and terms, none of which ever changes.
 pub fn Duel.has_terms_of(self, other: Duel) -> Bool {
-  @seats == other.seats
+  @seats.trainer == other.seats.trainer
     and @hours == other.hours
     and @week == other.week
     and @materiality == other.materiality
@@ -173,4 +183,21 @@ pub fn Duel.submit(edit self, estimate: Estimate, now: Moment) {
   if not @tests.all(test => @has_arrived(test, now)) { fail MoveRefusal.papers_on_their_way }
   @estimate = estimate
   @saved_stage = :finished
+}
+
+pub type SeatRefusal = over | same_person
+
+pub fn Duel.must_not_be_over(self, now: Moment) {
+  if @stage_at(now) is :finished { fail SeatRefusal.over }
+}
+
+// The newcomer takes over the seat as it stands.
+pub fn Duel.give_seat(edit self, seat: Player, member_id: Str, now: Moment) {
+  @must_not_be_over(now)
+  seats = match seat {
+    :planter => Seats.for_members(@seats.trainer, member_id, @seats.auditor)
+    :auditor => Seats.for_members(@seats.trainer, @seats.planter, member_id)
+  }
+
+  @seats = seats else fail SeatRefusal.same_person
 }

@@ -36,3 +36,16 @@ test "papers arrive as the next day begins, so none can be requested on the last
   expect duel.tests.map(test => duel.arrival_of(test) - start) == [72h, 72h, 96h, 144h]
   expect duel.request(invoices(1), start + 144h) fails :last_day
 }
+
+test "a seat can be given to anyone who has no other, until the week ends" {
+  var duel = new_duel(1)
+  (seat, end) = (each(Player.all), start + 168h)
+  other = if seat is :planter { "ada" } else { "pia" }
+  expect duel.give_seat(seat, each("tess", other), start) fails :same_person
+  expect duel.give_seat(seat, "bea", end) fails :over
+  expect duel == new_duel(1)
+
+  duel.give_seat(seat, "bea", each(start - 1h, end - 1us))
+  expect duel.seats.holder(seat) == "bea" and duel.seats.role_of(other) is not none
+  expect duel.saved_stage == :planting
+}

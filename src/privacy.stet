@@ -86,7 +86,8 @@ pub fn planter_cannot_watch(
 
   Question { member_id, id, route, .. } = question
   is_same_stage = one.saved_stage == other.saved_stage and one.saved_stage is not :finished
-  if member_id != one.seats.planter or not one.has_terms_of(other) or not is_same_stage {
+  is_same_duel = one.seats == other.seats and one.has_terms_of(other)
+  if member_id != one.seats.planter or not is_same_duel or not is_same_stage {
     return proof_only(true)
   }
 

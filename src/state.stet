@@ -60,8 +60,21 @@ fn is_unplayed(duel: Duel) -> Bool {
   duel.saved_stage is :planting and duel.tests.is_empty() and duel.estimate is none
 }
 
+// The trainer may change one player, and nothing of the play, until the duel is over.
+fn is_fair_replacement(was: Duel, duel: Duel, role: Role?, now: Moment) -> Bool {
+  may_replace = role == :trainer and was.stage_at(now) is not :finished
+  keeps_a_player =
+    duel.seats.planter == was.seats.planter or duel.seats.auditor == was.seats.auditor
+  keeps_play = duel.saved_stage == was.saved_stage
+    and duel.tests == was.tests
+    and duel.estimate == was.estimate
+  duel.has_terms_of(was) and may_replace and keeps_a_player and keeps_play
+}
+
 // Whether someone in this role may turn one duel into the other.
 fn is_fair_move(was: Duel, duel: Duel, role: Role?, now: Moment) -> Bool {
+  if duel.seats != was.seats { return is_fair_replacement(was, duel, role, now) }
+
   stage = was.stage_at(now)
   is_handover = role == :planter and stage is :planting and duel.saved_stage is :fieldwork
   is_auditing = role == :auditor and stage is :fieldwork and now >= was.week.starts_at

@@ -3,6 +3,7 @@
 import error
 import system { FakeDisk }
 import server/rules
+import ./duel { Player }
 import ./mistake { Booked }
 import ./sampling { Sample }
 import ./samples { small_firm, start, tested }
@@ -72,6 +73,29 @@ test "only the planter hands over, and nobody hurries the clock or changes the t
   expect not may_move(user, duel => duel = Duel(duel.seats, 31, duel.week, duel.materiality))
   expect not may_move(user, duel => duel = Duel(duel.seats, duel.hours, duel.week, 200))
   expect not may_move(user, duel => duel = Duel(duel.seats, duel.hours, duel.week, none))
+}
+
+test "only the trainer gives a seat to someone, and never once the duel is over" {
+  (user, now) = (each("tess", "pia", "ada", "bea", ""), start + each(-1h, 168h - 1us, 168h))
+  expect may_move(user, now, duel => duel.give_seat(each(Player.all), "bea", start))
+    == (user == "tess" and now < start + 168h)
+}
+
+test "a replacement changes one seat, and nothing else" {
+  expect not may_move("tess", duel => {
+    duel.give_seat(:auditor, "bea", start)
+    match each(0..4) {
+      0 => duel.give_seat(:planter, "sam", start)
+      1 => duel.hand_over(start)
+      2 => duel = Duel(duel.seats, 31, duel.week, duel.materiality)
+      else => duel = Duel(Seats { ..duel.seats, trainer: "tom" }, 30, duel.week, duel.materiality)
+    }
+  })
+
+  var cleared = tested([])
+  cleared.give_seat(:auditor, "bea", start)
+  expect is_fair_move(tested([]), cleared, :trainer, start)
+  expect not is_fair_move(tested([one_invoice(1)]), cleared, :trainer, start)
 }
 
 test "only its trainer sets up or deletes a duel" {
