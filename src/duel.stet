@@ -62,9 +62,14 @@ pub type Duel {
   pub readonly saved_stage: Stage = :planting,
   pub readonly tests: List<Test> = [],
   pub readonly estimate: Estimate? = none,
+
+  // Those who left a seat knowing its secrets. An auditor has none until there's a test.
+  pub readonly left_knowing_deals: Set<Text> = Set(),
+  pub readonly left_knowing_tests: Set<Text> = Set(),
 }
   claim @tests.sum(test => test.minutes) <= @hours * 60
   claim @estimate is none or @saved_stage is :finished
+  claim not @left_knowing_deals.has(@seats.auditor) and not @left_knowing_tests.has(@seats.planter)
 
 pub Duel is store.Row
 
@@ -185,19 +190,30 @@ pub fn Duel.submit(edit self, estimate: Estimate, now: Moment) {
   @saved_stage = :finished
 }
 
-pub type SeatRefusal = over | same_person
+pub type SeatRefusal = over | same_person | knows_secrets
 
 pub fn Duel.must_not_be_over(self, now: Moment) {
   if @stage_at(now) is :finished { fail SeatRefusal.over }
 }
 
-// The newcomer takes over the seat as it stands.
+// The newcomer takes over the seat as it stands. Nobody may bring the other side's secrets to it.
 pub fn Duel.give_seat(edit self, seat: Player, member_id: Str, now: Moment) {
   @must_not_be_over(now)
-  seats = match seat {
-    :planter => Seats.for_members(@seats.trainer, member_id, @seats.auditor)
-    :auditor => Seats.for_members(@seats.trainer, @seats.planter, member_id)
-  }
+  Seats { trainer, planter, auditor } = @seats
+  if member_id == @seats.holder(seat) { return }
 
-  @seats = seats else fail SeatRefusal.same_person
+  match seat {
+    :planter => {
+      seats = Seats.for_members(trainer, member_id, auditor) else fail SeatRefusal.same_person
+      if @left_knowing_tests.has(member_id) { fail SeatRefusal.knows_secrets }
+      @left_knowing_deals.add(planter)
+      @seats = seats
+    }
+    :auditor => {
+      seats = Seats.for_members(trainer, planter, member_id) else fail SeatRefusal.same_person
+      if @left_knowing_deals.has(member_id) { fail SeatRefusal.knows_secrets }
+      if not @tests.is_empty() { @left_knowing_tests.add(auditor) }
+      @seats = seats
+    }
+  }
 }

@@ -49,3 +49,25 @@ test "a seat can be given to anyone who has no other, until the week ends" {
   expect duel.seats.holder(seat) == "bea" and duel.seats.role_of(other) is not none
   expect duel.saved_stage == :planting
 }
+
+test "a former planter may plant again, but never audit" {
+  var duel = new_duel(1)
+  for name in ["sam", "bea"] { duel.give_seat(:planter, name, start) }
+  expect duel.give_seat(:auditor, each("pia", "sam"), start) fails :knows_secrets
+  duel.give_seat(:planter, "pia", start)
+  expect duel.give_seat(:auditor, "bea", start) fails :knows_secrets
+}
+
+test "a former auditor may plant only if she left before any test" {
+  var duel = new_duel(1)
+  duel.hand_over(start)
+  duel.give_seat(:auditor, "bea", start)
+  duel.request(invoices(1), start)
+
+  // Sam makes no test, but could read Bea's.
+  for name in ["sam", "tom"] { duel.give_seat(:auditor, name, start) }
+  expect duel.give_seat(:planter, each("bea", "sam"), start) fails :knows_secrets
+  duel.give_seat(:auditor, "bea", start)
+  duel.give_seat(:planter, "ada", start)
+  expect duel.seats == Seats { trainer: "tess", planter: "ada", auditor: "bea" }
+}

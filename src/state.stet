@@ -60,6 +60,17 @@ fn is_unplayed(duel: Duel) -> Bool {
   duel.saved_stage is :planting and duel.tests.is_empty() and duel.estimate is none
 }
 
+// Whether the duel still knows of everyone who could have read the deals, or a test.
+fn remembers_who_knows(was: Duel, duel: Duel) -> Bool {
+  Seats { planter, auditor, .. } = was.seats
+  duel.left_knowing_deals.has_all(was.left_knowing_deals)
+    and duel.left_knowing_tests.has_all(was.left_knowing_tests)
+    and (duel.seats.planter == planter or duel.left_knowing_deals.has(planter))
+    and (duel.seats.auditor == auditor
+      or duel.left_knowing_tests.has(auditor)
+      or was.tests.is_empty())
+}
+
 // The trainer may change one player, and nothing of the play, until the duel is over.
 fn is_fair_replacement(was: Duel, duel: Duel, role: Role?, now: Moment) -> Bool {
   may_replace = role == :trainer and was.stage_at(now) is not :finished
@@ -73,6 +84,7 @@ fn is_fair_replacement(was: Duel, duel: Duel, role: Role?, now: Moment) -> Bool 
 
 // Whether someone in this role may turn one duel into the other.
 fn is_fair_move(was: Duel, duel: Duel, role: Role?, now: Moment) -> Bool {
+  if not remembers_who_knows(was, duel) { return false }
   if duel.seats != was.seats { return is_fair_replacement(was, duel, role, now) }
 
   stage = was.stage_at(now)

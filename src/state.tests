@@ -98,6 +98,20 @@ test "a replacement changes one seat, and nothing else" {
   expect not is_fair_move(tested([one_invoice(1)]), cleared, :trainer, start)
 }
 
+test "no move forgets who left knowing a secret" {
+  (seat, sample) = (each(Player.all), one_invoice(1))
+  was = tested([sample])
+  var replaced = copy was
+  replaced.give_seat(seat, "bea", start)
+
+  // This is the same duel, as if Bea had played from the start.
+  var forgetful = Duel(replaced.seats, was.hours, was.week)
+  forgetful.hand_over(start)
+  forgetful.request(sample, start)
+  expect is_fair_move(was, replaced, :trainer, start)
+  expect not is_fair_move(each(was, replaced), forgetful, :trainer, start)
+}
+
 test "only its trainer sets up or deletes a duel" {
   expect is_allowed("tess", state => add_duel(edit state, "e", "tess"))
   expect not is_allowed("pia", state => add_duel(edit state, "e", "tess"))
