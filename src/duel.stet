@@ -1,5 +1,6 @@
 // One duel: who plays it, on what terms, and how far it has got.
 
+import json { Json }
 import server/store
 import ./ledger { Money }
 import ./materiality { Materiality }
@@ -10,6 +11,7 @@ pub type Role = trainer | planter | auditor
 
 // The seats that can change hands.
 pub type Player = planter | auditor
+pub Player is Json
 
 // Each seat holds a member's id.
 pub data Seats { trainer: Text, planter: Text, auditor: Text }

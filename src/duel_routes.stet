@@ -1,4 +1,4 @@
-// The routes that set up duels and show where they stand.
+// The routes that set up duels, replace their players and show where they stand.
 import error
 import json { Json }
 import time
@@ -8,10 +8,11 @@ import server/members { Members }
 import server/private_rows { Private }
 import server/verbs { Verbs }
 import ./access { Viewer }
-import ./duel { Duel, Hours, Role, Seats, Stage }
+import ./duel { Duel, Hours, Player, Role, Seats, Stage }
 import ./firm { Firm, Year }
 import ./invent
 import ./materiality { Materiality }
+import ./refusals
 import ./scoring { Why, Winner }
 import ./state { database, State }
 import ./week { DaySeconds, Week }
@@ -21,6 +22,7 @@ pub fn add_routes(edit router: http.Router<Text>) {
   router.read("GET /duels", list)
   router.read("GET /duels/:id", show)
   router.write("DELETE /duels/:id", delete)
+  router.write("PUT /duels/:id/players/:role", replace_player)
   router.background(() => {
     jobs.when_due(database, state => state.duels.times(it => it.deadline), State.pass_deadline)
   })
@@ -85,7 +87,7 @@ fn create(caller: SignedIn<Text>, request: Request, new: NewDuel) -> Response {
     planter = error.check_field("planter", tx.members.by_name(new.planter), "isn't a member")
     auditor = error.check_field("auditor", tx.members.by_name(new.auditor), "isn't a member")
     seats = Seats.for_members(tx.user_id, planter.id, auditor.id)
-      else fail error.bad_request("a duel takes three different people", code: "same_person")
+      else fail refusals.of_seating(:same_person)
 
     starts_at = new.starts_at else tx.now
     error.check(starts_at <= tx.now + max_notice, "that's over a year away", code: "too_early")
@@ -147,5 +149,26 @@ fn delete(caller: SignedIn<Text>, request: Request, id: Str) -> Response {
     access.viewer_for(state, tx.user_id, id, tx.now).must_be(:trainer)
     state.remove_duel(id)
     http.empty(204)
+  })
+}
+
+data Newcomer is Json { name: Text }
+
+fn replace_player(
+  caller: SignedIn<Text>,
+  request: Request,
+  id: Str,
+  role: Player,
+  new: Newcomer,
+) -> Response {
+  database.write(request, caller, (state, tx) => {
+    viewer = access.viewer_for(state, tx.user_id, id, tx.now)
+    viewer.must_be(:trainer)
+    var duel = viewer.duel
+    duel.must_not_be_over(tx.now) catch refusal { fail refusals.of_seating(refusal) }
+    member = error.check_field("name", tx.members.by_name(new.name), "isn't a member")
+    duel.give_seat(role, member.id, tx.now) catch refusal { fail refusals.of_seating(refusal) }
+    if duel.seats != viewer.duel.seats { state.duels.put(id, Private(id, duel)) }
+    http.json_of(200, duel_reply(state, tx.members, tx.user_id, id, tx.now))
   })
 }

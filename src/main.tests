@@ -719,12 +719,22 @@ fn plant(duel: Table, order: Int, mistake: Mistake) -> Reply {
 }
 
 // two_worlds would try every pair of words from the deals in these paths, which comes to over a
-// million requests. So its scenes send them by `try_planting`.
-const planting_writes: [Str] = ["PUT /duels/:id/errors/:order", "DELETE /duels/:id/errors/:order"]
+// million requests. So its scenes send them by `try_planting` and `try_replacing`.
+const two_part_writes: [Str] = [
+  "PUT /duels/:id/errors/:order",
+  "DELETE /duels/:id/errors/:order",
+  "PUT /duels/:id/players/:role",
+]
 
 fn try_planting(client: TestClient, path: Str, order: Int) {
   _ = client.put("{path}/errors/{order}", omitted)
   _ = client.delete("{path}/errors/{order}")
+}
+
+fn try_replacing(client: TestClient, duel: Table) {
+  for role in ["planter", "auditor"] {
+    for name in ["a_planter", "a_auditor", "nobody"] { _ = duel.give_seat(role, name, by: client) }
+  }
 }
 
 // One world has three errors and the other has one, but they have the same ledger. These tests find
@@ -733,7 +743,7 @@ test "during fieldwork, the auditor learns nothing from papers that she hasn't b
     with scenarios {
   set_time_limit(5m)
 
-  two_worlds.run(with_server, except: planting_writes, worlds => {
+  two_worlds.run(with_server, except: two_part_writes, worlds => {
     duel = set_up_duel("a", roomy_materiality)
     Table { planter, auditor, path, .. } = duel
     (first, twin, other) = twins_and_another(duel)
@@ -768,13 +778,14 @@ test "during fieldwork, the auditor learns nothing from papers that she hasn't b
 
     expect auditor.post("{path}/estimate", `{"misstatement":0}`).status() == 409
     for deal in [first, twin, other] { try_planting(auditor, path, deal.order) }
+    try_replacing(auditor, duel)
   })
 }
 
 test "the planter can't tell whether the auditor has made a test" with scenarios {
   set_time_limit(5m)
 
-  two_worlds.run(with_server, except: planting_writes, worlds => {
+  two_worlds.run(with_server, except: two_part_writes, worlds => {
     duel = set_up_duel("a", roomy_materiality)
     Table { planter, auditor, path, .. } = duel
     order = midyear_sale(duel).0
@@ -787,6 +798,7 @@ test "the planter can't tell whether the auditor has made a test" with scenarios
     )
     wait(day)
     try_planting(planter, path, order)
+    try_replacing(planter, duel)
   })
 }
 
@@ -835,6 +847,7 @@ test "each route keeps duels apart" with scenarios {
     // A trainer may name any member as a player.
     :shared_input("POST /duels", "planter"),
     :shared_input("POST /duels", "auditor"),
+    :shared_input("PUT /duels/:id/players/:role", "name"),
 
     // Every firm numbers its own orders from 1, and has the same calendar.
     :shared_input("PUT /duels/:id/errors/:order", "date"),
@@ -1190,5 +1203,217 @@ test "a new duel has no winner, and one without materiality never has" with scen
     expect duel.auditor.get(duel.path).text_at("stage") == "finished"
     expect duel.result() == "null null"
     expect result_in(duel.trainer.post("/duels", with_materiality("5000"))) == "null null"
+  })
+}
+
+fn Table.give_seat(self, role: Str, name: Str, by: TestClient? = none) -> Reply {
+  (by else @trainer).put("{@path}/players/{role}", json.object().put("name", name).finish())
+}
+
+// Signs up a newcomer, gives them the seat, and returns the table with them at it.
+fn Table.with_new(self, role: Str, name: Str) -> Table {
+  newcomer = sign_up(name)
+  expect @give_seat(role, name).status() == 200
+  if role == "planter" {
+    Table { ..self, planter: newcomer }
+  } else {
+    Table { ..self, auditor: newcomer }
+  }
+}
+
+// What there is to read under a duel's path, apart from the duel itself.
+const duel_parts: [Str] = ["deals", "errors", "books", "ledger", "tests", "differences", "report"]
+
+fn Table.parts_seen_by(self, client: TestClient) -> List<Text> {
+  duel_parts.map(part => client.get("{@path}/{part}").body)
+}
+
+fn Table.must_shut_out(self, client: TestClient) {
+  var replies = duel_parts.map(part => client.get("{@path}/{part}"))
+  replies.extend([
+    client.get(@path),
+    client.put("{@path}/errors/1", omitted),
+    client.delete("{@path}/errors/1"),
+    client.post("{@path}/handover", ""),
+    client.post("{@path}/tests", first_order),
+    client.post("{@path}/estimate", no_misstatement),
+    @give_seat("auditor", "a_auditor", by: client),
+    client.delete(@path),
+  ])
+
+  for reply in replies { expect reply.status() == 404 }
+  expect client.get("/duels").int_at("duels.size") == 0
+}
+
+fn Table.must_be_listed_once(self, client: TestClient, role: Str) {
+  listed = client.get("/duels")
+  expect listed.int_at("duels.size") == 1 and "/duels/{listed.text_at("duels.0.id")}" == @path
+  expect listed.text_at("duels.0.your_role") == role
+}
+
+test "a new auditor takes over the tests, the minutes and the papers on their way" with scenarios {
+  with_server(() => {
+    duel = set_up_duel("a", materiality: 5000)
+    Table { trainer, auditor, path, .. } = duel
+    (bea, tests) = (sign_up("bea"), "{path}/tests")
+    duel.hand_over()
+    first = auditor.post(tests, sample_of("orders", 1, ["invoice"]))
+    (was, parts) = (trainer.get(path).body, duel.parts_seen_by(trainer))
+    hers = duel.parts_seen_by(auditor)
+
+    replaced = duel.give_seat("auditor", "bea")
+    expect replaced.status() == 200 and replaced.body == was.replace("a_auditor", "bea")
+    expect trainer.get(path).body == replaced.body
+    expect duel.parts_seen_by(trainer) == parts and duel.parts_seen_by(bea) == hers
+
+    waiting = bea.get(tests)
+    expect waiting.int_at("minutes_left") == 1775 and not waiting.contains("examined")
+    expect waiting.text_at("tests.0.arrives_at") == first.text_at("arrives_at")
+    expect is_refused(bea.post("{path}/estimate", no_misstatement), "papers_on_their_way")
+    expect bea.post(tests, one_invoice).int_at("number") == 2
+    wait(day)
+    for at in [0, 1] {
+      expect bea.get(tests).int_at("tests.{at}.examined.size") == 1
+    }
+  })
+}
+
+test "a replaced player is an outsider at once, after a restart and after the end" with scenarios {
+  with_server(() => {
+    was = set_up_duel("a", materiality: 5000)
+    was.hand_over()
+    was.request("orders", [1], ["invoice"])
+    duel = was.with_new("auditor", "bea")
+    for when in ["at once", "restarted", "over"] {
+      if when == "restarted" {
+        kill()
+        start([])
+      }
+
+      if when == "over" {
+        wait(day)
+        duel.estimate(0)
+      }
+
+      duel.must_shut_out(was.auditor)
+      duel.must_be_listed_once(duel.auditor, "auditor")
+    }
+  })
+}
+
+test "a new planter takes over the errors and the limit" with scenarios {
+  with_server(() => {
+    was = set_up_duel("a", materiality: 5000)
+    (a, b, _) = was.sales_and_purchase()
+    honest = was.planter.get("{was.path}/ledger").body
+    planted = was.book_too_high(a, 9000)
+    duel = was.with_new("planter", "sam")
+    Table { planter, auditor, path, .. } = duel
+    errors = planter.get("{path}/errors")
+    expect errors.body == planted.body and errors.json_at("limit_left") == "6000.00"
+    duel.must_shut_out(was.planter)
+    duel.must_be_listed_once(planter, "planter")
+
+    expect planter.delete("{path}/errors/{a.order}").status() == 200
+    expect duel.book_too_high(b, 700).status() == 200
+    duel.hand_over()
+    (before, after) = (nets_in(honest), nets_in(auditor.get("{path}/ledger").body))
+    changed = List.filled_by(224, at => (before[at], after[at])).filter(it => it.0 != it.1)
+    expect after.size == 224 and changed == [(b.net, b.net + 700)]
+  })
+}
+
+fn nets_in(ledger: Str) -> List<Money> {
+  json.parse(ledger).at("entries").items().map(entry => entry.at("net").decode<Money>())
+}
+
+test "a player who has closed their account can be replaced, until the duel is over"
+    with scenarios {
+  with_server(() => {
+    was = set_up_duel("a", materiality: 5000)
+    was.hand_over()
+    expect was.auditor.delete("/me").status() == 204
+    expect was.trainer.get(was.path).json_at("auditor") == "null"
+    expect was.give_seat("auditor", "a_auditor").text_at("error") == "bad_request"
+    duel = was.with_new("auditor", "bea")
+    _ = sign_up("sam")
+
+    is_estimated = each(true, false)
+    if is_estimated { duel.estimate(0) } else { wait(7 * day + 1m) }
+    expect duel.result()
+      == if is_estimated { "auditor close_enough" } else { "planter no_estimate" }
+    ended = duel.trainer.get(duel.path).body
+    for role in ["planter", "auditor"] {
+      for name in ["sam", "bea", "nobody"] {
+        expect is_refused(duel.give_seat(role, name), "wrong_stage")
+      }
+    }
+
+    expect duel.trainer.get(duel.path).body == ended
+  })
+}
+
+test "a replacement that's refused, or names the same person, changes nothing" with scenarios {
+  with_server(() => {
+    duel = set_up_duel("a", materiality: 5000)
+    Table { trainer, planter, auditor, path } = duel
+    bea = sign_up("bea")
+    _ = sign_up("sam")
+    was = trainer.get(path).body
+    for (by, role, name, status, code) in [
+      (planter, "auditor", "sam", 403, "wrong_role"),
+      (auditor, "auditor", "sam", 403, "wrong_role"),
+      (bea, "auditor", "sam", 404, "not_found"),
+      (trainer, "auditor", "nobody", 400, "bad_request"),
+      (trainer, "auditor", "a_planter", 400, "same_person"),
+      (trainer, "auditor", "a_trainer", 400, "same_person"),
+      (trainer, "planter", "A_Auditor", 400, "same_person"),
+      (trainer, "planter", "a_trainer", 400, "same_person"),
+      (trainer, "trainer", "sam", 404, "not_found"),
+      (trainer, "Auditor", "sam", 404, "not_found"),
+    ] {
+      refused = duel.give_seat(role, name, by)
+      expect refused.status() == status and refused.text_at("error") == code
+      expect trainer.get(path).body == was
+    }
+
+    for role in ["planter", "auditor"] {
+      same = duel.give_seat(role, "a_{role}")
+      expect same.status() == 200 and same.body == was and trainer.get(path).body == was
+    }
+  })
+}
+
+test "a player who comes back can have their seat again" with scenarios {
+  with_server(() => {
+    duel = set_up_duel("a", materiality: 5000)
+    duel.hand_over()
+    duel.request("orders", [1])
+    meanwhile = duel.with_new("auditor", "bea")
+    meanwhile.request("invoices", [1])
+    expect duel.give_seat("auditor", "a_auditor").status() == 200
+
+    tests = duel.auditor.get("{duel.path}/tests")
+    expect tests.int_at("tests.size") == 2 and tests.int_at("minutes_left") == 1775
+    duel.must_be_listed_once(duel.auditor, "auditor")
+    duel.must_shut_out(meanwhile.auditor)
+  })
+}
+
+test "a replaced player can't bring secrets to the other seat, even after a restart"
+    with scenarios {
+  with_server(() => {
+    was = set_up_duel("a", materiality: 5000)
+    was.hand_over()
+    was.request("orders", [1])
+    duel = was.with_new("planter", "sam").with_new("auditor", "bea")
+    kill()
+    start([])
+    for (role, name) in [("auditor", "a_planter"), ("planter", "a_auditor")] {
+      refused = duel.give_seat(role, name)
+      expect refused.status() == 400 and refused.text_at("error") == "same_person"
+    }
+
+    for client in [was.planter, was.auditor] { duel.must_shut_out(client) }
   })
 }

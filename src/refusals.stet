@@ -1,6 +1,6 @@
 // What a client is told when a move is against the rules.
 import error { Error }
-import ./duel { MoveRefusal }
+import ./duel { MoveRefusal, SeatRefusal }
 import ./firm { PlantRefusal }
 import ./sampling { SampleRefusal }
 
@@ -14,6 +14,16 @@ pub fn of_move(refusal: MoveRefusal) -> Error {
     :out_of_hours(needed, left) =>
       error.conflict("that takes {needed} minutes, and {left} are left", code: "out_of_hours")
   }
+}
+
+pub fn of_seating(refusal: SeatRefusal) -> Error {
+  reason: error.Sentence = match refusal {
+    :over => return error.conflict("the duel is over", code: "wrong_stage")
+    :same_person => "a duel takes three different people"
+    :knows_secrets => "they've had the other seat, and could know its secrets"
+  }
+
+  error.bad_request(reason, code: "same_person")
 }
 
 pub fn of_planting(refusal: PlantRefusal) -> Error {
