@@ -1,12 +1,14 @@
 // Who may do what. Handlers look inside rows only through these functions, and don't test the
 // caller themselves.
 import error
+import server/http { Request, Response, SignedIn }
 import server/private_rows { Private, Reader }
+import server/saved_state
 import ./books { Books }
 import ./duel { Duel, Role, Stage }
 import ./firm { Firm }
 import ./refusals
-import ./state { State }
+import ./state { database, State }
 
 // Someone who has a seat in a duel, that duel as it's stored, and when they're asking.
 pub check Viewer {
@@ -50,6 +52,23 @@ pub fn viewer_for(state: State, member_id: Str, duel_id: Str, now: Moment) -> Vi
   duel = stored.read(reader) else panic("a duel's row is owned by its id")
   role = error.found(duel.seats.role_of(member_id))
   Viewer { reader, role, duel, now }
+}
+
+// Use this for a player's write. A repeat of an idempotency key gets its stored reply without
+// running `make_move`, so nothing else would turn away a player who has since been replaced.
+pub fn write_move(
+  request: Request,
+  caller: SignedIn<Text>,
+  duel_id: Str,
+  make_move: saved_state.Edit<State, Response>,
+) -> Response {
+  response = database.write(request, caller, make_move)
+  if response.is_repeat {
+    state = database.state()
+    if state.duels.has(duel_id) { _ = viewer_for(state, caller.id, duel_id, Clock.now()) }
+  }
+
+  response
 }
 
 pub fn Viewer.duel_id(self) -> Str { @reader.owner }

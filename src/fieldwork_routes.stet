@@ -218,7 +218,7 @@ fn chosen_items(new: NewTest, count: Size, seed: u64) -> List<Int> {
 }
 
 fn request_papers(caller: SignedIn<Text>, request: Request, id: Str, new: NewTest) -> Response {
-  database.write(request, caller, (state, tx) => {
+  access.write_move(request, caller, id, (state, tx) => {
     (duel, view) = with_new_test(state, tx.user_id, id, tx.now, new, Random.bytes(8).load_le64(0))
     state.duels.put(id, Private(id, duel))
     Created(view).respond()

@@ -1417,3 +1417,34 @@ test "a replaced player can't bring secrets to the other seat, even after a rest
     for client in [was.planter, was.auditor] { duel.must_shut_out(client) }
   })
 }
+
+test "a replaced player can't repeat a write to get its reply, until they're back" with scenarios {
+  with_server(() => {
+    duel = set_up_duel("a", materiality: 5000)
+    Table { trainer, path, .. } = duel
+    order = midyear_sale(duel).0
+    first = keyed_moves(duel, order)
+    expect first.map(reply => reply.status()) == [200, 200, 204, 201]
+
+    _ = duel.with_new("planter", "sam").with_new("auditor", "bea")
+    for reply in keyed_moves(duel, order) { expect reply.status() == 404 }
+
+    for role in ["planter", "auditor"] { expect duel.give_seat(role, "a_{role}").status() == 200 }
+    expect keyed_moves(duel, order).map(it => it.body) == first.map(it => it.body)
+    expect trainer.get("{path}/tests").int_at("tests.size") == 1
+
+    expect trainer.delete(path).status() == 204
+    expect keyed_moves(duel, order).map(it => it.body) == first.map(it => it.body)
+  })
+}
+
+// Each write that a player can make before the end, under an idempotency key of its own.
+fn keyed_moves(duel: Table, order: Int) -> List<Reply> {
+  Table { planter, auditor, path, .. } = duel
+  [
+    planter.with_header("idempotency-key", "plant").put("{path}/errors/{order}", duplicate),
+    planter.with_header("idempotency-key", "withdraw").delete("{path}/errors/{order}"),
+    planter.with_header("idempotency-key", "handover").post("{path}/handover", ""),
+    request_once(auditor, path, order),
+  ]
+}

@@ -86,7 +86,7 @@ fn plant(
   order: Int,
   mistake: Mistake,
 ) -> Response {
-  database.write(request, caller, (state, tx) => {
+  access.write_move(request, caller, id, (state, tx) => {
     viewer = access.viewer_for(state, tx.user_id, id, tx.now)
     var firm = access.firm_to_plant_in(state, viewer)
     limit = planting_limit(viewer.duel.materiality)
@@ -96,7 +96,7 @@ fn plant(
 }
 
 fn withdraw(caller: SignedIn<Text>, request: Request, id: Str, order: Int) -> Response {
-  database.write(request, caller, (state, tx) => {
+  access.write_move(request, caller, id, (state, tx) => {
     viewer = access.viewer_for(state, tx.user_id, id, tx.now)
     var firm = access.firm_to_plant_in(state, viewer)
     if not firm.withdraw(order) { fail error.not_found("that order has no error") }
@@ -105,7 +105,7 @@ fn withdraw(caller: SignedIn<Text>, request: Request, id: Str, order: Int) -> Re
 }
 
 fn hand_over(caller: SignedIn<Text>, request: Request, id: Str) -> Response {
-  database.write(request, caller, (state, tx) => {
+  access.write_move(request, caller, id, (state, tx) => {
     viewer = access.viewer_for(state, tx.user_id, id, tx.now)
     viewer.must_be(:planter)
     var duel = viewer.duel

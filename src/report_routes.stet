@@ -17,7 +17,7 @@ pub fn add_routes(edit router: http.Router<Text>) {
 data NewEstimate is Json { misstatement: Estimate }
 
 fn submit(caller: SignedIn<Text>, request: Request, id: Str, new: NewEstimate) -> Response {
-  database.write(request, caller, (state, tx) => {
+  access.write_move(request, caller, id, (state, tx) => {
     viewer = access.viewer_for(state, tx.user_id, id, tx.now)
     viewer.must_be(:auditor)
     var duel = viewer.duel
