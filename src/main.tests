@@ -1448,3 +1448,35 @@ fn keyed_moves(duel: Table, order: Int) -> List<Reply> {
     request_once(auditor, path, order),
   ]
 }
+
+// The build before replacements saved this on 9 January 2027. Its duel starts on the 16th, and is
+// still at planting. As with `old_data`, the accounts exist only in these files.
+const before_replacements = embed "old_data_before_replacements/"
+
+fn with_token(name: Str, token: Str) -> TestClient {
+  as_user(name).with_header("authorization", "Bearer {token}")
+}
+
+test "a player can be replaced in a stored duel that hasn't started" with scenarios {
+  scenarios.run(main, autostart: false, () => {
+    for (name, bytes) in before_replacements { scenarios.write_file("data/{name}", bytes) }
+    set_clock(time.parse("2027-01-09T06:00:00Z") else panic("that's a time"))
+    start([])
+    was = Table {
+      trainer: with_token("tess", "s_e5978892f06faf1739dc0bba7c71ad73"),
+      planter: with_token("pia", "s_ff2e08d8c81c72e86bf26f2335e907d5"),
+      auditor: with_token("ada", "s_0d1ae081f1f75c38ba16970b488f8b03"),
+      path: "/duels/06649c8e43ed20a4dc7d41a799a5a371",
+    }
+
+    was.must_be_listed_once(was.auditor, "auditor")
+    duel = was.with_new("auditor", "bea")
+    Table { auditor, path, .. } = duel
+    duel.hand_over()
+    expect hash_of(auditor.get("{path}/ledger"))
+      == "2ebd1cbc62c74f27f32c031add0a4ffdb3be1cf61fb4fe747c3477dfecef6aeb"
+    expect is_refused(auditor.post("{path}/tests", first_order), "not_started")
+    duel.must_be_listed_once(auditor, "auditor")
+    duel.must_shut_out(was.auditor)
+  })
+}
