@@ -837,7 +837,16 @@ fn set_up_customer(name: Str) -> Customer {
   _ = planter.post("{later}/handover", "")
   _ = auditor.post("{later}/tests", `{"source":"invoices","items":[1,2]}`)
   _ = auditor.post("{later}/tests", `{"source":"ledger","random":1,"papers":["order"]}`)
-  Customer { people: [trainer, planter, auditor] }
+
+  // A spare stands in for the auditor in one more, until she's given her seat back.
+  (spare, covered) = (sign_up("{name}_spare"), add_duel(trainer, name))
+  _ = planter.post("{covered}/handover", "")
+  _ = Table { ..duel, path: covered }.give_seat("auditor", "{name}_spare")
+  giving_back = json.object().put("name", "{name}_auditor").finish()
+  Customer {
+    people: [trainer, planter, auditor],
+    leavers: [(spare, trainer.new_request("PUT", "{covered}/players/auditor", giving_back))],
+  }
 }
 
 test "each route keeps duels apart" with scenarios {
@@ -848,6 +857,9 @@ test "each route keeps duels apart" with scenarios {
     :shared_input("POST /duels", "planter"),
     :shared_input("POST /duels", "auditor"),
     :shared_input("PUT /duels/:id/players/:role", "name"),
+
+    // So may a replaced player, whose list then shows those names. `must_shut_out` tests the list.
+    :outlives_removal("GET /duels"),
 
     // Every firm numbers its own orders from 1, and has the same calendar.
     :shared_input("PUT /duels/:id/errors/:order", "date"),
@@ -1478,5 +1490,69 @@ test "a player can be replaced in a stored duel that hasn't started" with scenar
     expect is_refused(auditor.post("{path}/tests", first_order), "not_started")
     duel.must_be_listed_once(auditor, "auditor")
     duel.must_shut_out(was.auditor)
+  })
+}
+
+test "replacements that race can't give one person both seats" with scenarios {
+  with_server(() => {
+    duel = set_up_duel("a")
+    bea = sign_up("bea")
+    roles = ["planter", "auditor"]
+    statuses =
+      simulate(only: [], () => tasks.map(roles, role => duel.give_seat(role, "bea").status()))
+    expect statuses.sorted() == [200, 400]
+    duel.must_be_listed_once(bea, if statuses[0] == 200 { "planter" } else { "auditor" })
+  })
+}
+
+// The statuses of the auditor's move, and of her replacement by Bea at the same time.
+fn Table.race_replacement(self, part: Str, body: Str) -> List<Int> {
+  _ = sign_up("bea")
+  simulate(only: [], () => tasks.map_index(2, i => {
+    reply = if i == 0 {
+      @auditor.post("{@path}/{part}", body)
+    } else {
+      @give_seat("auditor", "bea")
+    }
+
+    reply.status()
+  }))
+}
+
+test "a test that races its auditor's replacement is either kept or refused" with scenarios {
+  with_server(() => {
+    duel = set_up_duel("a")
+    duel.hand_over()
+    statuses = duel.race_replacement("tests", first_order)
+    expect duel.trainer.get(duel.path).text_at("auditor") == "bea"
+    count = duel.trainer.get("{duel.path}/tests").int_at("tests.size")
+    expect (statuses == [201, 200] and count == 1) or (statuses == [404, 200] and count == 0)
+
+    // She knows a secret only if her test was kept.
+    expect duel.give_seat("planter", "a_auditor").status() == if count == 1 { 400 } else { 200 }
+  })
+}
+
+test "an estimate and its auditor's replacement can't both win a race" with scenarios {
+  with_server(() => {
+    duel = set_up_duel("a")
+    duel.hand_over()
+    statuses = duel.race_replacement("estimate", no_misstatement)
+    shown = duel.trainer.get(duel.path)
+    after = "{shown.text_at("auditor")} {shown.text_at("stage")}"
+    expect (statuses == [204, 409] and after == "a_auditor finished")
+      or (statuses == [404, 200] and after == "bea fieldwork")
+  })
+}
+
+test "a replacement at a deadline doesn't stop it from being saved" with scenarios {
+  with_server(() => {
+    duel = set_up_duel("a")
+    _ = sign_up("bea")
+    ends_at = duel.trainer.get(duel.path).text_at("stage_ends_at")
+    set_clock((time.parse(ends_at) else panic("that's a time")) + each(-1ms, 0ms))
+    expect duel.give_seat("auditor", each("a_auditor", "bea")).status() == 200
+    wait(1m)
+    expect duel.trainer.get(duel.path).text_at("stage") == "fieldwork"
   })
 }

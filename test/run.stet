@@ -74,6 +74,9 @@ fn main() {
     send(auditor, "POST", "/duels/{busy}/tests", `{"source":"invoices","random":1}`)
   }
 
+  newcomer = join("bea")
+  send(people.trainer, "PUT", "/duels/{busy}/players/auditor", `{"name":"bea"}`)
+
   // They go on as many papers as they can, which includes every invoice.
   thorough = largest_duel(people, 8)
   var arrival = Clock.now()
@@ -85,7 +88,7 @@ fn main() {
   // All of that is really on the disk.
   _ = exec.stop(server, :kill, 0s)
   server = start()
-  check(auditor.get_json<Tests>("/duels/{busy}/tests").minutes_left == 0, "a test is lost")
+  check(newcomer.get_json<Tests>("/duels/{busy}/tests").minutes_left == 0, "a test is lost")
 
   while Clock.now() < arrival { check(tasks.sleep(100ms) is :woke, "the wait was cut short") }
   check(
