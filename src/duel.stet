@@ -39,6 +39,8 @@ pub fn Seats.role_of(self, member_id: Str) -> Role? {
 }
 
 pub fn Seats.holder(self, seat: Player) -> Str {
+  claim @role_of(result) == if seat is :planter { Role.planter } else { Role.auditor }
+
   match seat {
     :planter => @planter
     :auditor => @auditor
@@ -192,6 +194,16 @@ pub fn Duel.submit(edit self, estimate: Estimate, now: Moment) {
   @saved_stage = :finished
 }
 
+// Whether a member could have read the real deals and the errors, as a planter of this duel.
+pub spec fn Duel.has_shown_deals_to(self, member_id: Str) -> Bool {
+  member_id == @seats.planter or @left_knowing_deals.has(member_id)
+}
+
+// Whether a member could have read a test, as an auditor of this duel.
+pub spec fn Duel.has_shown_tests_to(self, member_id: Str) -> Bool {
+  (member_id == @seats.auditor and not @tests.is_empty()) or @left_knowing_tests.has(member_id)
+}
+
 pub type SeatRefusal = over | same_person | knows_secrets
 
 pub fn Duel.must_not_be_over(self, now: Moment) {
@@ -200,6 +212,26 @@ pub fn Duel.must_not_be_over(self, now: Moment) {
 
 // The newcomer takes over the seat as it stands. Nobody may bring the other side's secrets to it.
 pub fn Duel.give_seat(edit self, seat: Player, member_id: Str, now: Moment) {
+  claim succeeds
+    == ((old self).stage_at(now) is not :finished and member_id != @seats.trainer and match seat {
+      :planter => member_id != @seats.auditor and not (old self).has_shown_tests_to(member_id)
+      :auditor => not (old self).has_shown_deals_to(member_id)
+    })
+
+  claim if fails or member_id == (old self).seats.holder(seat) { identical(self, old self) }
+  claim if succeeds { @seats.holder(seat) == member_id }
+  claim every other: Player {
+    if other != seat { @seats.holder(other) == (old self).seats.holder(other) }
+  }
+
+  // Nobody is turned away for a secret that they were never shown.
+  claim every other: Text {
+    if other != member_id {
+      @has_shown_deals_to(other) == (old self).has_shown_deals_to(other)
+        and @has_shown_tests_to(other) == (old self).has_shown_tests_to(other)
+    }
+  }
+
   @must_not_be_over(now)
   Seats { trainer, planter, auditor } = @seats
   if member_id == @seats.holder(seat) { return }

@@ -18,7 +18,7 @@ import ./paperwork { DeliveryNote, Invoice, Order }
 import ./refusals
 import ./sampling { Sample }
 import ./schedule { Schedule }
-import ./state { database, State }
+import ./state { database, is_fair_move, State }
 
 pub fn add_routes(edit router: http.Router<Text>) {
   router.write("POST /duels/:id/tests", request_papers)
@@ -252,6 +252,9 @@ fn requested(take duel: Duel, new: NewTest, count: Size, seed: u64, now: Moment)
   claim if succeeds {
     result.tests.last() is some(test) and not result.has_arrived(test, now)
   }
+
+  // The store's rule is proved from this.
+  claim if succeeds { is_fair_move(old duel, result, :auditor, now) }
 
   // The test that's saved is the one that was asked for.
   claim if succeeds {

@@ -49,6 +49,10 @@ pub fn State.remove_duel(edit self, id: Str) {
 // A trainer's duels go with their account. A player's stay, as the other two still need them.
 pub fn State.remove_member(edit self, edit tx: Tx, _member_id: Str) {
   for id in @duels.all_with_key(it => it.trainer, tx.user_id).keys() {
+    invariant every key: Text {
+      @duels.row(key) is none or identical(@duels.row(key), (old self).duels.row(key))
+    }
+
     duel =
       @duels.get(id)?.read(private_rows.read_as(id)) else panic("a duel's row is owned by its id")
     if duel.seats.trainer != tx.user_id { panic("the index lists a duel under its own trainer") }
@@ -79,14 +83,12 @@ fn is_fair_replacement(was: Duel, duel: Duel, role: Role?, now: Moment) -> Bool 
   keeps_play = duel.saved_stage == was.saved_stage
     and duel.tests == was.tests
     and duel.estimate == was.estimate
-  duel.has_terms_of(was) and may_replace and keeps_a_player and keeps_play
+  keeps_rest = duel.has_terms_of(was) and keeps_a_player and keeps_play
+  may_replace and keeps_rest and remembers_who_knows(was, duel)
 }
 
-// Whether someone in this role may turn one duel into the other.
-fn is_fair_move(was: Duel, duel: Duel, role: Role?, now: Moment) -> Bool {
-  if not remembers_who_knows(was, duel) { return false }
-  if duel.seats != was.seats { return is_fair_replacement(was, duel, role, now) }
-
+// A player's move or the clock's, which leaves everyone in their seats.
+fn is_fair_play(was: Duel, duel: Duel, role: Role?, now: Moment) -> Bool {
   stage = was.stage_at(now)
   is_handover = role == :planter and stage is :planting and duel.saved_stage is :fieldwork
   is_auditing = role == :auditor and stage is :fieldwork and now >= was.week.starts_at
@@ -96,7 +98,15 @@ fn is_fair_move(was: Duel, duel: Duel, role: Role?, now: Moment) -> Bool {
   fair_tests = duel.tests.first_items(was.tests.size) == was.tests
     and (duel.tests.size == was.tests.size or is_auditing)
   fair_estimate = duel.estimate == was.estimate or is_estimate
-  duel.has_terms_of(was) and fair_stage and fair_tests and fair_estimate
+  same_people = duel.seats == was.seats
+    and duel.left_knowing_deals == was.left_knowing_deals
+    and duel.left_knowing_tests == was.left_knowing_tests
+  duel.has_terms_of(was) and same_people and fair_stage and fair_tests and fair_estimate
+}
+
+// Whether someone in this role may turn one duel into the other.
+pub fn is_fair_move(was: Duel, duel: Duel, role: Role?, now: Moment) -> Bool {
+  is_fair_play(was, duel, role, now) or is_fair_replacement(was, duel, role, now)
 }
 
 // Whoever makes a fair move, and whatever the clock says, it undoes nothing. So the books stay
@@ -116,6 +126,36 @@ pub proof fn fair_moves_wait_for_the_start(was: Duel, duel: Duel, role: Role?, n
 
   claim duel.tests == was.tests and duel.estimate == was.estimate
   claim (duel.saved_stage is :finished) == (was.saved_stage is :finished)
+}
+
+// A seat changes hands only by the trainer's move, before the end, and the play stays as it was.
+pub proof fn only_the_trainer_replaces(was: Duel, duel: Duel, role: Role?, now: Moment) {
+  require is_fair_move(was, duel, role, now) and duel.seats != was.seats
+
+  claim role == :trainer and duel.seats.trainer == was.seats.trainer
+  claim was.saved_stage is not :finished and was.estimate is none and now < was.week.end_of(7)
+  claim duel.tests == was.tests and duel.minutes_left() == was.minutes_left()
+  claim duel.materiality == was.materiality and duel.estimate is none
+  claim duel.week == was.week and duel.saved_stage == was.saved_stage
+}
+
+// Whoever was shown one side's secrets is never in the other seat, however many moves later.
+pub proof fn secrets_never_change_sides(
+  was: Duel,
+  duel: Duel,
+  role: Role?,
+  now: Moment,
+  member_id: Str,
+) {
+  require is_fair_move(was, duel, role, now)
+
+  claim if was.has_shown_deals_to(member_id) {
+    duel.has_shown_deals_to(member_id) and member_id != duel.seats.auditor
+  }
+
+  claim if was.has_shown_tests_to(member_id) {
+    duel.has_shown_tests_to(member_id) and member_id != duel.seats.planter
+  }
 }
 
 // Whether a change that added or removed either of a duel's rows left it with both, or neither.
