@@ -54,6 +54,7 @@ overstated.
 | `GET /duels` | any member | Their duels, newest first, each with its `winner` and `why`. Pass a page's `next` as `?from=` |
 | `GET /duels/:id` | all three | The terms, the day, the stage (`planting`, `fieldwork` or `finished`), `winner` and `why` |
 | `DELETE /duels/:id` | trainer | Deletes the duel |
+| `PUT /duels/:id/players/:role` | trainer | Gives the `planter` or `auditor` seat to the member with that `name` |
 | `GET /duels/:id/deals` | planter, trainer | What really happened, by order number |
 | `PUT`, `DELETE /duels/:id/errors/:order` | planter | Plants, replaces or withdraws that order's error |
 | `GET /duels/:id/errors` | planter, trainer | The errors, their effect on profit, and `limit_left` |
@@ -69,6 +70,32 @@ overstated.
 The auditor gets the books and the ledger at the handover, even if that's before `starts_at`. But
 until `starts_at`, a request for papers or an estimate gets 409 `not_started`, and costs nothing.
 Once the duel is over, all three can read everything.
+
+### Replacing a player
+
+**Trainers,** if a player drops out, give their seat to another member. The role is `planter` or
+`auditor`, and the reply is the duel as it now stands.
+
+    call $tess PUT $duel/players/auditor '{"name":"bea"}'
+
+You can do that at any time until the duel is over, even before `starts_at`, or after the old player
+has closed their account. The newcomer takes over the seat as it is, with its errors or tests, the
+minutes left and the papers on their way. No deadline moves, so don't leave it long.
+
+The old player becomes an outsider at once: the duel leaves their list, and its routes give them
+404, even after the end. If they come back to work, name them again for the same seat. Naming the
+person who already has it changes nothing, and nor does a refusal:
+
+| Refusal | When |
+|-|-|
+| 403 `wrong_role` | A player asks. An outsider gets 404 |
+| 409 `wrong_stage` | The duel is over |
+| 400 `bad_request` | The name isn't a member's |
+| 400 `same_person` | It's you, the other player, or someone who could know the other side's secrets |
+
+**Players can't take their secrets across the table.** Anyone who has been this duel's planter could
+read the real deals, so they can never be its auditor. Anyone who has been its auditor while it had
+a test can never be its planter. To swap the two sides, set up a new duel.
 
 ### Prices and quantities
 
@@ -227,9 +254,21 @@ and the JSON are only tested.
   other writes are only tested, by comparing two servers that differ in the secret. Nothing checks
   how long a reply takes.
 
+**Replacements**
+- A member can be given a seat just when the duel isn't over, they have no other seat in it, and
+  they haven't been shown the other side's secrets. They then have that seat, and the other player
+  keeps theirs. A refusal, or naming the seat's own player, changes nothing.
+- That the route finds the member by name, that the lists follow the seats, and that a replaced
+  player can't repeat an old write to get its reply, are only tested.
+
 **Every route and job** keeps these rules, which are also checked on each write:
 - A duel starts at planting, with no errors, tests or estimate.
-- Its terms, including materiality, never change.
+- Its trainer and its terms, including materiality, never change.
+- Nobody has two seats in it at once.
+- Only the trainer gives a seat to someone, and never once the duel is over. That leaves the other
+  seat, the books, the tests, the hours, the stage and the deadlines as they were.
+- No account that has been the planter becomes the auditor, and none that has been the auditor while
+  there was a test becomes the planter.
 - Only the planter changes the books, and only before the handover, which is never undone.
 - The sizes of the planted effects never come to more than three times materiality. That an error
   within the limit is accepted is only tested.
