@@ -195,73 +195,80 @@ If your errors net to less than materiality, an estimate of 0 beats you.
 
 ## What's proved
 
-The proofs are about the calls that return, and take the libraries' word for how rows are stored.
-They end at the records that are sent: sign-in, the handlers' passing of the real caller and time,
-and the JSON are only tested.
+The proofs cover the code that works out each answer. They don't rule out a request failing, and
+they trust the libraries that store the data. Sign-in and the JSON are only tested, and so is that
+each route gives the proved code the right caller, time, duel and input.
 
 **The books**
 - Every ledger entry has equal debits and credits, whatever was planted, and so has the trial
   balance. Each account's balance is the total of its postings in the year. Which accounts an entry
   posts to, and its tax, are only tested.
 - Every paper on file is in its source once, and each source is in order of its papers' own dates.
-  The ledger's entries come from the orders' files, and add up to the same profit.
+- Every entry in the ledger was booked for some order, and the ledger's profit is the total of what
+  was booked for all the orders.
 
 **Tests and discoveries**
 - A test shows the papers that were paid for and no others, as they are on file, each under its
   number in its own source.
 - An order is discovered just when a test that has arrived sampled it, and the papers that this test
   asked for disagree. No honest deal could have left those papers, so every discovery is a planted
-  error. Which disagreement is named for which error is only tested.
-- Any error that changes profit is exposed by its order and delivery note together.
+  error.
+- Any error that changes profit is exposed by its order and delivery note together. That any other
+  choice of papers exposes what the table of errors says it does is only tested, and so is the name
+  that each disagreement gets. The report's verdicts, the schedule and the winner all rely on that
+  table.
 - No error is listed twice among the discoveries, however many papers or tests exposed it.
 - A sample costs the minutes given above, and a duel's tests never come to more than its hours.
 - A random sample has as many different items as were asked for. That every sample is equally
   likely is only tested.
-- A request for papers is dated the duel's current day, and they're due as that day ends, which for
-  a new request is at most one of the duel's days later. They're withheld until then, unless the
-  duel is over, and an estimate is refused until all are due. Just when each day ends is only
-  tested, and so is which code a refusal has.
+- Papers are due at the end of the duel's day on which they're requested, so a new request waits one
+  such day at most. They're withheld until then, unless the duel is over, and an estimate is refused
+  until all are due. Just when each day ends is only tested, and so is which code a refusal has.
 
 **The report**
-- Every verdict is true. After `not_sampled`, the same test on some one item does expose the error.
-  After `wrong_papers` no choice of items does, and after `not_in_source` no choice of papers does
-  either.
+- Every verdict matches what the test does. `caught` means that it exposed the error, and
+  `not_sampled` that it would have with the right item. After `wrong_papers` no choice of items
+  would have, and after `not_in_source` no choice of papers would have either.
 - The misstatement is the booked profit less the honest profit, which is worked out from the deals
-  alone, and each error's effect is the same for its own order. The report's other numbers are those
-  of the duel and its books. What each kind of error does to the paperwork is only tested.
+  alone. Each error's effect is that difference for its own order. The report's other numbers are
+  those of the duel and its books. What each kind of error does to the paperwork is only tested.
 
 **The schedule and the winner**
 - The schedule has one line for each discovery, in order, with just the arrived tests that exposed
   it. So no error is counted twice.
-- Each effect in it is that error's effect in the report, to the cent. It's null just for an
-  `omitted` error whose order and invoice no arrived test has examined. That holds for any errors
-  that planting accepts, and doesn't cover stored files that were edited by hand.
+- Each effect in it is that error's effect in the report, to the cent, for any error that the
+  planter can plant. It's null just for an `omitted` error whose order and invoice have both yet to
+  reach the auditor.
 - Its totals, `unmeasured`, `is_material` and `untested` are as described above.
-- There's a winner just when a duel with materiality is saved as over, and it goes by the table
-  above. The duel and the report name the same one. That `GET /duels` does too is only tested.
+- There's a winner just when a duel with materiality is saved as over, and it goes by the table in
+  "Who wins". The duel and the report name the same one. That `GET /duels` does too is only tested.
 - An auditor whose estimate is exact, and who has a discovery if anything was planted, never loses.
 
 **Secrets**
 - Anyone without a seat in a duel is refused it.
-- Until the duel is over, the auditor's replies and refusals depend on nothing in the firm but its
-  name and year, the ledger, the sources' counts in all and in the year, and the papers that she
-  paid for and that have arrived, with their numbers. Before the handover they depend on nothing
-  in it.
-- Until the duel is over, the planter's replies and refusals don't depend on the auditor's tests.
-- In both, "over" means saved as over, whatever the clock says. The stage that's shown is the saved
-  one too.
-- Those two cover each `GET` under `/duels/:id`, and the request for papers. `GET /duels` and the
-  other writes are only tested, by comparing two servers that differ in the secret. Nothing checks
-  how long a reply takes.
+- Before the handover, the auditor is told nothing about the firm. From then until the duel is over,
+  all that she's told of it comes from its name and year, the ledger, the sources' counts in all and
+  in the year, and the papers that she paid for and that have arrived, with their numbers. She may
+  still spot an error in the ledger, as when it's the only entry that's dated on a weekend.
+- Until the duel is over, the planter is told nothing about the auditor's tests.
+
+Those last two cover the replies and refusals of each `GET` under `/duels/:id`, and of a request for
+papers. `GET /duels` and the other writes are only tested, and nothing checks what a reply's speed
+gives away. Secrets stay hidden until the duel is saved as over, whatever the clock says, and the
+stage that's shown is the saved one.
 
 **Replacements**
 - A member can be given a seat just when the duel isn't over, they have no other seat in it, and
-  they haven't been shown the other side's secrets. They then have that seat, and the other player
+  they couldn't have read the other side's secrets. They then have that seat, and the other player
   keeps theirs. A refusal, or naming the seat's own player, changes nothing.
 - That the route finds the member by name, that the lists follow the seats, and that a replaced
   player can't repeat an old write to get its reply, are only tested.
 
-**Every route and job** keeps these rules, which are also checked on each write:
+All that's proved about seats and secrets goes by account, and not by person. Someone who opens a
+second account, or closes theirs and joins again under the same name, counts as someone new. So it's
+up to the trainer to know who is behind a name.
+
+**Every route and background job** keeps these rules, which are also checked on each write:
 - A duel starts at planting, with no errors, tests or estimate.
 - Its trainer and its terms, including materiality, never change.
 - Nobody has two seats in it at once.
@@ -277,7 +284,10 @@ and the JSON are only tested.
 
 The limit of 500 duels for a trainer is checked on each write, and isn't proved.
 
-These are only tested too: the invented firms, that an error inside the ranges leaves an amount that
-an honest order could have had, which errors may be planted where, that a valid move is accepted by
-its route, that a deadline gets saved, and that races, crashes and retries neither lose a test,
-charge for one twice, nor change books that the auditor has seen.
+**These are only tested too:**
+- The invented firms, and that an error inside the ranges leaves an amount that an honest order
+  could have had.
+- Which errors may be planted where, that a valid move is accepted and saved, and that a deadline
+  gets saved.
+- That races, crashes and retries within a day neither lose a test, charge for one twice, nor change
+  books that the auditor has seen.
