@@ -53,3 +53,50 @@ I tried each of these. None breaks a written rule of the service, but each could
   name. Should a closed account's name stay taken?
 - **A trainer's `DELETE /me` deletes all their duels at once,** even those in play, and the players
   get 404. NOTES.md says so, but README.md doesn't tell trainers.
+
+## 2027-01-09, at 68933b9
+
+I looked where the review above didn't, and found no new bug. The code hasn't changed since, so its
+two bugs and three questions are still open.
+
+### What I tried
+
+All on the built server:
+- Data from four earlier builds, back to 9e6133e, with duels at every stage, after a clean stop and
+  after a kill. Each read the same after the upgrade, kept its keys and deadlines, and took
+  replacements until it was over. The older builds then refused to start on it.
+- A full memory, and a data file that couldn't grow. Of 900 tests, the 558 that got 201 were there
+  after a restart, and none that got 507 was.
+- A trainer leaving while others set up duels, request papers and replace players, and a kill just
+  after one with 500 duels left. No duel stayed behind, and no request got 500.
+- 3,000 duels with the same deadlines, of which those that I sampled had moved on within 0.3 s. 100
+  callers at once, each listing 200 finished duels with most of their hours spent: the slowest
+  took 2.5 s.
+- Time zones, leap seconds, exponents, nulls, repeated fields, numbers that overflow, odd paths,
+  HEAD, and 29 odd names, most of them not English. Each was read rightly or refused, apart from
+  `a@`, which is bug 1 again.
+- The accounts, tax and profit of 480 firms, the evenness of 1,000 random samples, a logout followed
+  by a kill, and README.md's example as it's written.
+- What a reply's speed tells the planter. Over 3,000 reads of the duel, 180 tests added 7 µs to
+  130 µs, and 5 tests added nothing. I wouldn't act on that.
+
+### For the owner to decide
+
+None of these breaks a written rule, and README.md or NOTES.md admits the first two.
+- **One stranger can stop everyone's tests, and only they can clear it up.** With
+  `STET_MEMORY=256M`, nine accounts made 4,097 duels in four seconds. An auditor's request for
+  papers in another duel then got 507, while its clock ran on, and nobody could join. An estimate
+  still worked. Even one account's 500 duels, all naming `ada`, put her real one on page 11 of her
+  list, and she can't remove them. Should joining take an invitation, or should someone be able to
+  remove a member?
+- **The papers' numbers lead to a lone `duplicate` or `omitted` error.** The free counts say which
+  of the two there is. Every 15th invoice, set beside the ledger's numbers, says roughly where, and
+  a second test finds it. A script did that in 99 of 100 duels, typically in 10 of the 30 hours.
+  NOTES.md calls this part of the job, but README.md doesn't warn planters. Should it?
+- **Some weekdays give an error away too.** In 480 firms, no honest entry was dated before
+  2026-01-05 or after 2027-01-26. But a `fictitious` deal on Friday 2026-01-02 and a `wrong_year` on
+  Thursday 2027-01-28 were accepted, and were the ledger's first and last entries. Refusing
+  weekends, as the review above asks about, wouldn't cover these.
+- **`DELETE /me` with a wrong password deletes the account,** if it comes within ten minutes of
+  logging in. No password is needed in that time, and one that's sent isn't checked. A trainer's
+  duels go with the account. Neither README.md nor NOTES.md gives this rule. Should it always ask?
