@@ -4,6 +4,7 @@ import json { Json }
 import sha256
 import tasks
 import time { Date }
+import unicode
 import server/access_test { Customer }
 import server/request_search
 import server/scenarios {
@@ -1554,5 +1555,72 @@ test "a replacement at a deadline doesn't stop it from being saved" with scenari
     expect duel.give_seat("auditor", each("a_auditor", "bea")).status() == 200
     wait(1m)
     expect duel.trainer.get(duel.path).text_at("stage") == "fieldwork"
+  })
+}
+
+test "members who joined with email addresses can play a duel" with scenarios {
+  with_server(() => {
+    trainer = sign_up("tess")
+    (planter, auditor) = (sign_up("cal@work"), sign_up("bea@example.com"))
+    made = trainer.post("/duels", new_duel("cal@work", "BEA@example.com"))
+    expect made.status() == 201 and made.text_at("auditor") == "bea@example.com"
+
+    duel = Table { trainer, planter, auditor, path: "/duels/{made.text_at("id")}" }
+    duel.must_be_listed_once(planter, "planter")
+    duel.must_be_listed_once(auditor, "auditor")
+    duel.hand_over()
+    duel.request("invoices", [1])
+  })
+}
+
+test "a member can be named for either seat, in either case, whatever their name looks like"
+    with scenarios {
+  with_server(() => {
+    duel = set_up_duel("a")
+    for name in ["bea@example.com", "Bea@Work", "a@", "@", "Zoë@café.fr", "Ann Lee", "Ольга"] {
+      _ = sign_up(name)
+      for written in [copy name, unicode.upper(name), unicode.lower(name)] {
+        for (role, terms) in [
+          ("planter", new_duel(written, "a_auditor")),
+          ("auditor", new_duel("a_planter", written)),
+        ] {
+          expect duel.trainer.post("/duels", terms).text_at(role) == name
+          other = Table { ..duel, path: add_duel(duel.trainer, "a") }
+          expect other.give_seat(role, written).text_at(role) == name
+        }
+      }
+    }
+  })
+}
+
+// The build that couldn't seat bea@example.com saved this on 9 January 2027, after she had joined.
+// Ada has requested `one_invoice` under the key k1. The accounts exist only in these files.
+const with_an_email_name = embed "old_data_with_an_email_name/"
+
+fn start_with_an_email_name() -> Table {
+  for (name, bytes) in with_an_email_name { scenarios.write_file("data/{name}", bytes) }
+  set_clock(time.parse("2027-01-09T10:00:00Z") else panic("that's a time"))
+  start([])
+  Table {
+    trainer: with_token("tess", "s_67184f977723402d9856982e25a9f2a4"),
+    planter: with_token("pia", "s_4c744d7c8305bf80f75aa08c7a495b77"),
+    auditor: with_token("ada", "s_9f6ae8b298f4835f9da476fdbf44ec76"),
+    path: "/duels/06649f8a810990c327aa5bde48f733a0",
+  }
+}
+
+test "a stored member with an email address can replace a player" with scenarios {
+  scenarios.run(main, autostart: false, () => {
+    duel = start_with_an_email_name()
+    expect duel.give_seat("auditor", "bea@example.com").status() == 200
+    duel.must_be_listed_once(with_token("bea", "s_c29a496ee135bb1df78f5b7e8cc892ae"), "auditor")
+
+    for (refused, code) in [
+      (duel.give_seat("planter", "bea@example.com"), "same_person"),
+      (duel.give_seat("auditor", "nobody@example.com"), "bad_request"),
+      (duel.trainer.post("/duels", new_duel("pia", "nobody@example.com")), "bad_request"),
+    ] {
+      expect refused.status() == 400 and refused.text_at("error") == code
+    }
   })
 }

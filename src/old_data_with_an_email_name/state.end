@@ -1,0 +1,2 @@
+
+2363685235 23175 13 2 4474

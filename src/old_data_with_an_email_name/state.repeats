@@ -1,0 +1,1 @@
+8ptoÂ€V‚ªL²y¯¥íc9—ŽÀRðp€EPRÉ\áªô-pÈ
