@@ -36,6 +36,7 @@
     stay as they were.
 17. Only the trainer gives a seat to someone, and never once the duel is over.
 18. Nobody has two seats in a duel at once.
+19. Any member can be given a seat by their name, unless a rule about seats refuses them.
 
 ## Other rules
 
@@ -66,6 +67,8 @@
   is charged once, and in two tests twice.
 - The estimate is refused while papers are on their way. If the week ends without one, the report
   has none.
+- Names match letter for letter, apart from case, as they do at a login. So "ß" isn't "SS", and "İ"
+  isn't "i". A reply spells a name as its member did when joining.
 - Players can't decline or remove a duel.
 - A trainer has at most 500 duels, which are deleted with their account. If a player leaves, the
   duel runs on by the clock, and their name is null until the trainer gives the seat to someone.

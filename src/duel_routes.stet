@@ -4,7 +4,7 @@ import json { Json }
 import time
 import server/http { Created, Reply, Request, Response, SignedIn }
 import server/jobs
-import server/members { Members }
+import server/members { Member, Members }
 import server/private_rows { Private }
 import server/verbs { Verbs }
 import ./access { Viewer }
@@ -70,6 +70,12 @@ fn view(viewer: Viewer, people: Members, why: Why?) -> DuelView {
   }
 }
 
+// An email address is a name like any other here. `by_name` would skip a member who has one, since
+// this service never confirms an address.
+fn member_named(people: Members, name: Str, field: Literal) -> Member {
+  error.check_field(field, people.any_by_name(name), "isn't a member")
+}
+
 const max_notice = 24h * 366
 
 data NewDuel is Json {
@@ -84,8 +90,8 @@ data NewDuel is Json {
 fn create(caller: SignedIn<Text>, request: Request, new: NewDuel) -> Response {
   database.write(request, caller, (state, tx) => {
     id = tx.new_id()
-    planter = error.check_field("planter", tx.members.by_name(new.planter), "isn't a member")
-    auditor = error.check_field("auditor", tx.members.by_name(new.auditor), "isn't a member")
+    planter = member_named(tx.members, new.planter, field: "planter")
+    auditor = member_named(tx.members, new.auditor, field: "auditor")
     seats = Seats.for_members(tx.user_id, planter.id, auditor.id)
       else fail refusals.of_seating(:same_person)
 
@@ -166,7 +172,7 @@ fn replace_player(
     viewer.must_be(:trainer)
     var duel = viewer.duel
     duel.must_not_be_over(tx.now) catch refusal { fail refusals.of_seating(refusal) }
-    member = error.check_field("name", tx.members.by_name(new.name), "isn't a member")
+    member = member_named(tx.members, new.name, field: "name")
     duel.give_seat(role, member.id, tx.now) catch refusal { fail refusals.of_seating(refusal) }
     if duel.seats != viewer.duel.seats { state.duels.put(id, Private(id, duel)) }
     http.json_of(200, duel_reply(state, tx.members, tx.user_id, id, tx.now))

@@ -18,8 +18,11 @@ import ./samples { date, on }
 
 fn with_server(scenario: fn()) { scenarios.run(main, scenario) }
 
+fn password_of(name: Str) -> Text { "{name} picked this one" }
+
 fn sign_up(name: Str) -> TestClient {
-  as_user(name).with_login(anonymous().post("/join", "name={name}&password={name}+password", :form))
+  login = "name={name}&password={password_of(name)}"
+  as_user(name).with_login(anonymous().post("/join", login, :form))
 }
 
 fn new_duel(planter: Str, auditor: Str, materiality: Int? = none) -> Text {
@@ -878,7 +881,7 @@ test "an old session needs the password to delete the account" with scenarios {
     ann = sign_up("ann")
     wait(day)
     expect ann.delete("/me").status() == 403
-    expect ann.call("DELETE", "/me", `{"password":"ann password"}`).status() == 204
+    expect ann.call("DELETE", "/me", `{"password":"ann picked this one"}`).status() == 204
   })
 }
 
