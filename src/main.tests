@@ -1627,3 +1627,44 @@ test "a stored member with an email address can replace a player" with scenarios
     }
   })
 }
+
+fn close_account(client: TestClient, password: Str) -> Reply {
+  client.call("DELETE", "/me", json.object().put("password", password).finish())
+}
+
+// The client has only just logged in.
+fn Table.must_keep_account(self, client: TestClient) {
+  shown = @people().map(person => person.get(@path).body)
+  wait(1s)
+  expect close_account(client, "not my password").status() == 403
+  expect client.delete("/me").status() == 403
+  wait(1m)
+  expect @people().map(person => person.get(@path).body) == shown
+}
+
+test "a trainer who has just logged in needs her password to close her account" with scenarios {
+  with_server(() => {
+    duel = set_up_duel("a")
+    Table { trainer, planter, auditor, path } = duel
+    duel.must_keep_account(trainer)
+    for client in duel.people() { expect client.get(path).status() == 200 }
+
+    expect close_account(trainer, password_of("a_trainer")).status() == 204
+    wait(1m)
+    for player in [planter, auditor] { expect player.get(path).status() == 404 }
+  })
+}
+
+test "an auditor who has just logged in needs her password to close her account" with scenarios {
+  with_server(() => {
+    duel = set_up_duel("a")
+    Table { trainer, auditor, path, .. } = duel
+    duel.must_keep_account(auditor)
+    expect trainer.get(path).text_at("auditor") == "a_auditor"
+
+    expect close_account(auditor, password_of("a_auditor")).status() == 204
+    wait(1m)
+    expect trainer.get(path).json_at("auditor") == "null"
+    duel.hand_over()
+  })
+}
