@@ -46,6 +46,9 @@ claim never uses access.truth except [
   report_routes.report_reply,
 ]
 
+// An account is closed in just one place, which has to check its password.
+claim never uses members.remove_account except [accounts.leave]
+
 fn add_routes(edit router: http.Router<Text>) {
   accounts.add_routes(edit router)
   duel_routes.add_routes(edit router)

@@ -1668,3 +1668,42 @@ test "an auditor who has just logged in needs her password to close her account"
     duel.hand_over()
   })
 }
+
+// How far the clock has moved since a login, which may be backward. A session lasts 30 days.
+type SecondsSinceLogin = Int where -86_400 <= it <= 29 * 86_400
+
+type NotHerPassword = no_body | no_field | null | anothers | in_capitals | guessed(Text)
+
+fn NotHerPassword.body(self) -> Text {
+  password = match self {
+    :no_body => return ""
+    :no_field => return `{}`
+    :null => return `{"password":null}`
+    :anothers => password_of("bob")
+    :in_capitals => password_of("ann").upper_ascii()
+    :guessed(text) => copy text
+  }
+
+  json.object().put("password", password).finish()
+}
+
+test "at any time after a login, only a member's own password closes their account" (
+  since_login: SecondsSinceLogin,
+  is_restarted: Bool,
+  sent: NotHerPassword,
+) with scenarios {
+  with_server(() => {
+    (ann, _) = (sign_up("ann"), sign_up("bob"))
+    scenarios.move_clock(Duration.from_seconds(since_login))
+    if is_restarted {
+      kill()
+      start([])
+    }
+
+    expect ann.call("DELETE", "/me", sent.body()).status() == 403
+    wait(1m)
+    expect ann.get("/duels").status() == 200
+    expect close_account(ann, password_of("ann")).status() == 204
+    expect ann.get("/duels").status() == 401
+  })
+}
