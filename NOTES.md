@@ -37,6 +37,7 @@
 17. Only the trainer gives a seat to someone, and never once the duel is over.
 18. Nobody has two seats in a duel at once.
 19. Any member can be given a seat by their name, unless a rule about seats refuses them.
+20. No account is closed without its own password.
 
 ## Other rules
 
@@ -70,8 +71,10 @@
 - Names match letter for letter, apart from case, as they do at a login. So "ß" isn't "SS", and "İ"
   isn't "i". A reply spells a name as its member did when joining.
 - Players can't decline or remove a duel.
-- A trainer has at most 500 duels, which are deleted with their account. If a player leaves, the
-  duel runs on by the clock, and their name is null until the trainer gives the seat to someone.
+- A trainer has at most 500 duels. If a player leaves, the duel runs on by the clock, and their name
+  is null until the trainer gives the seat to someone.
+- Guessing at `DELETE /me` is slowed: after five wrong passwords in quick succession a try waits,
+  and after ten it gets 429. A body that can't be read as a JSON object or a form gets 400 or 415.
 - In a replacement, `wrong_role` comes before `wrong_stage`, and that before any refusal of the
   name. So once the duel is over, even naming the seat's own player gets 409.
 - A replaced player gets 404 even for a repeat of an earlier write's `Idempotency-Key`. If they get

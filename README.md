@@ -101,6 +101,18 @@ person who already has it changes nothing, and nor does a refusal:
 read the real deals, so they can never be its auditor. Anyone who has been its auditor while it had
 a test can never be its planter. To swap the two sides, set up a new duel.
 
+### Closing an account
+
+`DELETE /me` always needs your own password, even just after a login:
+
+    call $tess DELETE /me '{"password":"a long password"}'
+
+A wrong or missing one gets 403 `bad_password`, and changes nothing. With the right one, the account
+is gone for good, and anyone may join under its name.
+
+**Trainers, take care: all your duels go with your account, even those in play.** Their players get
+404, and nothing can bring them back. If a player closes their account, the duel runs on.
+
 ### Prices and quantities
 
 In a new firm, an order's quantity is any whole number from 10 to 250, and mostly 60 or fewer. Its

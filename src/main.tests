@@ -123,10 +123,10 @@ test "duels are listed in pages, newest first" with scenarios {
 test "a duel outlasts a player's account, but not its trainer's" with scenarios {
   with_server(() => {
     Table { trainer, planter, auditor, path } = set_up_duel("a")
-    expect planter.delete("/me").status() == 204
+    expect close_account(planter, password_of("a_planter")).status() == 204
     wait(1m)
     expect auditor.get(path).json_at("planter") == "null"
-    expect trainer.delete("/me").status() == 204
+    expect close_account(trainer, password_of("a_trainer")).status() == 204
     expect becomes_true(1m, () => auditor.get(path).status() == 404)
   })
 }
@@ -842,6 +842,11 @@ fn set_up_customer(name: Str) -> Customer {
   _ = auditor.post("{later}/tests", `{"source":"invoices","items":[1,2]}`)
   _ = auditor.post("{later}/tests", `{"source":"ledger","random":1,"papers":["order"]}`)
 
+  // Someone sets up a duel for the same players, and then closes their account.
+  quitter = sign_up("{name}_quitter")
+  _ = add_duel(quitter, name)
+  _ = close_account(quitter, password_of("{name}_quitter"))
+
   // A spare stands in for the auditor in one more, until she's given her seat back.
   (spare, covered) = (sign_up("{name}_spare"), add_duel(trainer, name))
   _ = planter.post("{covered}/handover", "")
@@ -881,7 +886,7 @@ test "an old session needs the password to delete the account" with scenarios {
     ann = sign_up("ann")
     wait(day)
     expect ann.delete("/me").status() == 403
-    expect ann.call("DELETE", "/me", `{"password":"ann picked this one"}`).status() == 204
+    expect close_account(ann, password_of("ann")).status() == 204
   })
 }
 
@@ -1348,7 +1353,7 @@ test "a player who has closed their account can be replaced, until the duel is o
   with_server(() => {
     was = set_up_duel("a", materiality: 5000)
     was.hand_over()
-    expect was.auditor.delete("/me").status() == 204
+    expect close_account(was.auditor, password_of("a_auditor")).status() == 204
     expect was.trainer.get(was.path).json_at("auditor") == "null"
     expect was.give_seat("auditor", "a_auditor").text_at("error") == "bad_request"
     duel = was.with_new("auditor", "bea")
