@@ -1712,3 +1712,61 @@ test "at any time after a login, only a member's own password closes their accou
     expect ann.get("/duels").status() == 401
   })
 }
+
+fn Table.request_under(self, key: Str, sample: Str) -> Reply {
+  @auditor.with_header("idempotency-key", key).post("{@path}/tests", sample)
+}
+
+fn Table.must_have_paid_for_one_invoice(self) {
+  tests = @auditor.get("{@path}/tests")
+  expect tests.int_at("tests.size") == 1 and tests.int_at("minutes_left") == 1790
+}
+
+const second_invoice = `{"source":"invoices","items":[2]}`
+
+test "a request for papers that's repeated days later isn't charged again" with scenarios {
+  with_server(() => {
+    duel = set_up_duel("a")
+    duel.hand_over()
+    first = duel.request_under("k1", one_invoice)
+    expect first.status() == 201 and first.int_at("number") == 1
+
+    wait(25h)
+    expect duel.request_under("k1", one_invoice).body == first.body
+    wait(4 * day)
+    kill()
+    start([])
+    expect duel.auditor.get(duel.path).int_at("day") == 6
+    expect duel.request_under("k1", one_invoice).body == first.body
+    duel.must_have_paid_for_one_invoice()
+
+    expect is_refused(duel.request_under("k1", second_invoice), "key_reused")
+    expect duel.request_under("k2", second_invoice).int_at("number") == 2
+  })
+}
+
+test "an auditor who gets her seat back days later still has her key" with scenarios {
+  with_server(() => {
+    duel = set_up_duel("a")
+    duel.hand_over()
+    first = duel.request_under("k1", one_invoice)
+    _ = duel.with_new("auditor", "bea")
+    wait(2 * day)
+    expect duel.request_under("k1", one_invoice).status() == 404
+
+    expect duel.give_seat("auditor", "a_auditor").status() == 200
+    expect duel.request_under("k1", one_invoice).body == first.body
+    duel.must_have_paid_for_one_invoice()
+  })
+}
+
+test "a duel is set up once, even if the repeat comes almost eight days later" with scenarios {
+  with_server(() => {
+    tess = sign_up("tess").with_header("idempotency-key", "d1")
+    for name in ["pia", "ada"] { _ = sign_up(name) }
+    id = tess.post("/duels", new_duel("pia", "ada")).text_at("id")
+    wait(7 * day + 23h)
+    expect tess.post("/duels", new_duel("pia", "ada")).text_at("id") == id
+    expect tess.get("/duels").int_at("duels.size") == 1
+  })
+}
