@@ -8,13 +8,14 @@ import unicode
 import server/access_test { Customer }
 import server/request_search
 import server/scenarios {
-  Reply, TestClient, anonymous, as_user, becomes_true, day, kill, start, wait,
+  Call, Reply, TestClient, anonymous, as_user, becomes_true, day, kill, start, wait,
 }
 import server/two_worlds
 import ./ledger { Money }
 import ./mistake { Booked, Counted, Dated, Mistake, Priced }
 import ./paperwork { Order, Price }
 import ./samples { date, on }
+import ./week { DaySeconds }
 
 fn with_server(scenario: fn()) { scenarios.run(main, scenario) }
 
@@ -1768,5 +1769,77 @@ test "a duel is set up once, even if the repeat comes almost eight days later" w
     wait(7 * day + 23h)
     expect tess.post("/duels", new_duel("pia", "ada")).text_at("id") == id
     expect tess.get("/duels").int_at("duels.size") == 1
+  })
+}
+
+// A write that has been made, under the name of its route as its key.
+data KeyedWrite { route: Text, client: TestClient, call: Call, reply: Reply }
+
+fn write_under_key(client: TestClient, route: Str, path: Str, body: Str = "") -> KeyedWrite {
+  keyed = client.with_header("idempotency-key", route.replace(" ", ""))
+  call = keyed.new_request(route.cut(' ').0, path, body)
+  reply = call.send()
+  expect reply.status() < 300
+  KeyedWrite { route, client: keyed, call, reply }
+}
+
+// Makes one write on each route. The estimate and the deletion each take a duel of their own.
+fn make_every_write(people: Table, day_seconds: DaySeconds) -> List<KeyedWrite> {
+  Table { trainer, planter, auditor, .. } = people
+  _ = sign_up("bea")
+  terms = json.object().put("planter", "a_planter").put("auditor", "bea")
+  made = write_under_key(
+    trainer,
+    "POST /duels",
+    "/duels",
+    terms.put("day_seconds", day_seconds).finish(),
+  )
+  path = "/duels/{made.reply.text_at("id")}"
+  error = "{path}/errors/{midyear_sale(Table { ..people, path }).0}"
+  (seat, name) = ("{path}/players/auditor", `{"name":"a_auditor"}`)
+  people.hand_over()
+  [
+    made,
+    write_under_key(trainer, "PUT /duels/:id/players/:role", seat, name),
+    write_under_key(planter, "PUT /duels/:id/errors/:order", error, omitted),
+    write_under_key(planter, "DELETE /duels/:id/errors/:order", error),
+    write_under_key(planter, "POST /duels/:id/handover", "{path}/handover"),
+    write_under_key(auditor, "POST /duels/:id/tests", "{path}/tests", one_invoice),
+    write_under_key(auditor, "POST /duels/:id/estimate", "{people.path}/estimate", no_misstatement),
+    write_under_key(trainer, "DELETE /duels/:id", add_duel(trainer, "a")),
+  ]
+}
+
+test "the test of repeats has every write to a duel" with scenarios {
+  with_server(() => {
+    writes = scenarios.served_routes()
+      .filter(((method, path)) => method != "GET" and path.starts_with("/duels"))
+      .map(((method, path)) => "{method} {path}")
+    expect make_every_write(set_up_duel("a"), 86_400).map(it => it.route).sorted()
+      == writes.sorted()
+  })
+}
+
+// The last few seconds are left for the requests themselves.
+type SecondsWithinEightDays = Int where 0 <= it <= 8 * 86_400 - 5
+
+test "any write's key lasts eight real days, however short the duel's days are" (
+  delay: SecondsWithinEightDays,
+  day_seconds: DaySeconds,
+  is_restarted: Bool,
+) with scenarios {
+  with_server(() => {
+    writes = make_every_write(set_up_duel("a"), day_seconds)
+    wait(Duration.from_seconds(delay))
+    if is_restarted {
+      scenarios.power_loss()
+      start([])
+    }
+
+    for write in writes {
+      repeat = write.call.send()
+      expect repeat.status() == write.reply.status() and repeat.body == write.reply.body
+      expect is_refused(write.client.post("/duels", new_duel("bea", "a_planter")), "key_reused")
+    }
   })
 }
