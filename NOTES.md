@@ -38,6 +38,7 @@
 18. Nobody has two seats in a duel at once.
 19. Any member can be given a seat by their name, unless a rule about seats refuses them.
 20. No account is closed without its own password.
+21. A write that's repeated under its key within eight days is made, and charged, only once.
 
 ## Other rules
 
@@ -79,5 +80,7 @@
   name. So once the duel is over, even naming the seat's own player gets 409.
 - A replaced player gets 404 even for a repeat of an earlier write's `Idempotency-Key`. If they get
   the seat back, or the duel is deleted, the repeat gets its first reply again.
+- A refusal doesn't use up a key. A member may have 100,000 keys at once, and a new one then gets
+  429 `too_many`.
 - A discovery whose effect is still null is a discovery all the same, so it saves the auditor from
   `no_evidence`.

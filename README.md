@@ -48,9 +48,13 @@ call $tess GET $duel/report
 
 `POST /join` and `POST /login` take a `name` and a `password`, and return the bearer token that the
 rest need. `POST /logout` ends a session and `DELETE /me` an account. A refusal looks like
-`{"error":"out_of_hours","message":"…"}`, and a write that repeats an `Idempotency-Key` header is
-made only once. Amounts are exact to the cent, and a positive misstatement means that profit is
-overstated.
+`{"error":"out_of_hours","message":"…"}`. Amounts are exact to the cent, and a positive misstatement
+means that profit is overstated.
+
+Any write in the table may have an `Idempotency-Key` header. **A key is remembered for eight real
+days from its write,** across restarts, and whatever `day_seconds` is. In that time a repeat gets
+the first reply, and isn't made or charged again, and a different request under the key gets 409
+`key_reused`. After that, the key counts as new.
 
 | Route | Who | What |
 |-|-|-|
@@ -305,5 +309,5 @@ The limit of 500 duels for a trainer is checked on each write, and isn't proved.
   could have had.
 - Which errors may be planted where, that a valid move is accepted and saved, and that a deadline
   gets saved.
-- That races, crashes and retries within a day neither lose a test, charge for one twice, nor change
-  books that the auditor has seen.
+- That races, crashes and retries within eight days neither lose a test, charge for one twice, nor
+  change books that the auditor has seen.

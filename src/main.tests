@@ -1761,7 +1761,16 @@ test "an auditor who gets her seat back days later still has her key" with scena
   })
 }
 
-test "a duel is set up once, even if the repeat comes almost eight days later" with scenarios {
+test "a key that the previous build stored still works" with scenarios {
+  scenarios.run(main, autostart: false, () => {
+    duel = start_with_an_email_name()
+    expect duel.request_under("k1", one_invoice).int_at("number") == 1
+    duel.must_have_paid_for_one_invoice()
+  })
+}
+
+test "a duel's key lasts eight days from its write, and a repeat doesn't extend that"
+    with scenarios {
   with_server(() => {
     tess = sign_up("tess").with_header("idempotency-key", "d1")
     for name in ["pia", "ada"] { _ = sign_up(name) }
@@ -1769,6 +1778,9 @@ test "a duel is set up once, even if the repeat comes almost eight days later" w
     wait(7 * day + 23h)
     expect tess.post("/duels", new_duel("pia", "ada")).text_at("id") == id
     expect tess.get("/duels").int_at("duels.size") == 1
+
+    wait(1h + 1s)
+    expect tess.post("/duels", new_duel("pia", "ada")).text_at("id") != id
   })
 }
 
