@@ -1753,7 +1753,9 @@ test "an auditor who gets her seat back days later still has her key" with scena
     first = duel.request_under("k1", one_invoice)
     _ = duel.with_new("auditor", "bea")
     wait(2 * day)
-    expect duel.request_under("k1", one_invoice).status() == 404
+    for sample in [one_invoice, second_invoice] {
+      expect duel.request_under("k1", sample).status() == 404
+    }
 
     expect duel.give_seat("auditor", "a_auditor").status() == 200
     expect duel.request_under("k1", one_invoice).body == first.body
