@@ -79,7 +79,8 @@
 - In a replacement, `wrong_role` comes before `wrong_stage`, and that before any refusal of the
   name. So once the duel is over, even naming the seat's own player gets 409.
 - A replaced player gets 404 even for a repeat of an earlier write's `Idempotency-Key`. If they get
-  the seat back, or the duel is deleted, the repeat gets its first reply again.
+  the seat back, or the duel is deleted, the repeat gets its first reply again. For a player's
+  move, 404 for having no seat comes before 409 `key_reused`.
 - A refusal doesn't use up a key. A member may have 100,000 keys at once, and a new one then gets
   429 `too_many`.
 - A discovery whose effect is still null is a discovery all the same, so it saves the auditor from

@@ -54,15 +54,22 @@ pub fn viewer_for(state: State, member_id: Str, duel_id: Str, now: Moment) -> Vi
   Viewer { reader, role, duel, now }
 }
 
-// Use this for a player's write. A repeat of an idempotency key gets its stored reply without
-// running `make_move`, so nothing else would turn away a player who has since been replaced.
+// Use this for a player's write. A request under a used idempotency key is answered without running
+// `make_move`, so nothing else would turn away a player who has since been replaced.
 pub fn write_move(
   request: Request,
   caller: SignedIn<Text>,
   duel_id: Str,
   make_move: saved_state.Edit<State, Response>,
 ) -> Response {
-  response = database.write(request, caller, make_move)
+  response = database.write(request, caller, make_move) catch refusal {
+    if refusal.client_code() == "key_reused" {
+      _ = viewer_for(database.state(), caller.id, duel_id, Clock.now())
+    }
+
+    fail refusal
+  }
+
   if response.is_repeat {
     state = database.state()
     if state.duels.has(duel_id) { _ = viewer_for(state, caller.id, duel_id, Clock.now()) }
