@@ -138,6 +138,11 @@ stand out. A duel keeps the firm that it was set up with.
 reads for free. So may a `wrong_amount` that isn't such a price times such a quantity, and a
 duplicate of an order that isn't its party's usual one.
 
+**A date can give an error away too.** No honest entry is dated on a weekend, and few if any in the
+first and last few days of the books, which run from 1 January of the audited year to 31 January of
+the next. Such dates are allowed, since auditors should learn to look for odd ones, but an entry
+that has one stands out in the ledger. To blend in, choose a weekday among the honest entries.
+
 ### Errors
 
 | `kind` | With | What the clerk did | One paper that exposes it |

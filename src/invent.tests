@@ -12,6 +12,16 @@ test "a firm's deals are in order, on working days and inside its books" (seed: 
   }
 }
 
+// README.md warns planters of this. These years have every calendar that there is.
+test "in any year, few honest entries are in the first or last five days of the books" {
+  year = Year(each(2020..2048))
+  dates = List
+    .filled_by(20, seed => Books(invent_firm(u64(seed), year)).entries)
+    .flat_map(entries => entries.map(entry => entry.date))
+  (from, to) = (Date { year, month: 1, day: 6 }, Date { year: year + 1, month: 1, day: 26 })
+  expect dates.count(date => not from <= date <= to) * 500 < dates.size
+}
+
 test "a firm gives the planter somewhere to hide" {
   deals = invent_firm(u64(each(0..50)), 2026).deals
   expect deals.count(deal => deal.delivered_on is none) == 16

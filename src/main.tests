@@ -1857,3 +1857,15 @@ test "any write's key lasts eight real days, however short the duel's days are" 
     }
   })
 }
+
+test "an error may be dated on a day that no honest entry has" with scenarios {
+  with_server(() => {
+    duel = set_up_duel("a")
+    canceled = duel.deals().filter(deal => deal.delivered_on is none)[0]
+    saturday = on("2026-12-19")
+    expect saturday.date.weekday() == 6
+    for dated in [saturday, on("2026-01-01")] {
+      _ = plant(duel, canceled.order, :fictitious(dated))
+    }
+  })
+}
