@@ -143,6 +143,11 @@ first and last few days of the books, which run from 1 January of the audited ye
 the next. Such dates are allowed, since auditors should learn to look for odd ones, but an entry
 that has one stands out in the ledger. To blend in, choose a weekday among the honest entries.
 
+**So can the papers' numbers.** A lone `duplicate` or `omitted` error leaves the ledger and the
+invoices with different counts, which the auditor sees for free, and their numbers drift apart from
+the error's date on. She can usually follow that to the error with two tests of invoices, in about a
+third of the usual 30 hours. That's part of her job, so don't count on such an error staying hidden.
+
 ### Errors
 
 | `kind` | With | What the clerk did | One paper that exposes it |
