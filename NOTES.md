@@ -2,11 +2,7 @@
 
 ## Open questions about the spec
 
-- May a replaced player come back on the other side? The ticket for replacements refuses only the
-  trainer and the other player of the moment. But a former planter could read the real deals and the
-  errors, so making her the auditor would break rule 6. And a former auditor who left once there was
-  a test would break rule 8 as the planter. Those rules win, so both get 400 `same_person`. An
-  auditor who left before any test may become the planter.
+None.
 
 ## Rules that must always hold
 
@@ -39,6 +35,8 @@
 19. Any member can be given a seat by their name, unless a rule about seats refuses them.
 20. No account is closed without its own password.
 21. A write that's repeated under its key within eight days is made, and charged, only once.
+22. A former planter never audits that duel, and a former auditor plants in it only if she left
+    before any test. That goes by account, and a closed account's name is free again.
 
 ## Other rules
 
@@ -71,7 +69,7 @@
   has none.
 - Names match letter for letter, apart from case, as they do at a login. So "ß" isn't "SS", and "İ"
   isn't "i". A reply spells a name as its member did when joining.
-- Players can't decline or remove a duel.
+- Players can't decline or remove a duel, and nobody removes another member or their duels.
 - A trainer has at most 500 duels. If a player leaves, the duel runs on by the clock, and their name
   is null until the trainer gives the seat to someone.
 - Guessing at `DELETE /me` is slowed: after five wrong passwords in quick succession a try waits,

@@ -1440,6 +1440,17 @@ test "a replaced player can't bring secrets to the other seat, even after a rest
   })
 }
 
+test "a closed account's name is free again, and whoever takes it is someone new" with scenarios {
+  with_server(() => {
+    duel = set_up_duel("a").with_new("planter", "pia@work")
+    expect close_account(duel.planter, password_of("pia@work")).status() == 204
+    namesake = sign_up("pia@work")
+    duel.must_shut_out(namesake)
+    expect duel.give_seat("auditor", "pia@work").status() == 200
+    duel.must_be_listed_once(namesake, "auditor")
+  })
+}
+
 test "a replaced player can't repeat a write to get its reply, until they're back" with scenarios {
   with_server(() => {
     duel = set_up_duel("a", materiality: 5000)
