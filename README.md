@@ -319,5 +319,7 @@ The limit of 500 duels for a trainer is checked on each write, and isn't proved.
   could have had.
 - Which errors may be planted where, that a valid move is accepted and saved, and that a deadline
   gets saved.
+- That `DELETE /me` takes the member's own password. The compiler does check that no other route or
+  job closes an account.
 - That races, crashes and retries within eight days neither lose a test, charge for one twice, nor
   change books that the auditor has seen.
