@@ -14,7 +14,8 @@ caught, and who won.
 It listens on 127.0.0.1:8080 and keeps its data in data/. `HOST`, `PORT` and `DATA` change those.
 
 **The service is for a training team's own network.** Anyone who can reach it can join, and fill its
-memory with duels. Any member may be a trainer, and names the players without asking them.
+memory with duels. Any member may be a trainer, and names the players without asking them. They
+can't decline or remove a duel, and nobody can remove another member or their duels.
 
 **Trainers,** name a player as they joined, in upper or lower case. An email address is a name like
 any other, and **the service doesn't check whose it is.** Anyone could have joined as
