@@ -26,29 +26,36 @@ fn sign_up(name: Str) -> TestClient {
   as_user(name).with_login(anonymous().post("/join", login, :form))
 }
 
-fn new_duel(planter: Str, auditor: Str, materiality: Int? = none) -> Text {
-  terms = json.object().put("planter", planter).put("auditor", auditor)
-  if materiality is some(amount) {
-    terms.put("materiality", amount).finish()
-  } else {
-    terms.finish()
-  }
+// What a trainer sends to set up a duel. A field that's none is left out. The types are wider than
+// the server's, so that a test can send what it has to refuse.
+data Terms is Json {
+  planter: Text = "pia",
+  auditor: Text = "ada",
+  hours: Int? = none,
+  materiality: F64? = none,
+  starts_at: Text? = none,
+  day_seconds: Int? = none,
 }
+
+fn post_duel(trainer: TestClient, terms: Terms = Terms {}) -> Reply {
+  trainer.post("/duels", json.encode(terms))
+}
+
+fn path_of(made: Reply) -> Text { "/duels/{made.text_at("id")}" }
 
 // The three people in a duel, and its path.
 data Table { trainer: TestClient, planter: TestClient, auditor: TestClient, path: Text }
 
-fn set_up_duel(name: Str, materiality: Int? = none) -> Table {
-  trainer = sign_up("{name}_trainer")
-  planter = sign_up("{name}_planter")
-  auditor = sign_up("{name}_auditor")
-  Table { trainer, planter, auditor, path: add_duel(trainer, name, materiality) }
+// Signs up three people, and sets up their duel. By default Tess trains, Pia plants and Ada audits.
+fn set_up_duel(terms: Terms = Terms {}, trainer_name: Str = "tess") -> Table {
+  trainer = sign_up(trainer_name)
+  (planter, auditor) = (sign_up(terms.planter), sign_up(terms.auditor))
+  Table { trainer, planter, auditor, path: path_of(post_duel(trainer, terms)) }
 }
 
-fn add_duel(trainer: TestClient, name: Str, materiality: Int? = none) -> Text {
-  id = trainer.post("/duels", new_duel("{name}_planter", "{name}_auditor", materiality))
-    .text_at("id")
-  "/duels/{id}"
+// The same people at a new duel.
+fn Table.another(self, terms: Terms = Terms {}) -> Table {
+  Table { ..self, path: path_of(post_duel(@trainer, terms)) }
 }
 
 // The order number of the last sale that was delivered before July, and what it's worth.
@@ -71,12 +78,12 @@ test "a duel takes three different members" with scenarios {
   with_server(() => {
     tess = sign_up("tess")
     for name in ["pia", "ada"] { _ = sign_up(name) }
-    expect tess.post("/duels", new_duel("pia", "nobody")).text_at("field") == "auditor"
+    expect post_duel(tess, Terms { auditor: "nobody" }).text_at("field") == "auditor"
     for (planter, auditor) in [("pia", "PIA"), ("tess", "ada"), ("pia", "tess")] {
-      expect tess.post("/duels", new_duel(planter, auditor)).text_at("error") == "same_person"
+      expect post_duel(tess, Terms { planter, auditor }).text_at("error") == "same_person"
     }
 
-    made = tess.post("/duels", new_duel("pia", "ada"))
+    made = post_duel(tess)
     expect made.status() == 201 and made.text_at("your_role") == "trainer"
     expect made.text_at("planter") == "pia" and made.text_at("auditor") == "ada"
   })
@@ -86,16 +93,16 @@ test "a duel is set up once for each idempotency key, even across a crash" with 
   with_server(() => {
     tess = sign_up("tess").with_header("idempotency-key", "k")
     for name in ["pia", "ada"] { _ = sign_up(name) }
-    id = tess.post("/duels", new_duel("pia", "ada")).text_at("id")
+    id = post_duel(tess).text_at("id")
     kill()
     start([])
-    expect tess.post("/duels", new_duel("pia", "ada")).text_at("id") == id
+    expect post_duel(tess).text_at("id") == id
   })
 }
 
 test "a duel is shown to its three people, and only its trainer can delete it" with scenarios {
   with_server(() => {
-    Table { trainer, planter, auditor, path } = set_up_duel("a")
+    Table { trainer, planter, auditor, path } = set_up_duel()
     for (client, role) in [(trainer, "trainer"), (planter, "planter"), (auditor, "auditor")] {
       expect client.get(path).text_at("your_role") == role
       expect client.get("/duels").text_at("duels.0.your_role") == role
@@ -112,8 +119,8 @@ test "a duel is shown to its three people, and only its trainer can delete it" w
 
 test "duels are listed in pages, newest first" with scenarios {
   with_server(() => {
-    Table { trainer, auditor, path, .. } = set_up_duel("a")
-    _ = trainer.post("/duels", new_duel("a_auditor", "a_planter"))
+    Table { trainer, auditor, path, .. } = set_up_duel()
+    _ = post_duel(trainer, Terms { planter: "ada", auditor: "pia" })
     first = auditor.get("/duels?limit=1")
     expect first.int_at("duels.size") == 1 and first.text_at("duels.0.your_role") == "planter"
     second = auditor.get("/duels?limit=1&from={first.text_at("next")}")
@@ -123,18 +130,18 @@ test "duels are listed in pages, newest first" with scenarios {
 
 test "a duel outlasts a player's account, but not its trainer's" with scenarios {
   with_server(() => {
-    Table { trainer, planter, auditor, path } = set_up_duel("a")
-    expect close_account(planter, password_of("a_planter")).status() == 204
+    Table { trainer, planter, auditor, path } = set_up_duel()
+    expect close_account(planter, password_of("pia")).status() == 204
     wait(1m)
     expect auditor.get(path).json_at("planter") == "null"
-    expect close_account(trainer, password_of("a_trainer")).status() == 204
+    expect close_account(trainer, password_of("tess")).status() == 204
     expect becomes_true(1m, () => auditor.get(path).status() == 404)
   })
 }
 
 test "each duel has a firm of its own, whose real deals the auditor can't see" with scenarios {
   with_server(() => {
-    (a, b) = (set_up_duel("a"), set_up_duel("b"))
+    (a, b) = (set_up_duel(), set_up_duel(Terms { planter: "sam", auditor: "bea" }, "tom"))
     deals = a.planter.get("{a.path}/deals")
     expect deals.int_at("year") == 2026 and deals.int_at("deals.size") == 240
     expect a.trainer.get("{a.path}/deals").body == deals.body
@@ -145,7 +152,7 @@ test "each duel has a firm of its own, whose real deals the auditor can't see" w
 
 test "the planter hands the books over once" with scenarios {
   with_server(() => {
-    Table { trainer, planter, auditor, path } = set_up_duel("a")
+    Table { trainer, planter, auditor, path } = set_up_duel()
     for other in [trainer, auditor] { expect other.post("{path}/handover", "").status() == 403 }
     expect auditor.get(path).text_at("stage") == "planting"
     expect planter.post("{path}/handover", "").status() == 204
@@ -156,7 +163,7 @@ test "the planter hands the books over once" with scenarios {
 
 test "the clock moves a duel on when nobody plays, and never moves it back" with scenarios {
   with_server(() => {
-    Table { auditor, path, .. } = set_up_duel("a")
+    Table { auditor, path, .. } = set_up_duel()
     for number in 1..=7 {
       shown = auditor.get(path)
       expect shown.int_at("day") == number
@@ -173,20 +180,13 @@ test "the clock moves a duel on when nobody plays, and never moves it back" with
   })
 }
 
-fn starting(at: Str) -> Text {
-  json.object()
-    .put("planter", "a_planter")
-    .put("auditor", "a_auditor")
-    .put("starts_at", at)
-    .finish()
-}
-
 test "a duel can be set up ahead of its week, but not after its first day" with scenarios {
   with_server(() => {
-    trainer = set_up_duel("a").trainer
-    expect trainer.post("/duels", starting("2027-02-28T09:00:00Z")).text_at("error") == "too_late"
-    expect trainer.post("/duels", starting("9999-12-31T00:00:00Z")).text_at("error") == "too_early"
-    made = trainer.post("/duels", starting("2027-03-08T00:00:00Z"))
+    trainer = set_up_duel().trainer
+    (past, far) = ("2027-02-28T09:00:00Z", "9999-12-31T00:00:00Z")
+    expect post_duel(trainer, Terms { starts_at: past }).text_at("error") == "too_late"
+    expect post_duel(trainer, Terms { starts_at: far }).text_at("error") == "too_early"
+    made = post_duel(trainer, Terms { starts_at: "2027-03-08T00:00:00Z" })
     expect made.int_at("day") == 1 and made.text_at("stage_ends_at") == "2027-03-10T00:00:00.000Z"
   })
 }
@@ -197,11 +197,6 @@ const no_misstatement = `{"misstatement":0}`
 // Scenes begin on 1 March, so this is 21 days ahead.
 const late_start = "2027-03-22T09:00:00Z"
 
-fn set_up_early_duel() -> Table {
-  duel = set_up_duel("a")
-  Table { ..duel, path: "/duels/{duel.trainer.post("/duels", starting(late_start)).text_at("id")}" }
-}
-
 fn is_refused(reply: Reply, code: Str) -> Bool {
   reply.status() == 409 and reply.text_at("error") == code
 }
@@ -209,7 +204,7 @@ fn is_refused(reply: Reply, code: Str) -> Bool {
 test "before the start, the auditor may read the books, but not request papers or estimate"
     with scenarios {
   with_server(() => {
-    duel = set_up_early_duel()
+    duel = set_up_duel(Terms { starts_at: late_start })
     Table { planter, auditor, path, .. } = duel
     (tests, estimate) = ("{path}/tests", "{path}/estimate")
     expect is_refused(auditor.post(tests, first_order), "wrong_stage")
@@ -241,7 +236,7 @@ fn set_clock(to: Moment) {
 test "fieldwork opens at the start exactly, even to a request that was refused before it"
     with scenarios {
   with_server(() => {
-    Table { planter, auditor, path, .. } = set_up_early_duel()
+    Table { planter, auditor, path, .. } = set_up_duel(Terms { starts_at: late_start })
     _ = planter.post("{path}/handover", "")
     starts_at = time.parse(late_start) else panic("that's a time")
     retrying = auditor.with_header("idempotency-key", "k")
@@ -258,7 +253,7 @@ test "fieldwork opens at the start exactly, even to a request that was refused b
 
 test "a duel with no starts_at is open for fieldwork at once" with scenarios {
   with_server(() => {
-    Table { planter, auditor, path, .. } = set_up_duel("a")
+    Table { planter, auditor, path, .. } = set_up_duel()
     _ = planter.post("{path}/handover", "")
     expect auditor.post("{path}/tests", first_order).status() == 201
   })
@@ -305,7 +300,7 @@ test "a stored duel keeps its firm, and a test that was requested before the sta
 
 test "the planter can change her errors until she hands over" with scenarios {
   with_server(() => {
-    duel = set_up_duel("a")
+    duel = set_up_duel()
     Table { trainer, planter, auditor, path } = duel
     (order, net) = midyear_sale(duel)
     error = "{path}/errors/{order}"
@@ -330,7 +325,7 @@ test "the planter can change her errors until she hands over" with scenarios {
 
 test "an error that races the handover is either in the books or refused" with scenarios {
   with_server(() => {
-    duel = set_up_duel("a")
+    duel = set_up_duel()
     Table { planter, path, .. } = duel
     order = midyear_sale(duel).0
     statuses = simulate(only: [], () => tasks.map_index(2, i => {
@@ -349,7 +344,7 @@ test "an error that races the handover is either in the books or refused" with s
 test "an error that's still being saved at the deadline doesn't change books that were shown"
     with scenarios {
   with_server(() => {
-    duel = set_up_duel("a")
+    duel = set_up_duel()
     Table { planter, auditor, path, .. } = duel
     order = midyear_sale(duel).0
     wait(2 * day - 2s)
@@ -369,7 +364,7 @@ test "an error that's still being saved at the deadline doesn't change books tha
 
 test "the stage doesn't say fieldwork until the auditor can have the books" with scenarios {
   with_server(() => {
-    Table { auditor, path, .. } = set_up_duel("a")
+    Table { auditor, path, .. } = set_up_duel()
     wait(2 * day - 2s)
     scenarios.set_disk_fault(:slow(5s))
     for (pause, status, stage) in [(3s, 409, "planting"), (1m, 200, "fieldwork")] {
@@ -382,7 +377,7 @@ test "the stage doesn't say fieldwork until the auditor can have the books" with
 
 test "the deadline hands the books over if the planter doesn't" with scenarios {
   with_server(() => {
-    Table { auditor, path, .. } = set_up_duel("a")
+    Table { auditor, path, .. } = set_up_duel()
     wait(2 * day - 1s)
     expect auditor.get("{path}/books").status() == 409
     wait(1s + 50ms)  // That leaves the deadline's job time to be saved.
@@ -398,7 +393,7 @@ fn cents(reply: Reply, path: Str) -> Int {
 test "the auditor gets the books at the handover, balanced and with the errors in them"
     with scenarios {
   with_server(() => {
-    duel = set_up_duel("a")
+    duel = set_up_duel()
     Table { planter, auditor, path, .. } = duel
     honest = planter.get("{path}/books")
     effect = cents(planter.put("{path}/errors/{midyear_sale(duel).0}", duplicate), "misstatement")
@@ -424,7 +419,7 @@ test "the auditor gets the books at the handover, balanced and with the errors i
 
 test "the auditor spends her hours on samples" with scenarios {
   with_server(() => {
-    Table { trainer, planter, auditor, path } = set_up_duel("a")
+    Table { trainer, planter, auditor, path } = set_up_duel()
     tests = "{path}/tests"
     expect auditor.post(tests, one_invoice).text_at("error") == "wrong_stage"
     _ = planter.post("{path}/handover", "")
@@ -449,7 +444,7 @@ test "the auditor spends her hours on samples" with scenarios {
 
 test "each random sample is drawn afresh, from the whole of its source" with scenarios {
   with_server(() => {
-    Table { planter, auditor, path, .. } = set_up_duel("a")
+    Table { planter, auditor, path, .. } = set_up_duel()
     _ = planter.post("{path}/handover", "")
     samples = List.filled_by(3, _ => {
       drawn = auditor.post("{path}/tests", `{"source":"invoices","random":60}`)
@@ -465,7 +460,7 @@ test "each random sample is drawn afresh, from the whole of its source" with sce
 
 test "requests that race for the last hours can't both have them" with scenarios {
   with_server(() => {
-    Table { planter, auditor, path, .. } = set_up_duel("a")
+    Table { planter, auditor, path, .. } = set_up_duel()
     _ = planter.post("{path}/handover", "")
     statuses = simulate(only: [], () => {
       tasks.map_index(
@@ -485,7 +480,7 @@ fn tracing(order: Int) -> Text {
 
 test "papers arrive the next day, and an error that's found twice counts once" with scenarios {
   with_server(() => {
-    duel = set_up_duel("a")
+    duel = set_up_duel()
     Table { trainer, planter, auditor, path } = duel
     (order, tests) = (midyear_sale(duel).0, "{path}/tests")
     _ = planter.put("{path}/errors/{order}", duplicate)
@@ -517,9 +512,7 @@ test "papers arrive the next day, and an error that's found twice counts once" w
 
 test "with nothing planted, all the papers of every entry agree" with scenarios {
   with_server(() => {
-    Table { trainer, planter, auditor, .. } = set_up_duel("a")
-    terms = `{"planter":"a_planter","auditor":"a_auditor","hours":168}`
-    path = "/duels/{trainer.post("/duels", terms).text_at("id")}"
+    Table { planter, auditor, path, .. } = set_up_duel(Terms { hours: 168 })
     _ = planter.post("{path}/handover", "")
     papers: List<Text> = ["order", "delivery_note", "invoice"]
     items = List.filled_by(224, at => at + 1)
@@ -543,7 +536,7 @@ fn sample_of(source: Str, item: Int, papers: List<Text>) -> Text {
 test "a test shows the papers that were paid for, each under its number in its own source"
     with scenarios {
   with_server(() => {
-    duel = set_up_duel("a")
+    duel = set_up_duel()
     Table { planter, auditor, path, .. } = duel
     (order, tests) = (midyear_sale(duel).0, "{path}/tests")
     _ = planter.post("{path}/handover", "")
@@ -576,7 +569,7 @@ test "a test shows the papers that were paid for, each under its number in its o
 test "whatever fails, an acknowledged test is kept, and a retry isn't paid for twice"
     with scenarios {
   with_server(() => {
-    Table { planter, auditor, path, .. } = set_up_duel("a")
+    Table { planter, auditor, path, .. } = set_up_duel()
     _ = planter.post("{path}/handover", "")
     replies = simulate(() => tasks.map_index(2, i => request_once(auditor, path, i + 1)))
     saved = auditor.get("{path}/tests")
@@ -597,7 +590,7 @@ fn request_once(auditor: TestClient, path: Str, order: Int) -> Reply {
 
 test "the estimate ends the duel, and opens the report to both players" with scenarios {
   with_server(() => {
-    duel = set_up_duel("a")
+    duel = set_up_duel()
     Table { trainer, planter, auditor, path } = duel
     (order, net) = midyear_sale(duel)
     (estimate, guess) = ("{path}/estimate", `{"misstatement":-N}`.replace("N", net))
@@ -632,7 +625,7 @@ test "the estimate ends the duel, and opens the report to both players" with sce
 test "an estimate that's still being saved as the week ends isn't left out of a final report"
     with scenarios {
   with_server(() => {
-    Table { trainer, auditor, path, .. } = set_up_duel("a")
+    Table { trainer, auditor, path, .. } = set_up_duel()
     wait(7 * day - 2s)
     scenarios.set_disk_fault(:slow(5s))
     replies = tasks.map_index(2, i => {
@@ -652,7 +645,7 @@ test "an estimate that's still being saved as the week ends isn't left out of a 
 test "the auditor isn't shown the errors while a clock that's set back could still let her estimate"
     with scenarios {
   with_server(() => {
-    duel = set_up_duel("a")
+    duel = set_up_duel()
     Table { planter, auditor, path, .. } = duel
     _ = planter.put("{path}/errors/{midyear_sale(duel).0}", duplicate)
     wait(7 * day - 2s)
@@ -671,7 +664,7 @@ test "the auditor isn't shown the errors while a clock that's set back could sti
 }
 
 // Its limit has room for the whole of any order.
-const roomy_materiality = 10_000
+const roomy_materiality = 10_000.0
 
 // The auditor's reply from each of a duel's routes.
 fn auditors_replies(duel: Table, order: Int) -> List<Text> {
@@ -691,7 +684,7 @@ fn auditors_replies(duel: Table, order: Int) -> List<Text> {
 
 test "before the handover, the auditor can't tell that an error was planted" with scenarios {
   with_server(() => {
-    duel = set_up_duel("a", each(none, some(roomy_materiality)))
+    duel = set_up_duel(Terms { materiality: each(none, some(roomy_materiality)) })
     order = midyear_sale(duel).0
     unplanted = auditors_replies(duel, order)
     expect duel.planter.put("{duel.path}/errors/{order}", duplicate).status() == 200
@@ -738,7 +731,7 @@ fn try_planting(client: TestClient, path: Str, order: Int) {
 
 fn try_replacing(client: TestClient, duel: Table) {
   for role in ["planter", "auditor"] {
-    for name in ["a_planter", "a_auditor", "nobody"] { _ = duel.give_seat(role, name, by: client) }
+    for name in ["pia", "ada", "nobody"] { _ = duel.give_seat(role, name, by: client) }
   }
 }
 
@@ -749,7 +742,7 @@ test "during fieldwork, the auditor learns nothing from papers that she hasn't b
   set_time_limit(5m)
 
   two_worlds.run(with_server, except: two_part_writes, worlds => {
-    duel = set_up_duel("a", roomy_materiality)
+    duel = set_up_duel(Terms { materiality: roomy_materiality })
     Table { planter, auditor, path, .. } = duel
     (first, twin, other) = twins_and_another(duel)
     unit_price = Price(other.ordered.unit_price + 1)
@@ -791,7 +784,7 @@ test "the planter can't tell whether the auditor has made a test" with scenarios
   set_time_limit(5m)
 
   two_worlds.run(with_server, except: two_part_writes, worlds => {
-    duel = set_up_duel("a", roomy_materiality)
+    duel = set_up_duel(Terms { materiality: roomy_materiality })
     Table { planter, auditor, path, .. } = duel
     order = midyear_sale(duel).0
     _ = planter.put("{path}/errors/{order}", duplicate)
@@ -810,7 +803,7 @@ test "the planter can't tell whether the auditor has made a test" with scenarios
 test "a paper that doesn't exist arrives as null, which exposes only a deal that was booked"
     with scenarios {
   with_server(() => {
-    Table { planter, auditor, path, .. } = set_up_duel("a")
+    Table { planter, auditor, path, .. } = set_up_duel()
     deals = planter.get("{path}/deals")
     canceled = List
       .filled_by(240, at => at + 1)
@@ -830,32 +823,34 @@ test "a paper that doesn't exist arrives as null, which exposes only a deal that
 
 // A customer is the three people in a duel. The next two tests find each route by themselves.
 fn set_up_customer(name: Str) -> Customer {
-  duel = set_up_duel(name, roomy_materiality)
+  plain = Terms { planter: "{name}_planter", auditor: "{name}_auditor" }
+  scored = Terms { ..plain, materiality: roomy_materiality }
+  duel = set_up_duel(scored, trainer_name: "{name}_trainer")
   Table { trainer, planter, auditor, path } = duel
   _ = planter.put("{path}/errors/{midyear_sale(duel).0}", duplicate)
 
   // Other duels are left at the later stages, so that every route has something to work on.
-  over = add_duel(trainer, name, roomy_materiality)
-  _ = planter.post("{over}/handover", "")
-  _ = auditor.post("{over}/estimate", `{"misstatement":0}`)
-  later = add_duel(trainer, name)
-  _ = planter.post("{later}/handover", "")
-  _ = auditor.post("{later}/tests", `{"source":"invoices","items":[1,2]}`)
-  _ = auditor.post("{later}/tests", `{"source":"ledger","random":1,"papers":["order"]}`)
+  over = duel.another(scored)
+  _ = planter.post("{over.path}/handover", "")
+  _ = auditor.post("{over.path}/estimate", `{"misstatement":0}`)
+  later = duel.another(plain)
+  _ = planter.post("{later.path}/handover", "")
+  _ = auditor.post("{later.path}/tests", `{"source":"invoices","items":[1,2]}`)
+  _ = auditor.post("{later.path}/tests", `{"source":"ledger","random":1,"papers":["order"]}`)
 
   // Someone sets up a duel for the same players, and then closes their account.
   quitter = sign_up("{name}_quitter")
-  _ = add_duel(quitter, name)
+  _ = post_duel(quitter, plain)
   _ = close_account(quitter, password_of("{name}_quitter"))
 
   // A spare stands in for the auditor in one more, until she's given her seat back.
-  (spare, covered) = (sign_up("{name}_spare"), add_duel(trainer, name))
-  _ = planter.post("{covered}/handover", "")
-  _ = Table { ..duel, path: covered }.give_seat("auditor", "{name}_spare")
+  (spare, covered) = (sign_up("{name}_spare"), duel.another(plain))
+  _ = planter.post("{covered.path}/handover", "")
+  _ = covered.give_seat("auditor", "{name}_spare")
   giving_back = json.object().put("name", "{name}_auditor").finish()
   Customer {
     people: [trainer, planter, auditor],
-    leavers: [(spare, trainer.new_request("PUT", "{covered}/players/auditor", giving_back))],
+    leavers: [(spare, trainer.new_request("PUT", "{covered.path}/players/auditor", giving_back))],
   }
 }
 
@@ -891,29 +886,24 @@ test "an old session needs the password to delete the account" with scenarios {
   })
 }
 
-// The terms of a duel for the people of `set_up_duel("a")`.
-fn with_materiality(amount: Str) -> Text {
-  `{"planter":"a_planter","auditor":"a_auditor","materiality":N}`.replace("N", amount)
-}
-
 fn Table.people(self) -> List<TestClient> { [@trainer, @planter, @auditor] }
 
 test "a duel may have a materiality, which all three people see" with scenarios {
   with_server(() => {
-    duel = set_up_duel("a")
+    duel = set_up_duel()
     Table { trainer, path, .. } = duel
     expect trainer.get(path).json_at("materiality") == "null"
-    for (amount, shown) in [("100", "100.00"), ("1000000", "1000000.00"), ("5000", "5000.00")] {
-      made = trainer.post("/duels", with_materiality(amount))
+    for (amount, shown) in [(100.0, "100.00"), (1e6, "1000000.00"), (5000.0, "5000.00")] {
+      made = post_duel(trainer, Terms { materiality: amount })
       expect made.status() == 201 and made.json_at("materiality") == shown
       for client in duel.people() {
-        expect client.get("/duels/{made.text_at("id")}").json_at("materiality") == shown
+        expect client.get(path_of(made)).json_at("materiality") == shown
         expect client.get("/duels").json_at("duels.0.materiality") == shown
       }
     }
 
-    for amount in ["99.99", "1000000.01", "5000.005", "0", "-5000"] {
-      refused = trainer.post("/duels", with_materiality(amount))
+    for amount in [99.99, 1_000_000.01, 5000.005, 0.0, -5000.0] {
+      refused = post_duel(trainer, Terms { materiality: amount })
       expect refused.status() == 400 and refused.text_at("error") == "bad_request"
     }
   })
@@ -937,7 +927,7 @@ fn Table.book_too_high(self, deal: DealSeen, excess: Money) -> Reply {
 
 test "the sizes of the errors may total three times materiality, and no more" with scenarios {
   with_server(() => {
-    duel = set_up_duel("a", materiality: 5000)
+    duel = set_up_duel(Terms { materiality: 5000 })
     Table { trainer, planter, path, .. } = duel
     (a, b, p) = duel.sales_and_purchase()
     errors = "{path}/errors"
@@ -961,7 +951,7 @@ test "the sizes of the errors may total three times materiality, and no more" wi
 
 test "without materiality, the planter has no limit" with scenarios {
   with_server(() => {
-    duel = set_up_duel("a")
+    duel = set_up_duel()
     largest = plant(duel, midyear_sale(duel).0, :wrong_amount(Booked { net: 100_000_000 }))
     expect largest.json_at("limit_left") == "null"
   })
@@ -969,7 +959,7 @@ test "without materiality, the planter has no limit" with scenarios {
 
 test "errors that race for the last of the limit can't all have it" with scenarios {
   with_server(() => {
-    duel = set_up_duel("a", materiality: 5000)
+    duel = set_up_duel(Terms { materiality: 5000 })
     (a, b, p) = duel.sales_and_purchase()
     statuses = simulate(only: [], () => {
       tasks.map([a, b, p], deal => duel.book_too_high(deal, 7500).status())
@@ -982,7 +972,7 @@ test "errors that race for the last of the limit can't all have it" with scenari
 
 test "an examined delivery note or invoice shows its side" with scenarios {
   with_server(() => {
-    duel = set_up_duel("a")
+    duel = set_up_duel()
     Table { planter, auditor, path, .. } = duel
     (a, _, p) = duel.sales_and_purchase()
     _ = planter.post("{path}/handover", "")
@@ -1038,7 +1028,7 @@ fn totals(schedule: Reply) -> List<Text> {
 
 test "the schedule lists each discovery's effect once its papers arrive" with scenarios {
   with_server(() => {
-    duel = set_up_duel("a", materiality: 5000)
+    duel = set_up_duel(Terms { materiality: 5000 })
     Table { trainer, planter, auditor, path } = duel
     (a, _, p) = duel.sales_and_purchase()
     _ = duel.book_too_high(a, 9000)
@@ -1072,7 +1062,7 @@ test "the schedule lists each discovery's effect once its papers arrive" with sc
 
 test "unbooked goods have no effect in the schedule until she has seen their price" with scenarios {
   with_server(() => {
-    duel = set_up_duel("a")
+    duel = set_up_duel()
     p = duel.sales_and_purchase().2
     _ = plant(duel, p.order, :omitted)
     duel.hand_over()
@@ -1107,7 +1097,7 @@ test "unbooked goods have no effect in the schedule until she has seen their pri
 test "the schedule measures each kind of error from the fewest papers that expose it"
     with scenarios {
   with_server(() => {
-    duel = set_up_duel("a")
+    duel = set_up_duel()
     Table { auditor, path, .. } = duel
     (a, deals) = (duel.sales_and_purchase().0, duel.deals())
     january = deals.filter(it => it.ordered.side is :sale and it.delivered_on?.year == 2027)
@@ -1175,7 +1165,7 @@ test "an estimate wins if it's off by less than materiality" with scenarios {
     ]
 
     (estimate, expected) = each(cases)
-    duel = set_up_duel("a", materiality: 5000)
+    duel = set_up_duel(Terms { materiality: 5000 })
     expect duel.result() == "null null"
     a = duel.sales_and_purchase().0
     _ = duel.book_too_high(a, 9000)
@@ -1194,7 +1184,7 @@ test "an estimate wins if it's off by less than materiality" with scenarios {
 
 test "with no discovery, she wins only if the misstatement isn't material" with scenarios {
   with_server(() => {
-    people = set_up_duel("a")
+    people = set_up_duel()
     cases: List<(Money, Money, Money, Text)> = [
       (0, 0, 0, "auditor close_enough"),
       (4999.99, 0, 0, "auditor close_enough"),
@@ -1204,7 +1194,7 @@ test "with no discovery, she wins only if the misstatement isn't material" with 
     ]
 
     for (sale_excess, purchase_excess, estimate, expected) in cases {
-      duel = Table { ..people, path: add_duel(people.trainer, "a", materiality: 5000) }
+      duel = people.another(Terms { materiality: 5000 })
       (a, _, p) = duel.sales_and_purchase()
       for (deal, excess) in [(a, sale_excess), (p, purchase_excess)] {
         if excess > 0 { expect duel.book_too_high(deal, excess).status() == 200 }
@@ -1219,12 +1209,12 @@ test "with no discovery, she wins only if the misstatement isn't material" with 
 
 test "a new duel has no winner, and one without materiality never has" with scenarios {
   with_server(() => {
-    duel = set_up_duel("a")
+    duel = set_up_duel()
     duel.hand_over()
     if each(false, true) { duel.estimate(0) } else { wait(7 * day + 1m) }
     expect duel.auditor.get(duel.path).text_at("stage") == "finished"
     expect duel.result() == "null null"
-    expect result_in(duel.trainer.post("/duels", with_materiality("5000"))) == "null null"
+    expect result_in(post_duel(duel.trainer, Terms { materiality: 5000 })) == "null null"
   })
 }
 
@@ -1259,7 +1249,7 @@ fn Table.must_shut_out(self, client: TestClient) {
     client.post("{@path}/handover", ""),
     client.post("{@path}/tests", first_order),
     client.post("{@path}/estimate", no_misstatement),
-    @give_seat("auditor", "a_auditor", by: client),
+    @give_seat("auditor", "ada", by: client),
     client.delete(@path),
   ])
 
@@ -1275,7 +1265,7 @@ fn Table.must_be_listed_once(self, client: TestClient, role: Str) {
 
 test "a new auditor takes over the tests, the minutes and the papers on their way" with scenarios {
   with_server(() => {
-    duel = set_up_duel("a", materiality: 5000)
+    duel = set_up_duel(Terms { materiality: 5000 })
     Table { trainer, auditor, path, .. } = duel
     (bea, tests) = (sign_up("bea"), "{path}/tests")
     duel.hand_over()
@@ -1284,7 +1274,7 @@ test "a new auditor takes over the tests, the minutes and the papers on their wa
     hers = duel.parts_seen_by(auditor)
 
     replaced = duel.give_seat("auditor", "bea")
-    expect replaced.status() == 200 and replaced.body == was.replace("a_auditor", "bea")
+    expect replaced.status() == 200 and replaced.body == was.replace(`"ada"`, `"bea"`)
     expect trainer.get(path).body == replaced.body
     expect duel.parts_seen_by(trainer) == parts and duel.parts_seen_by(bea) == hers
 
@@ -1302,7 +1292,7 @@ test "a new auditor takes over the tests, the minutes and the papers on their wa
 
 test "a replaced player is an outsider at once, after a restart and after the end" with scenarios {
   with_server(() => {
-    was = set_up_duel("a", materiality: 5000)
+    was = set_up_duel(Terms { materiality: 5000 })
     was.hand_over()
     was.request("orders", [1], ["invoice"])
     duel = was.with_new("auditor", "bea")
@@ -1325,7 +1315,7 @@ test "a replaced player is an outsider at once, after a restart and after the en
 
 test "a new planter takes over the errors and the limit" with scenarios {
   with_server(() => {
-    was = set_up_duel("a", materiality: 5000)
+    was = set_up_duel(Terms { materiality: 5000 })
     (a, b, _) = was.sales_and_purchase()
     honest = was.planter.get("{was.path}/ledger").body
     planted = was.book_too_high(a, 9000)
@@ -1352,11 +1342,11 @@ fn nets_in(ledger: Str) -> List<Money> {
 test "a player who has closed their account can be replaced, until the duel is over"
     with scenarios {
   with_server(() => {
-    was = set_up_duel("a", materiality: 5000)
+    was = set_up_duel(Terms { materiality: 5000 })
     was.hand_over()
-    expect close_account(was.auditor, password_of("a_auditor")).status() == 204
+    expect close_account(was.auditor, password_of("ada")).status() == 204
     expect was.trainer.get(was.path).json_at("auditor") == "null"
-    expect was.give_seat("auditor", "a_auditor").text_at("error") == "bad_request"
+    expect was.give_seat("auditor", "ada").text_at("error") == "bad_request"
     duel = was.with_new("auditor", "bea")
     _ = sign_up("sam")
 
@@ -1377,7 +1367,7 @@ test "a player who has closed their account can be replaced, until the duel is o
 
 test "a replacement that's refused, or names the same person, changes nothing" with scenarios {
   with_server(() => {
-    duel = set_up_duel("a", materiality: 5000)
+    duel = set_up_duel(Terms { materiality: 5000 })
     Table { trainer, planter, auditor, path } = duel
     bea = sign_up("bea")
     _ = sign_up("sam")
@@ -1387,10 +1377,10 @@ test "a replacement that's refused, or names the same person, changes nothing" w
       (auditor, "auditor", "sam", 403, "wrong_role"),
       (bea, "auditor", "sam", 404, "not_found"),
       (trainer, "auditor", "nobody", 400, "bad_request"),
-      (trainer, "auditor", "a_planter", 400, "same_person"),
-      (trainer, "auditor", "a_trainer", 400, "same_person"),
-      (trainer, "planter", "A_Auditor", 400, "same_person"),
-      (trainer, "planter", "a_trainer", 400, "same_person"),
+      (trainer, "auditor", "pia", 400, "same_person"),
+      (trainer, "auditor", "tess", 400, "same_person"),
+      (trainer, "planter", "Ada", 400, "same_person"),
+      (trainer, "planter", "tess", 400, "same_person"),
       (trainer, "trainer", "sam", 404, "not_found"),
       (trainer, "Auditor", "sam", 404, "not_found"),
     ] {
@@ -1399,8 +1389,8 @@ test "a replacement that's refused, or names the same person, changes nothing" w
       expect trainer.get(path).body == was
     }
 
-    for role in ["planter", "auditor"] {
-      same = duel.give_seat(role, "a_{role}")
+    for (role, name) in [("planter", "pia"), ("auditor", "ada")] {
+      same = duel.give_seat(role, name)
       expect same.status() == 200 and same.body == was and trainer.get(path).body == was
     }
   })
@@ -1408,12 +1398,12 @@ test "a replacement that's refused, or names the same person, changes nothing" w
 
 test "a player who comes back can have their seat again" with scenarios {
   with_server(() => {
-    duel = set_up_duel("a", materiality: 5000)
+    duel = set_up_duel(Terms { materiality: 5000 })
     duel.hand_over()
     duel.request("orders", [1])
     meanwhile = duel.with_new("auditor", "bea")
     meanwhile.request("invoices", [1])
-    expect duel.give_seat("auditor", "a_auditor").status() == 200
+    expect duel.give_seat("auditor", "ada").status() == 200
 
     tests = duel.auditor.get("{duel.path}/tests")
     expect tests.int_at("tests.size") == 2 and tests.int_at("minutes_left") == 1775
@@ -1425,13 +1415,13 @@ test "a player who comes back can have their seat again" with scenarios {
 test "a replaced player can't bring secrets to the other seat, even after a restart"
     with scenarios {
   with_server(() => {
-    was = set_up_duel("a", materiality: 5000)
+    was = set_up_duel(Terms { materiality: 5000 })
     was.hand_over()
     was.request("orders", [1])
     duel = was.with_new("planter", "sam").with_new("auditor", "bea")
     kill()
     start([])
-    for (role, name) in [("auditor", "a_planter"), ("planter", "a_auditor")] {
+    for (role, name) in [("auditor", "pia"), ("planter", "ada")] {
       refused = duel.give_seat(role, name)
       expect refused.status() == 400 and refused.text_at("error") == "same_person"
     }
@@ -1442,7 +1432,7 @@ test "a replaced player can't bring secrets to the other seat, even after a rest
 
 test "a closed account's name is free again, and whoever takes it is someone new" with scenarios {
   with_server(() => {
-    duel = set_up_duel("a").with_new("planter", "pia@work")
+    duel = set_up_duel().with_new("planter", "pia@work")
     expect close_account(duel.planter, password_of("pia@work")).status() == 204
     namesake = sign_up("pia@work")
     duel.must_shut_out(namesake)
@@ -1453,7 +1443,7 @@ test "a closed account's name is free again, and whoever takes it is someone new
 
 test "a replaced player can't repeat a write to get its reply, until they're back" with scenarios {
   with_server(() => {
-    duel = set_up_duel("a", materiality: 5000)
+    duel = set_up_duel(Terms { materiality: 5000 })
     Table { trainer, path, .. } = duel
     order = midyear_sale(duel).0
     first = keyed_moves(duel, order)
@@ -1462,7 +1452,10 @@ test "a replaced player can't repeat a write to get its reply, until they're bac
     _ = duel.with_new("planter", "sam").with_new("auditor", "bea")
     for reply in keyed_moves(duel, order) { expect reply.status() == 404 }
 
-    for role in ["planter", "auditor"] { expect duel.give_seat(role, "a_{role}").status() == 200 }
+    for (role, name) in [("planter", "pia"), ("auditor", "ada")] {
+      expect duel.give_seat(role, name).status() == 200
+    }
+
     expect keyed_moves(duel, order).map(it => it.body) == first.map(it => it.body)
     expect trainer.get("{path}/tests").int_at("tests.size") == 1
 
@@ -1516,7 +1509,7 @@ test "a player can be replaced in a stored duel that hasn't started" with scenar
 
 test "replacements that race can't give one person both seats" with scenarios {
   with_server(() => {
-    duel = set_up_duel("a")
+    duel = set_up_duel()
     bea = sign_up("bea")
     roles = ["planter", "auditor"]
     statuses =
@@ -1542,7 +1535,7 @@ fn Table.race_replacement(self, part: Str, body: Str) -> List<Int> {
 
 test "a test that races its auditor's replacement is either kept or refused" with scenarios {
   with_server(() => {
-    duel = set_up_duel("a")
+    duel = set_up_duel()
     duel.hand_over()
     statuses = duel.race_replacement("tests", first_order)
     expect duel.trainer.get(duel.path).text_at("auditor") == "bea"
@@ -1550,29 +1543,29 @@ test "a test that races its auditor's replacement is either kept or refused" wit
     expect (statuses == [201, 200] and count == 1) or (statuses == [404, 200] and count == 0)
 
     // She knows a secret only if her test was kept.
-    expect duel.give_seat("planter", "a_auditor").status() == if count == 1 { 400 } else { 200 }
+    expect duel.give_seat("planter", "ada").status() == if count == 1 { 400 } else { 200 }
   })
 }
 
 test "an estimate and its auditor's replacement can't both win a race" with scenarios {
   with_server(() => {
-    duel = set_up_duel("a")
+    duel = set_up_duel()
     duel.hand_over()
     statuses = duel.race_replacement("estimate", no_misstatement)
     shown = duel.trainer.get(duel.path)
     after = "{shown.text_at("auditor")} {shown.text_at("stage")}"
-    expect (statuses == [204, 409] and after == "a_auditor finished")
+    expect (statuses == [204, 409] and after == "ada finished")
       or (statuses == [404, 200] and after == "bea fieldwork")
   })
 }
 
 test "a replacement at a deadline doesn't stop it from being saved" with scenarios {
   with_server(() => {
-    duel = set_up_duel("a")
+    duel = set_up_duel()
     _ = sign_up("bea")
     ends_at = duel.trainer.get(duel.path).text_at("stage_ends_at")
     set_clock((time.parse(ends_at) else panic("that's a time")) + each(-1ms, 0ms))
-    expect duel.give_seat("auditor", each("a_auditor", "bea")).status() == 200
+    expect duel.give_seat("auditor", each("ada", "bea")).status() == 200
     wait(1m)
     expect duel.trainer.get(duel.path).text_at("stage") == "fieldwork"
   })
@@ -1582,10 +1575,10 @@ test "members who joined with email addresses can play a duel" with scenarios {
   with_server(() => {
     trainer = sign_up("tess")
     (planter, auditor) = (sign_up("cal@work"), sign_up("bea@example.com"))
-    made = trainer.post("/duels", new_duel("cal@work", "BEA@example.com"))
+    made = post_duel(trainer, Terms { planter: "cal@work", auditor: "BEA@example.com" })
     expect made.status() == 201 and made.text_at("auditor") == "bea@example.com"
 
-    duel = Table { trainer, planter, auditor, path: "/duels/{made.text_at("id")}" }
+    duel = Table { trainer, planter, auditor, path: path_of(made) }
     duel.must_be_listed_once(planter, "planter")
     duel.must_be_listed_once(auditor, "auditor")
     duel.hand_over()
@@ -1596,17 +1589,16 @@ test "members who joined with email addresses can play a duel" with scenarios {
 test "a member can be named for either seat, in either case, whatever their name looks like"
     with scenarios {
   with_server(() => {
-    duel = set_up_duel("a")
+    duel = set_up_duel()
     for name in ["bea@example.com", "Bea@Work", "a@", "@", "Zoë@café.fr", "Ann Lee", "Ольга"] {
       _ = sign_up(name)
       for written in [copy name, unicode.upper(name), unicode.lower(name)] {
         for (role, terms) in [
-          ("planter", new_duel(written, "a_auditor")),
-          ("auditor", new_duel("a_planter", written)),
+          ("planter", Terms { planter: written }),
+          ("auditor", Terms { auditor: written }),
         ] {
-          expect duel.trainer.post("/duels", terms).text_at(role) == name
-          other = Table { ..duel, path: add_duel(duel.trainer, "a") }
-          expect other.give_seat(role, written).text_at(role) == name
+          expect post_duel(duel.trainer, terms).text_at(role) == name
+          expect duel.another().give_seat(role, written).text_at(role) == name
         }
       }
     }
@@ -1638,7 +1630,7 @@ test "a stored member with an email address can replace a player" with scenarios
     for (refused, code) in [
       (duel.give_seat("planter", "bea@example.com"), "same_person"),
       (duel.give_seat("auditor", "nobody@example.com"), "bad_request"),
-      (duel.trainer.post("/duels", new_duel("pia", "nobody@example.com")), "bad_request"),
+      (post_duel(duel.trainer, Terms { auditor: "nobody@example.com" }), "bad_request"),
     ] {
       expect refused.status() == 400 and refused.text_at("error") == code
     }
@@ -1661,12 +1653,12 @@ fn Table.must_keep_account(self, client: TestClient) {
 
 test "a trainer who has just logged in needs her password to close her account" with scenarios {
   with_server(() => {
-    duel = set_up_duel("a")
+    duel = set_up_duel()
     Table { trainer, planter, auditor, path } = duel
     duel.must_keep_account(trainer)
     for client in duel.people() { expect client.get(path).status() == 200 }
 
-    expect close_account(trainer, password_of("a_trainer")).status() == 204
+    expect close_account(trainer, password_of("tess")).status() == 204
     wait(1m)
     for player in [planter, auditor] { expect player.get(path).status() == 404 }
   })
@@ -1674,12 +1666,12 @@ test "a trainer who has just logged in needs her password to close her account" 
 
 test "an auditor who has just logged in needs her password to close her account" with scenarios {
   with_server(() => {
-    duel = set_up_duel("a")
+    duel = set_up_duel()
     Table { trainer, auditor, path, .. } = duel
     duel.must_keep_account(auditor)
-    expect trainer.get(path).text_at("auditor") == "a_auditor"
+    expect trainer.get(path).text_at("auditor") == "ada"
 
-    expect close_account(auditor, password_of("a_auditor")).status() == 204
+    expect close_account(auditor, password_of("ada")).status() == 204
     wait(1m)
     expect trainer.get(path).json_at("auditor") == "null"
     duel.hand_over()
@@ -1738,7 +1730,7 @@ const second_invoice = `{"source":"invoices","items":[2]}`
 
 test "a request for papers that's repeated days later isn't charged again" with scenarios {
   with_server(() => {
-    duel = set_up_duel("a")
+    duel = set_up_duel()
     duel.hand_over()
     first = duel.request_under("k1", one_invoice)
     expect first.status() == 201 and first.int_at("number") == 1
@@ -1759,7 +1751,7 @@ test "a request for papers that's repeated days later isn't charged again" with 
 
 test "an auditor who gets her seat back days later still has her key" with scenarios {
   with_server(() => {
-    duel = set_up_duel("a")
+    duel = set_up_duel()
     duel.hand_over()
     first = duel.request_under("k1", one_invoice)
     _ = duel.with_new("auditor", "bea")
@@ -1768,7 +1760,7 @@ test "an auditor who gets her seat back days later still has her key" with scena
       expect duel.request_under("k1", sample).status() == 404
     }
 
-    expect duel.give_seat("auditor", "a_auditor").status() == 200
+    expect duel.give_seat("auditor", "ada").status() == 200
     expect duel.request_under("k1", one_invoice).body == first.body
     duel.must_have_paid_for_one_invoice()
   })
@@ -1787,13 +1779,13 @@ test "a duel's key lasts eight days from its write, and a repeat doesn't extend 
   with_server(() => {
     tess = sign_up("tess").with_header("idempotency-key", "d1")
     for name in ["pia", "ada"] { _ = sign_up(name) }
-    id = tess.post("/duels", new_duel("pia", "ada")).text_at("id")
+    id = post_duel(tess).text_at("id")
     wait(7 * day + 23h)
-    expect tess.post("/duels", new_duel("pia", "ada")).text_at("id") == id
+    expect post_duel(tess).text_at("id") == id
     expect tess.get("/duels").int_at("duels.size") == 1
 
     wait(1h + 1s)
-    expect tess.post("/duels", new_duel("pia", "ada")).text_at("id") != id
+    expect post_duel(tess).text_at("id") != id
   })
 }
 
@@ -1812,16 +1804,11 @@ fn write_under_key(client: TestClient, route: Str, path: Str, body: Str = "") ->
 fn make_every_write(people: Table, day_seconds: DaySeconds) -> List<KeyedWrite> {
   Table { trainer, planter, auditor, .. } = people
   _ = sign_up("bea")
-  terms = json.object().put("planter", "a_planter").put("auditor", "bea")
-  made = write_under_key(
-    trainer,
-    "POST /duels",
-    "/duels",
-    terms.put("day_seconds", day_seconds).finish(),
-  )
-  path = "/duels/{made.reply.text_at("id")}"
+  terms = json.encode(Terms { auditor: "bea", day_seconds })
+  made = write_under_key(trainer, "POST /duels", "/duels", terms)
+  path = path_of(made.reply)
   error = "{path}/errors/{midyear_sale(Table { ..people, path }).0}"
-  (seat, name) = ("{path}/players/auditor", `{"name":"a_auditor"}`)
+  (seat, name) = ("{path}/players/auditor", `{"name":"ada"}`)
   people.hand_over()
   [
     made,
@@ -1831,7 +1818,7 @@ fn make_every_write(people: Table, day_seconds: DaySeconds) -> List<KeyedWrite> 
     write_under_key(planter, "POST /duels/:id/handover", "{path}/handover"),
     write_under_key(auditor, "POST /duels/:id/tests", "{path}/tests", one_invoice),
     write_under_key(auditor, "POST /duels/:id/estimate", "{people.path}/estimate", no_misstatement),
-    write_under_key(trainer, "DELETE /duels/:id", add_duel(trainer, "a")),
+    write_under_key(trainer, "DELETE /duels/:id", people.another().path),
   ]
 }
 
@@ -1840,8 +1827,7 @@ test "the test of repeats has every write to a duel" with scenarios {
     writes = scenarios.served_routes()
       .filter(((method, path)) => method != "GET" and path.starts_with("/duels"))
       .map(((method, path)) => "{method} {path}")
-    expect make_every_write(set_up_duel("a"), 86_400).map(it => it.route).sorted()
-      == writes.sorted()
+    expect make_every_write(set_up_duel(), 86_400).map(it => it.route).sorted() == writes.sorted()
   })
 }
 
@@ -1854,7 +1840,7 @@ test "any write's key lasts eight real days, however short the duel's days are" 
   is_restarted: Bool,
 ) with scenarios {
   with_server(() => {
-    writes = make_every_write(set_up_duel("a"), day_seconds)
+    writes = make_every_write(set_up_duel(), day_seconds)
     wait(Duration.from_seconds(delay))
     if is_restarted {
       scenarios.power_loss()
@@ -1864,14 +1850,17 @@ test "any write's key lasts eight real days, however short the duel's days are" 
     for write in writes {
       repeat = write.call.send()
       expect repeat.status() == write.reply.status() and repeat.body == write.reply.body
-      expect is_refused(write.client.post("/duels", new_duel("bea", "a_planter")), "key_reused")
+      expect is_refused(
+        post_duel(write.client, Terms { planter: "bea", auditor: "pia" }),
+        "key_reused",
+      )
     }
   })
 }
 
 test "an error may be dated on a day that no honest entry has" with scenarios {
   with_server(() => {
-    duel = set_up_duel("a")
+    duel = set_up_duel()
     canceled = duel.deals().filter(deal => deal.delivered_on is none)[0]
     saturday = on("2026-12-19")
     expect saturday.date.weekday() == 6
