@@ -220,7 +220,7 @@ test "before the start, the auditor may read the books, but not request papers o
     // The other refusals come first.
     expect planter.post(tests, first_order).status() == 403
     expect planter.post(estimate, no_misstatement).status() == 403
-    expect auditor.post(tests, sample_of("orders", 241, [])).text_at("error") == "no_such_item"
+    expect auditor.post(tests, sample_of("orders", [241])).text_at("error") == "no_such_item"
     expect auditor.post(estimate, `{"misstatement":0.001}`).status() == 400
 
     left = auditor.get(tests)
@@ -473,11 +473,6 @@ test "requests that race for the last hours can't both have them" with scenarios
   })
 }
 
-// Traces an order to its delivery note, which takes 35 minutes.
-fn tracing(order: Int) -> Text {
-  `{"source":"orders","items":[N],"papers":["delivery_note"]}`.replace("N", "{order}")
-}
-
 test "papers arrive the next day, and an error that's found twice counts once" with scenarios {
   with_server(() => {
     duel = set_up_duel()
@@ -485,7 +480,8 @@ test "papers arrive the next day, and an error that's found twice counts once" w
     (order, tests) = (midyear_sale(duel).0, "{path}/tests")
     _ = planter.put("{path}/errors/{order}", duplicate)
     _ = planter.post("{path}/handover", "")
-    expect not auditor.post(tests, tracing(order)).contains("examined")
+    expect not duel.try_request(sample_of("orders", [order], ["delivery_note"]))
+      .contains("examined")
     wait(23h)
     waiting = auditor.get(tests)
     expect not waiting.contains("examined") and waiting.json_at("discoveries") == "[]"
@@ -497,10 +493,7 @@ test "papers arrive the next day, and an error that's found twice counts once" w
 
     // She follows the second entry to its invoice.
     entry = first.int_at("tests.0.examined.0.entries.1.number")
-    _ = auditor.post(
-      tests,
-      `{"source":"ledger","items":[N],"papers":["invoice"]}`.replace("N", "{entry}"),
-    )
+    duel.request(sample_of("ledger", [entry], ["invoice"]))
     wait(day)
     second = auditor.get(tests)
     expect second.json_at("tests.1.examined.0.disagreements") == `["booked_twice"]`
@@ -514,10 +507,9 @@ test "with nothing planted, all the papers of every entry agree" with scenarios 
   with_server(() => {
     Table { planter, auditor, path, .. } = set_up_duel(Terms { hours: 168 })
     _ = planter.post("{path}/handover", "")
-    papers: List<Text> = ["order", "delivery_note", "invoice"]
     items = List.filled_by(224, at => at + 1)
-    sample = json.object().put("source", "ledger").put("items", items).put("papers", papers)
-    expect auditor.post("{path}/tests", sample.finish()).int_at("minutes") == 10_080
+    everything = sample_of("ledger", items, ["order", "delivery_note", "invoice"])
+    expect auditor.post("{path}/tests", everything).int_at("minutes") == 10_080
     wait(day)
 
     tests = auditor.get("{path}/tests")
@@ -528,11 +520,6 @@ test "with nothing planted, all the papers of every entry agree" with scenarios 
   })
 }
 
-fn sample_of(source: Str, item: Int, papers: List<Text>) -> Text {
-  items: List<Int> = [item]
-  json.object().put("source", source).put("items", items).put("papers", papers).finish()
-}
-
 test "a test shows the papers that were paid for, each under its number in its own source"
     with scenarios {
   with_server(() => {
@@ -540,7 +527,7 @@ test "a test shows the papers that were paid for, each under its number in its o
     Table { planter, auditor, path, .. } = duel
     (order, tests) = (midyear_sale(duel).0, "{path}/tests")
     _ = planter.post("{path}/handover", "")
-    _ = auditor.post(tests, sample_of("orders", order, ["delivery_note", "invoice"]))
+    duel.request(sample_of("orders", [order], ["delivery_note", "invoice"]))
     wait(day)
 
     traced = auditor.get(tests)
@@ -550,9 +537,9 @@ test "a test shows the papers that were paid for, each under its number in its o
       == auditor.get("{path}/ledger").json_at("entries.{entry - 1}")
 
     // Each number leads back to the order, with only the paper that's asked for.
-    _ = auditor.post(tests, sample_of("delivery_notes", traced.int_at("{note}.number"), []))
-    _ = auditor.post(tests, sample_of("invoices", traced.int_at("{invoice}.number"), []))
-    _ = auditor.post(tests, sample_of("ledger", entry, ["order"]))
+    duel.request(sample_of("delivery_notes", [traced.int_at("{note}.number")]))
+    duel.request(sample_of("invoices", [traced.int_at("{invoice}.number")]))
+    duel.request(sample_of("ledger", [entry], ["order"]))
     wait(day)
 
     shown = auditor.get(tests)
@@ -585,7 +572,8 @@ test "whatever fails, an acknowledged test is kept, and a retry isn't paid for t
 }
 
 fn request_once(auditor: TestClient, path: Str, order: Int) -> Reply {
-  auditor.with_header("idempotency-key", "key-{order}").post("{path}/tests", tracing(order))
+  auditor.with_header("idempotency-key", "key-{order}")
+    .post("{path}/tests", sample_of("orders", [order], ["delivery_note"]))
 }
 
 test "the estimate ends the duel, and opens the report to both players" with scenarios {
@@ -598,7 +586,7 @@ test "the estimate ends the duel, and opens the report to both players" with sce
     expect auditor.post(estimate, guess).text_at("error") == "wrong_stage"
     _ = planter.post("{path}/handover", "")
     _ = auditor.post("{path}/tests", `{"source":"ledger","random":30,"papers":["invoice"]}`)
-    _ = auditor.post("{path}/tests", tracing(order))
+    duel.request(sample_of("orders", [order], ["delivery_note"]))
     expect auditor.post(estimate, guess).text_at("error") == "papers_on_their_way"
 
     wait(day)
@@ -764,14 +752,13 @@ test "during fieldwork, the auditor learns nothing from papers that she hasn't b
 
     // She finds the error that both have, without the invoice that would tell them apart.
     _ = planter.post("{path}/handover", "")
-    _ = auditor.post("{path}/tests", tracing(other.order))
+    duel.request(sample_of("orders", [other.order], ["delivery_note"]))
     wait(day)
     expect auditor.get("{path}/tests").json_at("discoveries") == "[{other.order}]"
 
     // The papers that would tell are still on their way.
     for deal in [first, twin, other] {
-      expect auditor.post("{path}/tests", sample_of("orders", deal.order, ["invoice"])).status()
-        == 201
+      duel.request(sample_of("orders", [deal.order], ["invoice"]))
     }
 
     expect auditor.post("{path}/estimate", `{"misstatement":0}`).status() == 409
@@ -792,7 +779,7 @@ test "the planter can't tell whether the auditor has made a test" with scenarios
     _ = worlds.secretly(
       owner: auditor,
       outsiders: [planter],
-      () => auditor.post("{path}/tests", tracing(order)),
+      () => duel.try_request(sample_of("orders", [order], ["delivery_note"])),
     )
     wait(day)
     try_planting(planter, path, order)
@@ -803,14 +790,18 @@ test "the planter can't tell whether the auditor has made a test" with scenarios
 test "a paper that doesn't exist arrives as null, which exposes only a deal that was booked"
     with scenarios {
   with_server(() => {
-    Table { planter, auditor, path, .. } = set_up_duel()
+    duel = set_up_duel()
+    Table { planter, auditor, path, .. } = duel
     deals = planter.get("{path}/deals")
     canceled = List
       .filled_by(240, at => at + 1)
       .filter(order => deals.json_at("deals.{order - 1}.delivered_on") == "null")
     _ = planter.put("{path}/errors/{canceled[0]}", duplicate.replace("duplicate", "fictitious"))
     _ = planter.post("{path}/handover", "")
-    for order in canceled[..2] { _ = auditor.post("{path}/tests", tracing(order)) }
+    for order in canceled[..2] {
+      duel.request(sample_of("orders", [order], ["delivery_note"]))
+    }
+
     wait(day)
 
     tests = auditor.get("{path}/tests")
@@ -977,9 +968,7 @@ test "an examined delivery note or invoice shows its side" with scenarios {
     (a, _, p) = duel.sales_and_purchase()
     _ = planter.post("{path}/handover", "")
     for deal in [a, p] {
-      _ = auditor.post("{path}/tests", sample_of("orders", deal.order, [
-        "delivery_note", "invoice",
-      ]))
+      duel.request(sample_of("orders", [deal.order], ["delivery_note", "invoice"]))
     }
 
     wait(day)
@@ -993,10 +982,12 @@ test "an examined delivery note or invoice shows its side" with scenarios {
 
 fn Table.hand_over(self) { expect @planter.post("{@path}/handover", "").status() == 204 }
 
-fn Table.request(self, source: Str, items: List<Int>, papers: List<Text> = []) {
-  sample = json.object().put("source", source).put("items", items).put("papers", papers)
-  expect @auditor.post("{@path}/tests", sample.finish()).status() == 201
+fn sample_of(source: Str, items: List<Int>, papers: List<Text> = []) -> Text {
+  json.object().put("source", source).put("items", items).put("papers", papers).finish()
 }
+
+fn Table.try_request(self, sample: Str) -> Reply { @auditor.post("{@path}/tests", sample) }
+fn Table.request(self, sample: Str) { expect @try_request(sample).status() == 201 }
 
 fn Table.estimate(self, misstatement: Money) {
   body = json.object().put("misstatement", misstatement).finish()
@@ -1035,8 +1026,8 @@ test "the schedule lists each discovery's effect once its papers arrive" with sc
     _ = duel.book_too_high(p, 6000)
     expect is_refused(duel.schedule(), "wrong_stage")
     duel.hand_over()
-    duel.request("orders", [p.order])
-    duel.request("invoices", [duel.paper_number(a), duel.paper_number(p)])
+    duel.request(sample_of("orders", [p.order]))
+    duel.request(sample_of("invoices", [duel.paper_number(a), duel.paper_number(p)]))
 
     (waiting, books) = (duel.schedule(), auditor.get("{path}/books"))
     expect waiting.json_at("differences") == "[]"
@@ -1067,7 +1058,7 @@ test "unbooked goods have no effect in the schedule until she has seen their pri
     _ = plant(duel, p.order, :omitted)
     duel.hand_over()
     untested = duel.schedule().json_at("untested")
-    duel.request("delivery_notes", [duel.paper_number(p)])
+    duel.request(sample_of("delivery_notes", [duel.paper_number(p)]))
     wait(day)
 
     unpriced = duel.schedule()
@@ -1084,7 +1075,7 @@ test "unbooked goods have no effect in the schedule until she has seen their pri
       return
     }
 
-    duel.request("orders", [p.order])
+    duel.request(sample_of("orders", [p.order]))
     expect duel.schedule().body == unpriced.body
     wait(day)
     priced = duel.schedule()
@@ -1117,11 +1108,11 @@ test "the schedule measures each kind of error from the fewest papers that expos
         and it.at("net").json() == canceled.net.text()
     })
 
-    duel.request("delivery_notes", [duel.paper_number(early)])
-    duel.request("ledger", entries.map(it => it.at("number").int()), ["delivery_note"])
-    duel.request("invoices", [duel.paper_number(twice, redated)])
-    duel.request("delivery_notes", [duel.paper_number(a)])
-    duel.request("invoices", [duel.paper_number(a, redated)])
+    duel.request(sample_of("delivery_notes", [duel.paper_number(early)]))
+    duel.request(sample_of("ledger", entries.map(it => it.at("number").int()), ["delivery_note"]))
+    duel.request(sample_of("invoices", [duel.paper_number(twice, redated)]))
+    duel.request(sample_of("delivery_notes", [duel.paper_number(a)]))
+    duel.request(sample_of("invoices", [duel.paper_number(a, redated)]))
     wait(day)
     three = [
       line(early, [1], early.net),
@@ -1130,7 +1121,7 @@ test "the schedule measures each kind of error from the fewest papers that expos
     ].join(",")
     expect duel.schedule().json_at("differences") == "[{three}]"
 
-    duel.request("invoices", [duel.paper_number(a, redated)], ["delivery_note"])
+    duel.request(sample_of("invoices", [duel.paper_number(a, redated)], ["delivery_note"]))
     wait(day)
     expect duel.schedule().json_at("differences")
       == "[{three},{line(a, [6], a.ordered.unit_price * 10)}]"
@@ -1170,7 +1161,7 @@ test "an estimate wins if it's off by less than materiality" with scenarios {
     a = duel.sales_and_purchase().0
     _ = duel.book_too_high(a, 9000)
     duel.hand_over()
-    duel.request("orders", [a.order])
+    duel.request(sample_of("orders", [a.order]))
     wait(day)
     expect duel.schedule().json_at("is_material") == "true" and duel.result() == "null null"
 
@@ -1269,7 +1260,7 @@ test "a new auditor takes over the tests, the minutes and the papers on their wa
     Table { trainer, auditor, path, .. } = duel
     (bea, tests) = (sign_up("bea"), "{path}/tests")
     duel.hand_over()
-    first = auditor.post(tests, sample_of("orders", 1, ["invoice"]))
+    first = auditor.post(tests, sample_of("orders", [1], ["invoice"]))
     (was, parts) = (trainer.get(path).body, duel.parts_seen_by(trainer))
     hers = duel.parts_seen_by(auditor)
 
@@ -1294,7 +1285,7 @@ test "a replaced player is an outsider at once, after a restart and after the en
   with_server(() => {
     was = set_up_duel(Terms { materiality: 5000 })
     was.hand_over()
-    was.request("orders", [1], ["invoice"])
+    was.request(sample_of("orders", [1], ["invoice"]))
     duel = was.with_new("auditor", "bea")
     for when in ["at once", "restarted", "over"] {
       if when == "restarted" {
@@ -1400,9 +1391,9 @@ test "a player who comes back can have their seat again" with scenarios {
   with_server(() => {
     duel = set_up_duel(Terms { materiality: 5000 })
     duel.hand_over()
-    duel.request("orders", [1])
+    duel.request(sample_of("orders", [1]))
     meanwhile = duel.with_new("auditor", "bea")
-    meanwhile.request("invoices", [1])
+    meanwhile.request(sample_of("invoices", [1]))
     expect duel.give_seat("auditor", "ada").status() == 200
 
     tests = duel.auditor.get("{duel.path}/tests")
@@ -1417,7 +1408,7 @@ test "a replaced player can't bring secrets to the other seat, even after a rest
   with_server(() => {
     was = set_up_duel(Terms { materiality: 5000 })
     was.hand_over()
-    was.request("orders", [1])
+    was.request(sample_of("orders", [1]))
     duel = was.with_new("planter", "sam").with_new("auditor", "bea")
     kill()
     start([])
@@ -1582,7 +1573,7 @@ test "members who joined with email addresses can play a duel" with scenarios {
     duel.must_be_listed_once(planter, "planter")
     duel.must_be_listed_once(auditor, "auditor")
     duel.hand_over()
-    duel.request("invoices", [1])
+    duel.request(sample_of("invoices", [1]))
   })
 }
 
