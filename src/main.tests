@@ -58,16 +58,36 @@ fn Table.another(self, terms: Terms = Terms {}) -> Table {
   Table { ..self, path: path_of(post_duel(@trainer, terms)) }
 }
 
-// The order number of the last sale that was delivered before July, and what it's worth.
-fn midyear_sale(duel: Table) -> (Int, Text) {
-  body = duel.planter.get("{duel.path}/deals").body
-  seen = json.try_decode<DealsSeen>(body) else panic("the planter is shown the deals")
-  july = Date { year: 2026, month: 7, day: 1 }
-  sale = seen.deals.last_where(deal => {
-    deal.ordered.side is :sale and deal.delivered_on is some(date) and date < july
-  }) else panic("no sale was delivered in half a year")
+data DealSeen { order: Int, ordered: Order, net: Money, delivered_on: Date? }
+data DealsSeen is Json { deals: List<DealSeen> }
 
-  (sale.order, sale.net.text())
+fn Table.deals(self) -> List<DealSeen> {
+  body = @planter.get("{@path}/deals").body
+  json.try_decode<DealsSeen>(body)?.deals else panic("the planter is shown the deals")
+}
+
+// Those that were delivered in the audited year, which in a scene is 2026.
+fn Table.deals_of_the_year(self) -> List<DealSeen> {
+  @deals().filter(deal => deal.delivered_on?.year == 2026)
+}
+
+fn Table.canceled_deals(self) -> List<DealSeen> {
+  @deals().filter(deal => deal.delivered_on is none)
+}
+
+// The last sale that was delivered before July.
+fn Table.midyear_sale(self) -> DealSeen {
+  july = date("2026-07-01")
+  @deals().last_where(deal => {
+    deal.ordered.side is :sale and deal.delivered_on is some(delivery) and delivery < july
+  }) else panic("no sale was delivered in half a year")
+}
+
+// Two sales and a purchase, all delivered in the audited year.
+fn Table.sales_and_purchase(self) -> (DealSeen, DealSeen, DealSeen) {
+  deals = @deals_of_the_year()
+  sales = deals.filter(deal => deal.ordered.side is :sale)
+  (sales[0], sales[1], deals.filter(deal => deal.ordered.side is :purchase)[0])
 }
 
 const one_invoice = `{"source":"invoices","items":[1]}`
@@ -209,7 +229,7 @@ test "before the start, the auditor may read the books, but not request papers o
     (tests, estimate) = ("{path}/tests", "{path}/estimate")
     expect is_refused(auditor.post(tests, first_order), "wrong_stage")
     expect is_refused(auditor.post(estimate, no_misstatement), "wrong_stage")
-    expect planter.put("{path}/errors/{midyear_sale(duel).0}", omitted).status() == 200
+    expect planter.put("{path}/errors/{duel.midyear_sale().order}", omitted).status() == 200
     expect planter.post("{path}/handover", "").status() == 204
     for part in ["books", "ledger"] { expect auditor.get("{path}/{part}").status() == 200 }
 
@@ -302,7 +322,7 @@ test "the planter can change her errors until she hands over" with scenarios {
   with_server(() => {
     duel = set_up_duel()
     Table { trainer, planter, auditor, path } = duel
-    (order, net) = midyear_sale(duel)
+    DealSeen { order, net, .. } = duel.midyear_sale()
     error = "{path}/errors/{order}"
     for other in [trainer, auditor] { expect other.put(error, omitted).status() == 403 }
     expect planter.put("{path}/errors/241", omitted).status() == 404
@@ -313,7 +333,7 @@ test "the planter can change her errors until she hands over" with scenarios {
     expect planter.put(error, omitted).json_at("misstatement") == "-{net}"
     expect planter.delete(error).int_at("errors.size") == 0
       and planter.delete(error).status() == 404
-    expect planter.put(error, duplicate).json_at("misstatement") == net
+    expect planter.put(error, duplicate).json_at("misstatement") == net.text()
     expect trainer.get("{path}/errors").json_at("errors.0.mistake") == duplicate
     expect auditor.get("{path}/errors").status() == 403
 
@@ -327,7 +347,7 @@ test "an error that races the handover is either in the books or refused" with s
   with_server(() => {
     duel = set_up_duel()
     Table { planter, path, .. } = duel
-    order = midyear_sale(duel).0
+    order = duel.midyear_sale().order
     statuses = simulate(only: [], () => tasks.map_index(2, i => {
       if i == 0 {
         return planter.put("{path}/errors/{order}", omitted).status()
@@ -346,7 +366,7 @@ test "an error that's still being saved at the deadline doesn't change books tha
   with_server(() => {
     duel = set_up_duel()
     Table { planter, auditor, path, .. } = duel
-    order = midyear_sale(duel).0
+    order = duel.midyear_sale().order
     wait(2 * day - 2s)
     scenarios.set_disk_fault(:slow(5s))
     replies = tasks.map_index(2, i => {
@@ -396,7 +416,8 @@ test "the auditor gets the books at the handover, balanced and with the errors i
     duel = set_up_duel()
     Table { planter, auditor, path, .. } = duel
     honest = planter.get("{path}/books")
-    effect = cents(planter.put("{path}/errors/{midyear_sale(duel).0}", duplicate), "misstatement")
+    effect =
+      cents(planter.put("{path}/errors/{duel.midyear_sale().order}", duplicate), "misstatement")
     for part in ["books", "ledger"] { expect auditor.get("{path}/{part}").status() == 409 }
     _ = planter.post("{path}/handover", "")
 
@@ -477,7 +498,7 @@ test "papers arrive the next day, and an error that's found twice counts once" w
   with_server(() => {
     duel = set_up_duel()
     Table { trainer, planter, auditor, path } = duel
-    (order, tests) = (midyear_sale(duel).0, "{path}/tests")
+    (order, tests) = (duel.midyear_sale().order, "{path}/tests")
     _ = planter.put("{path}/errors/{order}", duplicate)
     _ = planter.post("{path}/handover", "")
     expect not duel.try_request(sample_of("orders", [order], ["delivery_note"]))
@@ -497,7 +518,7 @@ test "papers arrive the next day, and an error that's found twice counts once" w
     wait(day)
     second = auditor.get(tests)
     expect second.json_at("tests.1.examined.0.disagreements") == `["booked_twice"]`
-    expect second.json_at("tests.1.examined.0.invoice.net") == midyear_sale(duel).1
+    expect second.json_at("tests.1.examined.0.invoice.net") == duel.midyear_sale().net.text()
     expect second.json_at("discoveries") == "[{order}]" and second.int_at("minutes_left") == 1755
     expect trainer.get(tests).body == second.body and planter.get(tests).status() == 403
   })
@@ -525,7 +546,7 @@ test "a test shows the papers that were paid for, each under its number in its o
   with_server(() => {
     duel = set_up_duel()
     Table { planter, auditor, path, .. } = duel
-    (order, tests) = (midyear_sale(duel).0, "{path}/tests")
+    (order, tests) = (duel.midyear_sale().order, "{path}/tests")
     _ = planter.post("{path}/handover", "")
     duel.request(sample_of("orders", [order], ["delivery_note", "invoice"]))
     wait(day)
@@ -580,8 +601,8 @@ test "the estimate ends the duel, and opens the report to both players" with sce
   with_server(() => {
     duel = set_up_duel()
     Table { trainer, planter, auditor, path } = duel
-    (order, net) = midyear_sale(duel)
-    (estimate, guess) = ("{path}/estimate", `{"misstatement":-N}`.replace("N", net))
+    DealSeen { order, net, .. } = duel.midyear_sale()
+    (estimate, guess) = ("{path}/estimate", `{"misstatement":-N}`.replace("N", net.text()))
     _ = planter.put("{path}/errors/{order}", omitted)
     expect auditor.post(estimate, guess).text_at("error") == "wrong_stage"
     _ = planter.post("{path}/handover", "")
@@ -635,7 +656,7 @@ test "the auditor isn't shown the errors while a clock that's set back could sti
   with_server(() => {
     duel = set_up_duel()
     Table { planter, auditor, path, .. } = duel
-    _ = planter.put("{path}/errors/{midyear_sale(duel).0}", duplicate)
+    _ = planter.put("{path}/errors/{duel.midyear_sale().order}", duplicate)
     wait(7 * day - 2s)
     scenarios.set_disk_fault(:slow(5s))
     wait(3s)
@@ -673,21 +694,17 @@ fn auditors_replies(duel: Table, order: Int) -> List<Text> {
 test "before the handover, the auditor can't tell that an error was planted" with scenarios {
   with_server(() => {
     duel = set_up_duel(Terms { materiality: each(none, some(roomy_materiality)) })
-    order = midyear_sale(duel).0
+    order = duel.midyear_sale().order
     unplanted = auditors_replies(duel, order)
     expect duel.planter.put("{duel.path}/errors/{order}", duplicate).status() == 200
     expect auditors_replies(duel, order) == unplanted
   })
 }
 
-data DealSeen { order: Int, ordered: Order, net: Money, delivered_on: Date? }
-data DealsSeen is Json { deals: List<DealSeen> }
-
 // Two deals whose entries differ only in their dates, and a third with another party. All three
 // were delivered in the audited year.
-fn twins_and_another(duel: Table) -> (DealSeen, DealSeen, DealSeen) {
-  all = json.decode<DealsSeen>(duel.planter.get("{duel.path}/deals").body).deals
-  deals = all.filter(deal => deal.delivered_on?.year == 2026)
+fn Table.twins_and_another(self) -> (DealSeen, DealSeen, DealSeen) {
+  deals = @deals_of_the_year()
   for at, first in deals {
     party = first.ordered.party
     twin = deals[at + 1..].first_where(it => it.ordered.party == party and it.net == first.net)
@@ -732,7 +749,7 @@ test "during fieldwork, the auditor learns nothing from papers that she hasn't b
   two_worlds.run(with_server, except: two_part_writes, worlds => {
     duel = set_up_duel(Terms { materiality: roomy_materiality })
     Table { planter, auditor, path, .. } = duel
-    (first, twin, other) = twins_and_another(duel)
+    (first, twin, other) = duel.twins_and_another()
     unit_price = Price(other.ordered.unit_price + 1)
     _ = worlds.secretly_either(
       owner: planter,
@@ -773,7 +790,7 @@ test "the planter can't tell whether the auditor has made a test" with scenarios
   two_worlds.run(with_server, except: two_part_writes, worlds => {
     duel = set_up_duel(Terms { materiality: roomy_materiality })
     Table { planter, auditor, path, .. } = duel
-    order = midyear_sale(duel).0
+    order = duel.midyear_sale().order
     _ = planter.put("{path}/errors/{order}", duplicate)
     _ = planter.post("{path}/handover", "")
     _ = worlds.secretly(
@@ -792,10 +809,8 @@ test "a paper that doesn't exist arrives as null, which exposes only a deal that
   with_server(() => {
     duel = set_up_duel()
     Table { planter, auditor, path, .. } = duel
-    deals = planter.get("{path}/deals")
-    canceled = List
-      .filled_by(240, at => at + 1)
-      .filter(order => deals.json_at("deals.{order - 1}.delivered_on") == "null")
+    canceled = duel.canceled_deals().map(deal => deal.order)
+    expect planter.get("{path}/deals").json_at("deals.{canceled[0] - 1}.delivered_on") == "null"
     _ = planter.put("{path}/errors/{canceled[0]}", duplicate.replace("duplicate", "fictitious"))
     _ = planter.post("{path}/handover", "")
     for order in canceled[..2] {
@@ -818,7 +833,7 @@ fn set_up_customer(name: Str) -> Customer {
   scored = Terms { ..plain, materiality: roomy_materiality }
   duel = set_up_duel(scored, trainer_name: "{name}_trainer")
   Table { trainer, planter, auditor, path } = duel
-  _ = planter.put("{path}/errors/{midyear_sale(duel).0}", duplicate)
+  _ = planter.put("{path}/errors/{duel.midyear_sale().order}", duplicate)
 
   // Other duels are left at the later stages, so that every route has something to work on.
   over = duel.another(scored)
@@ -900,17 +915,6 @@ test "a duel may have a materiality, which all three people see" with scenarios 
   })
 }
 
-fn Table.deals(self) -> List<DealSeen> {
-  json.decode<DealsSeen>(@planter.get("{@path}/deals").body).deals
-}
-
-// Two sales and a purchase, all delivered in the audited year.
-fn Table.sales_and_purchase(self) -> (DealSeen, DealSeen, DealSeen) {
-  deals = @deals().filter(deal => deal.delivered_on?.year == 2026)
-  sales = deals.filter(deal => deal.ordered.side is :sale)
-  (sales[0], sales[1], deals.filter(deal => deal.ordered.side is :purchase)[0])
-}
-
 fn Table.book_too_high(self, deal: DealSeen, excess: Money) -> Reply {
   mistake: Mistake = :wrong_amount(Booked { net: deal.net + excess })
   @planter.put("{@path}/errors/{deal.order}", json.encode(mistake))
@@ -929,7 +933,7 @@ test "the sizes of the errors may total three times materiality, and no more" wi
 
     expect is_refused(duel.book_too_high(b, 0.01), "over_limit")
     expect is_refused(duel.book_too_high(a, 9000.01), "over_limit")
-    canceled = duel.book_too_high(duel.deals().filter(it => it.delivered_on is none)[0], 1)
+    canceled = duel.book_too_high(duel.canceled_deals()[0], 1)
     expect canceled.status() == 400 and canceled.text_at("error") == "canceled"
     expect trainer.get(errors).body == full.body
     expect full.json_at("errors.{if a.order < p.order { 0 } else { 1 }}.effect") == "9000.00"
@@ -943,7 +947,7 @@ test "the sizes of the errors may total three times materiality, and no more" wi
 test "without materiality, the planter has no limit" with scenarios {
   with_server(() => {
     duel = set_up_duel()
-    largest = plant(duel, midyear_sale(duel).0, :wrong_amount(Booked { net: 100_000_000 }))
+    largest = plant(duel, duel.midyear_sale().order, :wrong_amount(Booked { net: 100_000_000 }))
     expect largest.json_at("limit_left") == "null"
   })
 }
@@ -1436,7 +1440,7 @@ test "a replaced player can't repeat a write to get its reply, until they're bac
   with_server(() => {
     duel = set_up_duel(Terms { materiality: 5000 })
     Table { trainer, path, .. } = duel
-    order = midyear_sale(duel).0
+    order = duel.midyear_sale().order
     first = keyed_moves(duel, order)
     expect first.map(reply => reply.status()) == [200, 200, 204, 201]
 
@@ -1798,7 +1802,7 @@ fn make_every_write(people: Table, day_seconds: DaySeconds) -> List<KeyedWrite> 
   terms = json.encode(Terms { auditor: "bea", day_seconds })
   made = write_under_key(trainer, "POST /duels", "/duels", terms)
   path = path_of(made.reply)
-  error = "{path}/errors/{midyear_sale(Table { ..people, path }).0}"
+  error = "{path}/errors/{Table { ..people, path }.midyear_sale().order}"
   (seat, name) = ("{path}/players/auditor", `{"name":"ada"}`)
   people.hand_over()
   [
@@ -1852,7 +1856,7 @@ test "any write's key lasts eight real days, however short the duel's days are" 
 test "an error may be dated on a day that no honest entry has" with scenarios {
   with_server(() => {
     duel = set_up_duel()
-    canceled = duel.deals().filter(deal => deal.delivered_on is none)[0]
+    canceled = duel.canceled_deals()[0]
     saturday = on("2026-12-19")
     expect saturday.date.weekday() == 6
     for dated in [saturday, on("2026-01-01")] {
