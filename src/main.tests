@@ -172,12 +172,13 @@ test "each duel has a firm of its own, whose real deals the auditor can't see" w
 
 test "the planter hands the books over once" with scenarios {
   with_server(() => {
-    Table { trainer, planter, auditor, path } = set_up_duel()
-    for other in [trainer, auditor] { expect other.post("{path}/handover", "").status() == 403 }
+    duel = set_up_duel()
+    Table { trainer, auditor, path, .. } = duel
+    for other in [trainer, auditor] { expect duel.try_handover(by: other).status() == 403 }
     expect auditor.get(path).text_at("stage") == "planting"
-    expect planter.post("{path}/handover", "").status() == 204
+    duel.hand_over()
     expect auditor.get(path).text_at("stage") == "fieldwork"
-    expect planter.post("{path}/handover", "").text_at("error") == "wrong_stage"
+    expect duel.try_handover().text_at("error") == "wrong_stage"
   })
 }
 
@@ -230,7 +231,7 @@ test "before the start, the auditor may read the books, but not request papers o
     expect is_refused(auditor.post(tests, first_order), "wrong_stage")
     expect is_refused(auditor.post(estimate, no_misstatement), "wrong_stage")
     expect planter.put("{path}/errors/{duel.midyear_sale().order}", omitted).status() == 200
-    expect planter.post("{path}/handover", "").status() == 204
+    duel.hand_over()
     for part in ["books", "ledger"] { expect auditor.get("{path}/{part}").status() == 200 }
 
     expect is_refused(auditor.post(tests, first_order), "not_started")
@@ -256,8 +257,9 @@ fn set_clock(to: Moment) {
 test "fieldwork opens at the start exactly, even to a request that was refused before it"
     with scenarios {
   with_server(() => {
-    Table { planter, auditor, path, .. } = set_up_duel(Terms { starts_at: late_start })
-    _ = planter.post("{path}/handover", "")
+    duel = set_up_duel(Terms { starts_at: late_start })
+    Table { auditor, path, .. } = duel
+    duel.hand_over()
     starts_at = time.parse(late_start) else panic("that's a time")
     retrying = auditor.with_header("idempotency-key", "k")
     set_clock(starts_at - 1ms)
@@ -273,9 +275,9 @@ test "fieldwork opens at the start exactly, even to a request that was refused b
 
 test "a duel with no starts_at is open for fieldwork at once" with scenarios {
   with_server(() => {
-    Table { planter, auditor, path, .. } = set_up_duel()
-    _ = planter.post("{path}/handover", "")
-    expect auditor.post("{path}/tests", first_order).status() == 201
+    duel = set_up_duel()
+    duel.hand_over()
+    expect duel.try_request(first_order).status() == 201
   })
 }
 
@@ -337,7 +339,7 @@ test "the planter can change her errors until she hands over" with scenarios {
     expect trainer.get("{path}/errors").json_at("errors.0.mistake") == duplicate
     expect auditor.get("{path}/errors").status() == 403
 
-    expect planter.post("{path}/handover", "").status() == 204
+    duel.hand_over()
     expect planter.put(error, omitted).status() == 409 and planter.delete(error).status() == 409
     expect auditor.get("{path}/errors").status() == 403
   })
@@ -353,7 +355,7 @@ test "an error that races the handover is either in the books or refused" with s
         return planter.put("{path}/errors/{order}", omitted).status()
       }
 
-      planter.post("{path}/handover", "").status()
+      duel.try_handover().status()
     }))
 
     count = planter.get("{path}/errors").int_at("errors.size")
@@ -419,7 +421,7 @@ test "the auditor gets the books at the handover, balanced and with the errors i
     effect =
       cents(planter.put("{path}/errors/{duel.midyear_sale().order}", duplicate), "misstatement")
     for part in ["books", "ledger"] { expect auditor.get("{path}/{part}").status() == 409 }
-    _ = planter.post("{path}/handover", "")
+    duel.hand_over()
 
     books = auditor.get("{path}/books")
     expect effect > 0 and cents(books, "profit") == cents(honest, "profit") + effect
@@ -440,10 +442,11 @@ test "the auditor gets the books at the handover, balanced and with the errors i
 
 test "the auditor spends her hours on samples" with scenarios {
   with_server(() => {
-    Table { trainer, planter, auditor, path } = set_up_duel()
+    duel = set_up_duel()
+    Table { trainer, planter, auditor, path } = duel
     tests = "{path}/tests"
     expect auditor.post(tests, one_invoice).text_at("error") == "wrong_stage"
-    _ = planter.post("{path}/handover", "")
+    duel.hand_over()
     for other in [trainer, planter] { expect other.post(tests, one_invoice).status() == 403 }
     for (body, code) in [
       (`{"source":"invoices"}`, "items_or_random"),
@@ -465,8 +468,9 @@ test "the auditor spends her hours on samples" with scenarios {
 
 test "each random sample is drawn afresh, from the whole of its source" with scenarios {
   with_server(() => {
-    Table { planter, auditor, path, .. } = set_up_duel()
-    _ = planter.post("{path}/handover", "")
+    duel = set_up_duel()
+    Table { auditor, path, .. } = duel
+    duel.hand_over()
     samples = List.filled_by(3, _ => {
       drawn = auditor.post("{path}/tests", `{"source":"invoices","random":60}`)
       json.decode<List<Int>>(drawn.json_at("items"))
@@ -481,8 +485,9 @@ test "each random sample is drawn afresh, from the whole of its source" with sce
 
 test "requests that race for the last hours can't both have them" with scenarios {
   with_server(() => {
-    Table { planter, auditor, path, .. } = set_up_duel()
-    _ = planter.post("{path}/handover", "")
+    duel = set_up_duel()
+    Table { auditor, path, .. } = duel
+    duel.hand_over()
     statuses = simulate(only: [], () => {
       tasks.map_index(
         3,
@@ -500,7 +505,7 @@ test "papers arrive the next day, and an error that's found twice counts once" w
     Table { trainer, planter, auditor, path } = duel
     (order, tests) = (duel.midyear_sale().order, "{path}/tests")
     _ = planter.put("{path}/errors/{order}", duplicate)
-    _ = planter.post("{path}/handover", "")
+    duel.hand_over()
     expect not duel.try_request(sample_of("orders", [order], ["delivery_note"]))
       .contains("examined")
     wait(23h)
@@ -526,8 +531,9 @@ test "papers arrive the next day, and an error that's found twice counts once" w
 
 test "with nothing planted, all the papers of every entry agree" with scenarios {
   with_server(() => {
-    Table { planter, auditor, path, .. } = set_up_duel(Terms { hours: 168 })
-    _ = planter.post("{path}/handover", "")
+    duel = set_up_duel(Terms { hours: 168 })
+    Table { auditor, path, .. } = duel
+    duel.hand_over()
     items = List.filled_by(224, at => at + 1)
     everything = sample_of("ledger", items, ["order", "delivery_note", "invoice"])
     expect auditor.post("{path}/tests", everything).int_at("minutes") == 10_080
@@ -545,9 +551,9 @@ test "a test shows the papers that were paid for, each under its number in its o
     with scenarios {
   with_server(() => {
     duel = set_up_duel()
-    Table { planter, auditor, path, .. } = duel
+    Table { auditor, path, .. } = duel
     (order, tests) = (duel.midyear_sale().order, "{path}/tests")
-    _ = planter.post("{path}/handover", "")
+    duel.hand_over()
     duel.request(sample_of("orders", [order], ["delivery_note", "invoice"]))
     wait(day)
 
@@ -577,8 +583,9 @@ test "a test shows the papers that were paid for, each under its number in its o
 test "whatever fails, an acknowledged test is kept, and a retry isn't paid for twice"
     with scenarios {
   with_server(() => {
-    Table { planter, auditor, path, .. } = set_up_duel()
-    _ = planter.post("{path}/handover", "")
+    duel = set_up_duel()
+    Table { auditor, path, .. } = duel
+    duel.hand_over()
     replies = simulate(() => tasks.map_index(2, i => request_once(auditor, path, i + 1)))
     saved = auditor.get("{path}/tests")
     for at, reply in replies {
@@ -605,7 +612,7 @@ test "the estimate ends the duel, and opens the report to both players" with sce
     (estimate, guess) = ("{path}/estimate", `{"misstatement":-N}`.replace("N", net.text()))
     _ = planter.put("{path}/errors/{order}", omitted)
     expect auditor.post(estimate, guess).text_at("error") == "wrong_stage"
-    _ = planter.post("{path}/handover", "")
+    duel.hand_over()
     _ = auditor.post("{path}/tests", `{"source":"ledger","random":30,"papers":["invoice"]}`)
     duel.request(sample_of("orders", [order], ["delivery_note"]))
     expect auditor.post(estimate, guess).text_at("error") == "papers_on_their_way"
@@ -768,7 +775,7 @@ test "during fieldwork, the auditor learns nothing from papers that she hasn't b
     )
 
     // She finds the error that both have, without the invoice that would tell them apart.
-    _ = planter.post("{path}/handover", "")
+    duel.hand_over()
     duel.request(sample_of("orders", [other.order], ["delivery_note"]))
     wait(day)
     expect auditor.get("{path}/tests").json_at("discoveries") == "[{other.order}]"
@@ -792,7 +799,7 @@ test "the planter can't tell whether the auditor has made a test" with scenarios
     Table { planter, auditor, path, .. } = duel
     order = duel.midyear_sale().order
     _ = planter.put("{path}/errors/{order}", duplicate)
-    _ = planter.post("{path}/handover", "")
+    duel.hand_over()
     _ = worlds.secretly(
       owner: auditor,
       outsiders: [planter],
@@ -812,7 +819,7 @@ test "a paper that doesn't exist arrives as null, which exposes only a deal that
     canceled = duel.canceled_deals().map(deal => deal.order)
     expect planter.get("{path}/deals").json_at("deals.{canceled[0] - 1}.delivered_on") == "null"
     _ = planter.put("{path}/errors/{canceled[0]}", duplicate.replace("duplicate", "fictitious"))
-    _ = planter.post("{path}/handover", "")
+    duel.hand_over()
     for order in canceled[..2] {
       duel.request(sample_of("orders", [order], ["delivery_note"]))
     }
@@ -837,10 +844,10 @@ fn set_up_customer(name: Str) -> Customer {
 
   // Other duels are left at the later stages, so that every route has something to work on.
   over = duel.another(scored)
-  _ = planter.post("{over.path}/handover", "")
+  over.hand_over()
   _ = auditor.post("{over.path}/estimate", `{"misstatement":0}`)
   later = duel.another(plain)
-  _ = planter.post("{later.path}/handover", "")
+  later.hand_over()
   _ = auditor.post("{later.path}/tests", `{"source":"invoices","items":[1,2]}`)
   _ = auditor.post("{later.path}/tests", `{"source":"ledger","random":1,"papers":["order"]}`)
 
@@ -851,7 +858,7 @@ fn set_up_customer(name: Str) -> Customer {
 
   // A spare stands in for the auditor in one more, until she's given her seat back.
   (spare, covered) = (sign_up("{name}_spare"), duel.another(plain))
-  _ = planter.post("{covered.path}/handover", "")
+  covered.hand_over()
   _ = covered.give_seat("auditor", "{name}_spare")
   giving_back = json.object().put("name", "{name}_auditor").finish()
   Customer {
@@ -968,9 +975,9 @@ test "errors that race for the last of the limit can't all have it" with scenari
 test "an examined delivery note or invoice shows its side" with scenarios {
   with_server(() => {
     duel = set_up_duel()
-    Table { planter, auditor, path, .. } = duel
+    Table { auditor, path, .. } = duel
     (a, _, p) = duel.sales_and_purchase()
-    _ = planter.post("{path}/handover", "")
+    duel.hand_over()
     for deal in [a, p] {
       duel.request(sample_of("orders", [deal.order], ["delivery_note", "invoice"]))
     }
@@ -984,7 +991,11 @@ test "an examined delivery note or invoice shows its side" with scenarios {
   })
 }
 
-fn Table.hand_over(self) { expect @planter.post("{@path}/handover", "").status() == 204 }
+fn Table.try_handover(self, by: TestClient? = none) -> Reply {
+  (by else @planter).post("{@path}/handover", "")
+}
+
+fn Table.hand_over(self) { expect @try_handover().status() == 204 }
 
 fn sample_of(source: Str, items: List<Int>, papers: List<Text> = []) -> Text {
   json.object().put("source", source).put("items", items).put("papers", papers).finish()
@@ -1241,7 +1252,7 @@ fn Table.must_shut_out(self, client: TestClient) {
     client.get(@path),
     client.put("{@path}/errors/1", omitted),
     client.delete("{@path}/errors/1"),
-    client.post("{@path}/handover", ""),
+    @try_handover(by: client),
     client.post("{@path}/tests", first_order),
     client.post("{@path}/estimate", no_misstatement),
     @give_seat("auditor", "ada", by: client),
