@@ -111,7 +111,7 @@ test "a duel takes three different members" with scenarios {
 
 test "a duel is set up once for each idempotency key, even across a crash" with scenarios {
   with_server(() => {
-    tess = sign_up("tess").with_header("idempotency-key", "k")
+    tess = with_key(sign_up("tess"), "k")
     for name in ["pia", "ada"] { _ = sign_up(name) }
     id = post_duel(tess).text_at("id")
     kill()
@@ -261,12 +261,11 @@ test "fieldwork opens at the start exactly, even to a request that was refused b
     Table { auditor, path, .. } = duel
     duel.hand_over()
     starts_at = time.parse(late_start) else panic("that's a time")
-    retrying = auditor.with_header("idempotency-key", "k")
     set_clock(starts_at - 1ms)
-    expect is_refused(retrying.post("{path}/tests", first_order), "not_started")
+    expect is_refused(duel.try_request(first_order, key: "k"), "not_started")
 
     set_clock(starts_at)
-    made = retrying.post("{path}/tests", first_order)
+    made = duel.try_request(first_order, key: "k")
     expect made.status() == 201 and made.int_at("minutes") == 15
     expect time.parse(made.text_at("arrives_at")) == starts_at + 86_400s
     expect is_refused(auditor.post("{path}/estimate", no_misstatement), "papers_on_their_way")
@@ -586,7 +585,11 @@ test "whatever fails, an acknowledged test is kept, and a retry isn't paid for t
     duel = set_up_duel()
     Table { auditor, path, .. } = duel
     duel.hand_over()
-    replies = simulate(() => tasks.map_index(2, i => request_once(auditor, path, i + 1)))
+    samples = [1, 2].map(order => sample_of("orders", [order], ["delivery_note"]))
+    replies = simulate(() => {
+      tasks.map_index(2, at => duel.try_request(samples[at], key: "key-{at}"))
+    })
+
     saved = auditor.get("{path}/tests")
     for at, reply in replies {
       if reply.end is :status(201) {
@@ -594,14 +597,12 @@ test "whatever fails, an acknowledged test is kept, and a retry isn't paid for t
       }
     }
 
-    for order in [1, 2] { expect request_once(auditor, path, order).status() == 201 }
+    for at, sample in samples {
+      expect duel.try_request(sample, key: "key-{at}").status() == 201
+    }
+
     expect auditor.get("{path}/tests").int_at("minutes_left") == 1800 - 2 * 35
   })
-}
-
-fn request_once(auditor: TestClient, path: Str, order: Int) -> Reply {
-  auditor.with_header("idempotency-key", "key-{order}")
-    .post("{path}/tests", sample_of("orders", [order], ["delivery_note"]))
 }
 
 test "the estimate ends the duel, and opens the report to both players" with scenarios {
@@ -1001,7 +1002,10 @@ fn sample_of(source: Str, items: List<Int>, papers: List<Text> = []) -> Text {
   json.object().put("source", source).put("items", items).put("papers", papers).finish()
 }
 
-fn Table.try_request(self, sample: Str) -> Reply { @auditor.post("{@path}/tests", sample) }
+fn Table.try_request(self, sample: Str, key: Str? = none) -> Reply {
+  (key.map(it => with_key(@auditor, it)) else @auditor).post("{@path}/tests", sample)
+}
+
 fn Table.request(self, sample: Str) { expect @try_request(sample).status() == 201 }
 
 fn Table.estimate(self, misstatement: Money) {
@@ -1451,34 +1455,22 @@ test "a replaced player can't repeat a write to get its reply, until they're bac
   with_server(() => {
     duel = set_up_duel(Terms { materiality: 5000 })
     Table { trainer, path, .. } = duel
-    order = duel.midyear_sale().order
-    first = keyed_moves(duel, order)
-    expect first.map(reply => reply.status()) == [200, 200, 204, 201]
+    moves = make_players_moves(duel)
+    expect moves.map(it => it.reply.status()) == [200, 200, 204, 201]
 
     _ = duel.with_new("planter", "sam").with_new("auditor", "bea")
-    for reply in keyed_moves(duel, order) { expect reply.status() == 404 }
+    for move in moves { expect move.call.send().status() == 404 }
 
     for (role, name) in [("planter", "pia"), ("auditor", "ada")] {
       expect duel.give_seat(role, name).status() == 200
     }
 
-    expect keyed_moves(duel, order).map(it => it.body) == first.map(it => it.body)
+    for move in moves { move.must_repeat() }
     expect trainer.get("{path}/tests").int_at("tests.size") == 1
 
     expect trainer.delete(path).status() == 204
-    expect keyed_moves(duel, order).map(it => it.body) == first.map(it => it.body)
+    for move in moves { move.must_repeat() }
   })
-}
-
-// Each write that a player can make before the end, under an idempotency key of its own.
-fn keyed_moves(duel: Table, order: Int) -> List<Reply> {
-  Table { planter, auditor, path, .. } = duel
-  [
-    planter.with_header("idempotency-key", "plant").put("{path}/errors/{order}", duplicate),
-    planter.with_header("idempotency-key", "withdraw").delete("{path}/errors/{order}"),
-    planter.with_header("idempotency-key", "handover").post("{path}/handover", ""),
-    request_once(auditor, path, order),
-  ]
 }
 
 // The build before replacements saved this on 9 January 2027. Its duel starts on the 16th, and is
@@ -1723,8 +1715,8 @@ test "at any time after a login, only a member's own password closes their accou
   })
 }
 
-fn Table.request_under(self, key: Str, sample: Str) -> Reply {
-  @auditor.with_header("idempotency-key", key).post("{@path}/tests", sample)
+fn with_key(client: TestClient, key: Str) -> TestClient {
+  client.with_header("idempotency-key", key)
 }
 
 fn Table.must_have_paid_for_one_invoice(self) {
@@ -1738,20 +1730,20 @@ test "a request for papers that's repeated days later isn't charged again" with 
   with_server(() => {
     duel = set_up_duel()
     duel.hand_over()
-    first = duel.request_under("k1", one_invoice)
+    first = duel.try_request(one_invoice, key: "k1")
     expect first.status() == 201 and first.int_at("number") == 1
 
     wait(25h)
-    expect duel.request_under("k1", one_invoice).body == first.body
+    expect duel.try_request(one_invoice, key: "k1").body == first.body
     wait(4 * day)
     kill()
     start([])
     expect duel.auditor.get(duel.path).int_at("day") == 6
-    expect duel.request_under("k1", one_invoice).body == first.body
+    expect duel.try_request(one_invoice, key: "k1").body == first.body
     duel.must_have_paid_for_one_invoice()
 
-    expect is_refused(duel.request_under("k1", second_invoice), "key_reused")
-    expect duel.request_under("k2", second_invoice).int_at("number") == 2
+    expect is_refused(duel.try_request(second_invoice, key: "k1"), "key_reused")
+    expect duel.try_request(second_invoice, key: "k2").int_at("number") == 2
   })
 }
 
@@ -1759,15 +1751,15 @@ test "an auditor who gets her seat back days later still has her key" with scena
   with_server(() => {
     duel = set_up_duel()
     duel.hand_over()
-    first = duel.request_under("k1", one_invoice)
+    first = duel.try_request(one_invoice, key: "k1")
     _ = duel.with_new("auditor", "bea")
     wait(2 * day)
     for sample in [one_invoice, second_invoice] {
-      expect duel.request_under("k1", sample).status() == 404
+      expect duel.try_request(sample, key: "k1").status() == 404
     }
 
     expect duel.give_seat("auditor", "ada").status() == 200
-    expect duel.request_under("k1", one_invoice).body == first.body
+    expect duel.try_request(one_invoice, key: "k1").body == first.body
     duel.must_have_paid_for_one_invoice()
   })
 }
@@ -1775,7 +1767,7 @@ test "an auditor who gets her seat back days later still has her key" with scena
 test "a key that the previous build stored still works" with scenarios {
   scenarios.run(main, autostart: false, () => {
     duel = start_with_an_email_name()
-    expect duel.request_under("k1", one_invoice).int_at("number") == 1
+    expect duel.try_request(one_invoice, key: "k1").int_at("number") == 1
     duel.must_have_paid_for_one_invoice()
   })
 }
@@ -1783,7 +1775,7 @@ test "a key that the previous build stored still works" with scenarios {
 test "a duel's key lasts eight days from its write, and a repeat doesn't extend that"
     with scenarios {
   with_server(() => {
-    tess = sign_up("tess").with_header("idempotency-key", "d1")
+    tess = with_key(sign_up("tess"), "d1")
     for name in ["pia", "ada"] { _ = sign_up(name) }
     id = post_duel(tess).text_at("id")
     wait(7 * day + 23h)
@@ -1798,34 +1790,50 @@ test "a duel's key lasts eight days from its write, and a repeat doesn't extend 
 // A write that has been made, under the name of its route as its key.
 data KeyedWrite { route: Text, client: TestClient, call: Call, reply: Reply }
 
-fn write_under_key(client: TestClient, route: Str, path: Str, body: Str = "") -> KeyedWrite {
-  keyed = client.with_header("idempotency-key", route.replace(" ", ""))
+fn KeyedWrite.new(client: TestClient, route: Str, path: Str, body: Str = "") -> KeyedWrite {
+  keyed = with_key(client, route.replace(" ", ""))
   call = keyed.new_request(route.cut(' ').0, path, body)
   reply = call.send()
   expect reply.status() < 300
   KeyedWrite { route, client: keyed, call, reply }
 }
 
+// Sends it again, which has to get the first reply.
+fn KeyedWrite.must_repeat(self) {
+  repeat = @call.send()
+  expect repeat.status() == @reply.status() and repeat.body == @reply.body
+}
+
+// Makes each write that a player can before the end.
+fn make_players_moves(duel: Table) -> List<KeyedWrite> {
+  Table { planter, auditor, path, .. } = duel
+  error = "{path}/errors/{duel.midyear_sale().order}"
+  [
+    KeyedWrite(planter, "PUT /duels/:id/errors/:order", error, duplicate),
+    KeyedWrite(planter, "DELETE /duels/:id/errors/:order", error),
+    KeyedWrite(planter, "POST /duels/:id/handover", "{path}/handover"),
+    KeyedWrite(auditor, "POST /duels/:id/tests", "{path}/tests", one_invoice),
+  ]
+}
+
 // Makes one write on each route. The estimate and the deletion each take a duel of their own.
 fn make_every_write(people: Table, day_seconds: DaySeconds) -> List<KeyedWrite> {
-  Table { trainer, planter, auditor, .. } = people
+  Table { trainer, auditor, .. } = people
   _ = sign_up("bea")
-  terms = json.encode(Terms { auditor: "bea", day_seconds })
-  made = write_under_key(trainer, "POST /duels", "/duels", terms)
-  path = path_of(made.reply)
-  error = "{path}/errors/{Table { ..people, path }.midyear_sale().order}"
-  (seat, name) = ("{path}/players/auditor", `{"name":"ada"}`)
   people.hand_over()
-  [
+  terms = json.encode(Terms { auditor: "bea", day_seconds })
+  made = KeyedWrite(trainer, "POST /duels", "/duels", terms)
+  duel = Table { ..people, path: path_of(made.reply) }
+  (seat, estimate) = ("{duel.path}/players/auditor", "{people.path}/estimate")
+  var writes: List<KeyedWrite> = [
     made,
-    write_under_key(trainer, "PUT /duels/:id/players/:role", seat, name),
-    write_under_key(planter, "PUT /duels/:id/errors/:order", error, omitted),
-    write_under_key(planter, "DELETE /duels/:id/errors/:order", error),
-    write_under_key(planter, "POST /duels/:id/handover", "{path}/handover"),
-    write_under_key(auditor, "POST /duels/:id/tests", "{path}/tests", one_invoice),
-    write_under_key(auditor, "POST /duels/:id/estimate", "{people.path}/estimate", no_misstatement),
-    write_under_key(trainer, "DELETE /duels/:id", people.another().path),
+    KeyedWrite(trainer, "PUT /duels/:id/players/:role", seat, `{"name":"ada"}`),
+    KeyedWrite(auditor, "POST /duels/:id/estimate", estimate, no_misstatement),
   ]
+
+  writes.append(make_players_moves(duel))
+  writes.push(KeyedWrite(trainer, "DELETE /duels/:id", people.another().path))
+  writes
 }
 
 test "the test of repeats has every write to a duel" with scenarios {
@@ -1854,8 +1862,7 @@ test "any write's key lasts eight real days, however short the duel's days are" 
     }
 
     for write in writes {
-      repeat = write.call.send()
-      expect repeat.status() == write.reply.status() and repeat.body == write.reply.body
+      write.must_repeat()
       expect is_refused(
         post_duel(write.client, Terms { planter: "bea", auditor: "pia" }),
         "key_reused",
