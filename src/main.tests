@@ -280,23 +280,27 @@ test "a duel with no starts_at is open for fieldwork at once" with scenarios {
   })
 }
 
-// An earlier build saved this on 9 January 2027. It has a duel that starts on the 30th, whose firm
-// has the old fixed prices, and whose auditor has already requested one order. The tokens, hashes
-// and numbers below are from that build's replies, and the accounts exist only in these files.
-const old_data = embed "old_data/"
+// Runs the scene on a server that starts from these files, with its clock set to `now`.
+fn with_stored_data(files: [(Str, [u8])], now: Str, scene: fn()) {
+  scenarios.run(main, autostart: false, () => {
+    for (name, bytes) in files { scenarios.write_file("data/{name}", bytes) }
+    set_clock(time.parse(now) else panic("that's a time"))
+    start([])
+    scene()
+  })
+}
+
+// Saved by a build from before materiality. It has a duel that starts on 30 January, whose firm has
+// the old fixed prices, and whose auditor has already requested one order.
+const test_before_the_start = embed "scenes/stored/test_before_the_start/"
 
 fn hash_of(reply: Reply) -> Text { codec.hex(sha256.sha256(reply.body)) }
 
 test "a stored duel keeps its firm, and a test that was requested before the start" with scenarios {
-  scenarios.run(main, autostart: false, () => {
-    for (name, bytes) in old_data { scenarios.write_file("data/{name}", bytes) }
-    set_clock(time.parse("2027-01-09T02:00:00Z") else panic("that's a time"))
-    start([])
+  with_stored_data(test_before_the_start, now: "2027-01-09T02:00:00Z", () => {
     path = "/duels/066498becf7ee05e51f04fcb14d6c693"
-    planter =
-      as_user("pia").with_header("authorization", "Bearer [REDACTED]")
-    auditor =
-      as_user("ada").with_header("authorization", "Bearer [REDACTED]")
+    planter = with_token("pia", "[REDACTED]")
+    auditor = with_token("ada", "[REDACTED]")
     expect hash_of(planter.get("{path}/deals"))
       == "ad2d8e669d6bb7c5000d798a53cbca09cf8b192877b32217be3a94e7de47e329"
     expect hash_of(auditor.get("{path}/ledger"))
@@ -1473,19 +1477,16 @@ test "a replaced player can't repeat a write to get its reply, until they're bac
   })
 }
 
-// The build before replacements saved this on 9 January 2027. Its duel starts on the 16th, and is
-// still at planting. As with `old_data`, the accounts exist only in these files.
-const before_replacements = embed "old_data_before_replacements/"
+// Saved by a build from before replacements. Its duel starts on 16 January, and is still at
+// planting.
+const duel_not_started = embed "scenes/stored/duel_not_started/"
 
 fn with_token(name: Str, token: Str) -> TestClient {
   as_user(name).with_header("authorization", "Bearer {token}")
 }
 
 test "a player can be replaced in a stored duel that hasn't started" with scenarios {
-  scenarios.run(main, autostart: false, () => {
-    for (name, bytes) in before_replacements { scenarios.write_file("data/{name}", bytes) }
-    set_clock(time.parse("2027-01-09T06:00:00Z") else panic("that's a time"))
-    start([])
+  with_stored_data(duel_not_started, now: "2027-01-09T06:00:00Z", () => {
     was = Table {
       trainer: with_token("tess", "s_e5978892f06faf1739dc0bba7c71ad73"),
       planter: with_token("pia", "s_ff2e08d8c81c72e86bf26f2335e907d5"),
@@ -1603,25 +1604,21 @@ test "a member can be named for either seat, in either case, whatever their name
   })
 }
 
-// The build that couldn't seat bea@example.com saved this on 9 January 2027, after she had joined.
-// Ada has requested `one_invoice` under the key k1. The accounts exist only in these files.
-const with_an_email_name = embed "old_data_with_an_email_name/"
+// Saved by a build that couldn't seat bea@example.com, after she had joined, and that kept a key
+// for only a day. Ada has requested `one_invoice` under the key k1.
+const email_name_and_key = embed "scenes/stored/email_name_and_key/"
 
-fn start_with_an_email_name() -> Table {
-  for (name, bytes) in with_an_email_name { scenarios.write_file("data/{name}", bytes) }
-  set_clock(time.parse("2027-01-09T10:00:00Z") else panic("that's a time"))
-  start([])
-  Table {
+fn with_email_name_and_key(scene: fn(Table)) {
+  with_stored_data(email_name_and_key, now: "2027-01-09T10:00:00Z", () => scene(Table {
     trainer: with_token("tess", "s_67184f977723402d9856982e25a9f2a4"),
     planter: with_token("pia", "s_4c744d7c8305bf80f75aa08c7a495b77"),
     auditor: with_token("ada", "s_9f6ae8b298f4835f9da476fdbf44ec76"),
     path: "/duels/06649f8a810990c327aa5bde48f733a0",
-  }
+  }))
 }
 
 test "a stored member with an email address can replace a player" with scenarios {
-  scenarios.run(main, autostart: false, () => {
-    duel = start_with_an_email_name()
+  with_email_name_and_key(duel => {
     expect duel.give_seat("auditor", "bea@example.com").status() == 200
     duel.must_be_listed_once(with_token("bea", "s_c29a496ee135bb1df78f5b7e8cc892ae"), "auditor")
 
@@ -1764,9 +1761,8 @@ test "an auditor who gets her seat back days later still has her key" with scena
   })
 }
 
-test "a key that the previous build stored still works" with scenarios {
-  scenarios.run(main, autostart: false, () => {
-    duel = start_with_an_email_name()
+test "a key that was stored when keys lasted only a day still works" with scenarios {
+  with_email_name_and_key(duel => {
     expect duel.try_request(one_invoice, key: "k1").int_at("number") == 1
     duel.must_have_paid_for_one_invoice()
   })
