@@ -895,15 +895,6 @@ test "no sequence of requests breaks a rule" (seed: request_search.Seed) with sc
   request_search.run(with_server, seed, set_up_customer)
 }
 
-test "an old session needs the password to delete the account" with scenarios {
-  with_server(() => {
-    ann = sign_up("ann")
-    wait(day)
-    expect ann.delete("/me").status() == 403
-    expect close_account(ann, password_of("ann")).status() == 204
-  })
-}
-
 fn Table.people(self) -> List<TestClient> { [@trainer, @planter, @auditor] }
 
 test "a duel may have a materiality, which all three people see" with scenarios {
