@@ -1,98 +1,36 @@
 // These tests run the real server on a simulated network, disk and clock.
 import codec
-import json { Json }
+import json
 import sha256
 import tasks
 import time { Date }
 import unicode
 import server/access_test { Customer }
 import server/request_search
-import server/scenarios {
-  Call, Reply, TestClient, anonymous, as_user, becomes_true, day, kill, start, wait,
-}
+import server/scenarios { Call, Reply, TestClient, as_user, becomes_true, day, kill, start, wait }
 import server/two_worlds
 import ./ledger { Money }
-import ./mistake { Booked, Counted, Dated, Mistake, Priced }
-import ./paperwork { Order, Price }
+import ./mistake { Booked, Counted, Dated, Priced }
+import ./paperwork { Price }
 import ./samples { date, on }
 import ./week { DaySeconds }
-
-fn with_server(scenario: fn()) { scenarios.run(main, scenario) }
-
-fn password_of(name: Str) -> Text { "{name} picked this one" }
-
-fn sign_up(name: Str) -> TestClient {
-  login = "name={name}&password={password_of(name)}"
-  as_user(name).with_login(anonymous().post("/join", login, :form))
+import ./scenes/helpers {
+  DealSeen, Table, Terms, cents, close_account, duel_parts, duplicate, first_order, is_refused,
+  no_misstatement, omitted, one_invoice, password_of, path_of, post_duel, roomy_materiality,
+  sample_of, set_clock, set_up_duel, sign_up, with_key,
 }
 
-// What a trainer sends to set up a duel. A field that's none is left out. The types are wider than
-// the server's, so that a test can send what it has to refuse.
-data Terms is Json {
-  planter: Text = "pia",
-  auditor: Text = "ada",
-  hours: Int? = none,
-  materiality: F64? = none,
-  starts_at: Text? = none,
-  day_seconds: Int? = none,
+pub fn with_server(scenario: fn()) { scenarios.run(main, scenario) }
+
+// Runs the scene on a server that starts from these files, with its clock set to `now`.
+pub fn with_stored_data(files: [(Str, [u8])], now: Str, scene: fn()) {
+  scenarios.run(main, autostart: false, () => {
+    for (name, bytes) in files { scenarios.write_file("data/{name}", bytes) }
+    set_clock(time.parse(now) else panic("that's a time"))
+    start([])
+    scene()
+  })
 }
-
-fn post_duel(trainer: TestClient, terms: Terms = Terms {}) -> Reply {
-  trainer.post("/duels", json.encode(terms))
-}
-
-fn path_of(made: Reply) -> Text { "/duels/{made.text_at("id")}" }
-
-// The three people in a duel, and its path.
-data Table { trainer: TestClient, planter: TestClient, auditor: TestClient, path: Text }
-
-// Signs up three people, and sets up their duel. By default Tess trains, Pia plants and Ada audits.
-fn set_up_duel(terms: Terms = Terms {}, trainer_name: Str = "tess") -> Table {
-  trainer = sign_up(trainer_name)
-  (planter, auditor) = (sign_up(terms.planter), sign_up(terms.auditor))
-  Table { trainer, planter, auditor, path: path_of(post_duel(trainer, terms)) }
-}
-
-// The same people at a new duel.
-fn Table.another(self, terms: Terms = Terms {}) -> Table {
-  Table { ..self, path: path_of(post_duel(@trainer, terms)) }
-}
-
-data DealSeen { order: Int, ordered: Order, net: Money, delivered_on: Date? }
-data DealsSeen is Json { deals: List<DealSeen> }
-
-fn Table.deals(self) -> List<DealSeen> {
-  body = @planter.get("{@path}/deals").body
-  json.try_decode<DealsSeen>(body)?.deals else panic("the planter is shown the deals")
-}
-
-// Those that were delivered in the audited year, which in a scene is 2026.
-fn Table.deals_of_the_year(self) -> List<DealSeen> {
-  @deals().filter(deal => deal.delivered_on?.year == 2026)
-}
-
-fn Table.canceled_deals(self) -> List<DealSeen> {
-  @deals().filter(deal => deal.delivered_on is none)
-}
-
-// The last sale that was delivered before July.
-fn Table.midyear_sale(self) -> DealSeen {
-  july = date("2026-07-01")
-  @deals().last_where(deal => {
-    deal.ordered.side is :sale and deal.delivered_on is some(delivery) and delivery < july
-  }) else panic("no sale was delivered in half a year")
-}
-
-// Two sales and a purchase, all delivered in the audited year.
-fn Table.sales_and_purchase(self) -> (DealSeen, DealSeen, DealSeen) {
-  deals = @deals_of_the_year()
-  sales = deals.filter(deal => deal.ordered.side is :sale)
-  (sales[0], sales[1], deals.filter(deal => deal.ordered.side is :purchase)[0])
-}
-
-const one_invoice = `{"source":"invoices","items":[1]}`
-const omitted = `{"kind":"omitted"}`
-const duplicate = `{"kind":"duplicate","date":"2026-07-01"}`
 
 test "a duel takes three different members" with scenarios {
   with_server(() => {
@@ -212,15 +150,8 @@ test "a duel can be set up ahead of its week, but not after its first day" with 
   })
 }
 
-const first_order = `{"source":"orders","items":[1]}`
-const no_misstatement = `{"misstatement":0}`
-
 // Scenes begin on 1 March, so this is 21 days ahead.
 const late_start = "2027-03-22T09:00:00Z"
-
-fn is_refused(reply: Reply, code: Str) -> Bool {
-  reply.status() == 409 and reply.text_at("error") == code
-}
 
 test "before the start, the auditor may read the books, but not request papers or estimate"
     with scenarios {
@@ -250,10 +181,6 @@ test "before the start, the auditor may read the books, but not request papers o
   })
 }
 
-fn set_clock(to: Moment) {
-  scenarios.move_clock(to - Moment.from_ms(scenarios.checkpoint().at))
-}
-
 test "fieldwork opens at the start exactly, even to a request that was refused before it"
     with scenarios {
   with_server(() => {
@@ -277,16 +204,6 @@ test "a duel with no starts_at is open for fieldwork at once" with scenarios {
     duel = set_up_duel()
     duel.hand_over()
     expect duel.try_request(first_order).status() == 201
-  })
-}
-
-// Runs the scene on a server that starts from these files, with its clock set to `now`.
-fn with_stored_data(files: [(Str, [u8])], now: Str, scene: fn()) {
-  scenarios.run(main, autostart: false, () => {
-    for (name, bytes) in files { scenarios.write_file("data/{name}", bytes) }
-    set_clock(time.parse(now) else panic("that's a time"))
-    start([])
-    scene()
   })
 }
 
@@ -409,10 +326,6 @@ test "the deadline hands the books over if the planter doesn't" with scenarios {
     expect auditor.get("{path}/books").status() == 200
     expect auditor.post("{path}/tests", one_invoice).status() == 201
   })
-}
-
-fn cents(reply: Reply, path: Str) -> Int {
-  (Money.read(reply.json_at(path)) else panic("that's an amount")).units
 }
 
 test "the auditor gets the books at the handover, balanced and with the errors in them"
@@ -684,9 +597,6 @@ test "the auditor isn't shown the errors while a clock that's set back could sti
   })
 }
 
-// Its limit has room for the whole of any order.
-const roomy_materiality = 10_000.0
-
 // The auditor's reply from each of a duel's routes.
 fn auditors_replies(duel: Table, order: Int) -> List<Text> {
   Table { auditor, path, .. } = duel
@@ -727,12 +637,6 @@ fn Table.twins_and_another(self) -> (DealSeen, DealSeen, DealSeen) {
   panic("half of a party's orders are alike")
 }
 
-fn plant(duel: Table, order: Int, mistake: Mistake) -> Reply {
-  reply = duel.planter.put("{duel.path}/errors/{order}", json.encode(mistake))
-  expect reply.status() == 200
-  reply
-}
-
 // two_worlds would try every pair of words from the deals in these paths, which comes to over a
 // million requests. So its scenes send them by `try_planting` and `try_replacing`.
 const two_part_writes: [Str] = [
@@ -767,14 +671,14 @@ test "during fieldwork, the auditor learns nothing from papers that she hasn't b
       owner: planter,
       outsiders: [auditor],
       () => {
-        _ = plant(duel, first.order, :omitted)
-        _ = plant(duel, twin.order, :duplicate(Dated {
+        _ = duel.plant(first.order, :omitted)
+        _ = duel.plant(twin.order, :duplicate(Dated {
           date: first.delivered_on else panic("it was delivered"),
         }))
 
-        plant(duel, other.order, :wrong_price(Priced { unit_price }))
+        duel.plant(other.order, :wrong_price(Priced { unit_price }))
       },
-      () => plant(duel, other.order, :wrong_amount(Booked {
+      () => duel.plant(other.order, :wrong_amount(Booked {
         net: unit_price * other.ordered.quantity,
       })),
     )
@@ -895,8 +799,6 @@ test "no sequence of requests breaks a rule" (seed: request_search.Seed) with sc
   request_search.run(with_server, seed, set_up_customer)
 }
 
-fn Table.people(self) -> List<TestClient> { [@trainer, @planter, @auditor] }
-
 test "a duel may have a materiality, which all three people see" with scenarios {
   with_server(() => {
     duel = set_up_duel()
@@ -916,11 +818,6 @@ test "a duel may have a materiality, which all three people see" with scenarios 
       expect refused.status() == 400 and refused.text_at("error") == "bad_request"
     }
   })
-}
-
-fn Table.book_too_high(self, deal: DealSeen, excess: Money) -> Reply {
-  mistake: Mistake = :wrong_amount(Booked { net: deal.net + excess })
-  @planter.put("{@path}/errors/{deal.order}", json.encode(mistake))
 }
 
 test "the sizes of the errors may total three times materiality, and no more" with scenarios {
@@ -950,7 +847,7 @@ test "the sizes of the errors may total three times materiality, and no more" wi
 test "without materiality, the planter has no limit" with scenarios {
   with_server(() => {
     duel = set_up_duel()
-    largest = plant(duel, duel.midyear_sale().order, :wrong_amount(Booked { net: 100_000_000 }))
+    largest = duel.plant(duel.midyear_sale().order, :wrong_amount(Booked { net: 100_000_000 }))
     expect largest.json_at("limit_left") == "null"
   })
 }
@@ -985,27 +882,6 @@ test "an examined delivery note or invoice shows its side" with scenarios {
         == ["sale", "purchase"]
     }
   })
-}
-
-fn Table.try_handover(self, by: TestClient? = none) -> Reply {
-  (by else @planter).post("{@path}/handover", "")
-}
-
-fn Table.hand_over(self) { expect @try_handover().status() == 204 }
-
-fn sample_of(source: Str, items: List<Int>, papers: List<Text> = []) -> Text {
-  json.object().put("source", source).put("items", items).put("papers", papers).finish()
-}
-
-fn Table.try_request(self, sample: Str, key: Str? = none) -> Reply {
-  (key.map(it => with_key(@auditor, it)) else @auditor).post("{@path}/tests", sample)
-}
-
-fn Table.request(self, sample: Str) { expect @try_request(sample).status() == 201 }
-
-fn Table.estimate(self, misstatement: Money) {
-  body = json.object().put("misstatement", misstatement).finish()
-  expect @auditor.post("{@path}/estimate", body).status() == 204
 }
 
 fn Table.schedule(self) -> Reply { @auditor.get("{@path}/differences") }
@@ -1069,7 +945,7 @@ test "unbooked goods have no effect in the schedule until she has seen their pri
   with_server(() => {
     duel = set_up_duel()
     p = duel.sales_and_purchase().2
-    _ = plant(duel, p.order, :omitted)
+    _ = duel.plant(p.order, :omitted)
     duel.hand_over()
     untested = duel.schedule().json_at("untested")
     duel.request(sample_of("delivery_notes", [duel.paper_number(p)]))
@@ -1108,10 +984,10 @@ test "the schedule measures each kind of error from the fewest papers that expos
     january = deals.filter(it => it.ordered.side is :sale and it.delivered_on?.year == 2027)
     (early, twice) = (january[0], january[1])
     canceled = deals.filter(it => it.ordered.side is :purchase and it.delivered_on is none)[0]
-    _ = plant(duel, early.order, :wrong_year(on("2026-12-30")))
-    _ = plant(duel, canceled.order, :fictitious(on("2026-06-01")))
-    _ = plant(duel, twice.order, :duplicate(on("2026-12-30")))
-    _ = plant(duel, a.order, :wrong_quantity(Counted { quantity: a.ordered.quantity + 10 }))
+    _ = duel.plant(early.order, :wrong_year(on("2026-12-30")))
+    _ = duel.plant(canceled.order, :fictitious(on("2026-06-01")))
+    _ = duel.plant(twice.order, :duplicate(on("2026-12-30")))
+    _ = duel.plant(a.order, :wrong_quantity(Counted { quantity: a.ordered.quantity + 10 }))
     duel.hand_over()
 
     redated =
@@ -1223,49 +1099,8 @@ test "a new duel has no winner, and one without materiality never has" with scen
   })
 }
 
-fn Table.give_seat(self, role: Str, name: Str, by: TestClient? = none) -> Reply {
-  (by else @trainer).put("{@path}/players/{role}", json.object().put("name", name).finish())
-}
-
-// Signs up a newcomer, gives them the seat, and returns the table with them at it.
-fn Table.with_new(self, role: Str, name: Str) -> Table {
-  newcomer = sign_up(name)
-  expect @give_seat(role, name).status() == 200
-  if role == "planter" {
-    Table { ..self, planter: newcomer }
-  } else {
-    Table { ..self, auditor: newcomer }
-  }
-}
-
-// What there is to read under a duel's path, apart from the duel itself.
-const duel_parts: [Str] = ["deals", "errors", "books", "ledger", "tests", "differences", "report"]
-
 fn Table.parts_seen_by(self, client: TestClient) -> List<Text> {
   duel_parts.map(part => client.get("{@path}/{part}").body)
-}
-
-fn Table.must_shut_out(self, client: TestClient) {
-  var replies = duel_parts.map(part => client.get("{@path}/{part}"))
-  replies.extend([
-    client.get(@path),
-    client.put("{@path}/errors/1", omitted),
-    client.delete("{@path}/errors/1"),
-    @try_handover(by: client),
-    client.post("{@path}/tests", first_order),
-    client.post("{@path}/estimate", no_misstatement),
-    @give_seat("auditor", "ada", by: client),
-    client.delete(@path),
-  ])
-
-  for reply in replies { expect reply.status() == 404 }
-  expect client.get("/duels").int_at("duels.size") == 0
-}
-
-fn Table.must_be_listed_once(self, client: TestClient, role: Str) {
-  listed = client.get("/duels")
-  expect listed.int_at("duels.size") == 1 and "/duels/{listed.text_at("duels.0.id")}" == @path
-  expect listed.text_at("duels.0.your_role") == role
 }
 
 test "a new auditor takes over the tests, the minutes and the papers on their way" with scenarios {
@@ -1623,10 +1458,6 @@ test "a stored member with an email address can replace a player" with scenarios
   })
 }
 
-fn close_account(client: TestClient, password: Str) -> Reply {
-  client.call("DELETE", "/me", json.object().put("password", password).finish())
-}
-
 // The client has only just logged in.
 fn Table.must_keep_account(self, client: TestClient) {
   shown = @people().map(person => person.get(@path).body)
@@ -1701,15 +1532,6 @@ test "at any time after a login, only a member's own password closes their accou
     expect close_account(ann, password_of("ann")).status() == 204
     expect ann.get("/duels").status() == 401
   })
-}
-
-fn with_key(client: TestClient, key: Str) -> TestClient {
-  client.with_header("idempotency-key", key)
-}
-
-fn Table.must_have_paid_for_one_invoice(self) {
-  tests = @auditor.get("{@path}/tests")
-  expect tests.int_at("tests.size") == 1 and tests.int_at("minutes_left") == 1790
 }
 
 const second_invoice = `{"source":"invoices","items":[2]}`
@@ -1864,8 +1686,6 @@ test "an error may be dated on a day that no honest entry has" with scenarios {
     canceled = duel.canceled_deals()[0]
     saturday = on("2026-12-19")
     expect saturday.date.weekday() == 6
-    for dated in [saturday, on("2026-01-01")] {
-      _ = plant(duel, canceled.order, :fictitious(dated))
-    }
+    for dated in [saturday, on("2026-01-01")] { _ = duel.plant(canceled.order, :fictitious(dated)) }
   })
 }
