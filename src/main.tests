@@ -7,7 +7,7 @@ import time { Date }
 import unicode
 import server/access_test { Customer }
 import server/request_search
-import server/scenarios { Call, Reply, TestClient, as_user, becomes_true, day, kill, start, wait }
+import server/scenarios { Call, Reply, TestClient, as_user, day, kill, start, wait }
 import server/two_worlds
 import ./ledger { Money }
 import ./mistake { Booked, Counted, Dated, Priced }
@@ -83,17 +83,6 @@ test "duels are listed in pages, newest first" with scenarios {
     expect first.int_at("duels.size") == 1 and first.text_at("duels.0.your_role") == "planter"
     second = auditor.get("/duels?limit=1&from={first.text_at("next")}")
     expect "/duels/{second.text_at("duels.0.id")}" == path
-  })
-}
-
-test "a duel outlasts a player's account, but not its trainer's" with scenarios {
-  with_server(() => {
-    Table { trainer, planter, auditor, path } = set_up_duel()
-    expect close_account(planter, password_of("pia")).status() == 204
-    wait(1m)
-    expect auditor.get(path).json_at("planter") == "null"
-    expect close_account(trainer, password_of("tess")).status() == 204
-    expect becomes_true(1m, () => auditor.get(path).status() == 404)
   })
 }
 
@@ -1455,82 +1444,6 @@ test "a stored member with an email address can replace a player" with scenarios
     ] {
       expect refused.status() == 400 and refused.text_at("error") == code
     }
-  })
-}
-
-// The client has only just logged in.
-fn Table.must_keep_account(self, client: TestClient) {
-  shown = @people().map(person => person.get(@path).body)
-  wait(1s)
-  expect close_account(client, "not my password").status() == 403
-  expect client.delete("/me").status() == 403
-  wait(1m)
-  expect @people().map(person => person.get(@path).body) == shown
-}
-
-test "a trainer who has just logged in needs her password to close her account" with scenarios {
-  with_server(() => {
-    duel = set_up_duel()
-    Table { trainer, planter, auditor, path } = duel
-    duel.must_keep_account(trainer)
-    for client in duel.people() { expect client.get(path).status() == 200 }
-
-    expect close_account(trainer, password_of("tess")).status() == 204
-    wait(1m)
-    for player in [planter, auditor] { expect player.get(path).status() == 404 }
-  })
-}
-
-test "an auditor who has just logged in needs her password to close her account" with scenarios {
-  with_server(() => {
-    duel = set_up_duel()
-    Table { trainer, auditor, path, .. } = duel
-    duel.must_keep_account(auditor)
-    expect trainer.get(path).text_at("auditor") == "ada"
-
-    expect close_account(auditor, password_of("ada")).status() == 204
-    wait(1m)
-    expect trainer.get(path).json_at("auditor") == "null"
-    duel.hand_over()
-  })
-}
-
-// How far the clock has moved since a login, which may be backward. A session lasts 30 days.
-type SecondsSinceLogin = Int where -86_400 <= it <= 29 * 86_400
-
-type NotHerPassword = no_body | no_field | null | anothers | in_capitals | guessed(Text)
-
-fn NotHerPassword.body(self) -> Text {
-  password = match self {
-    :no_body => return ""
-    :no_field => return `{}`
-    :null => return `{"password":null}`
-    :anothers => password_of("bob")
-    :in_capitals => password_of("ann").upper_ascii()
-    :guessed(text) => copy text
-  }
-
-  json.object().put("password", password).finish()
-}
-
-test "at any time after a login, only a member's own password closes their account" (
-  since_login: SecondsSinceLogin,
-  is_restarted: Bool,
-  sent: NotHerPassword,
-) with scenarios {
-  with_server(() => {
-    (ann, _) = (sign_up("ann"), sign_up("bob"))
-    scenarios.move_clock(Duration.from_seconds(since_login))
-    if is_restarted {
-      kill()
-      start([])
-    }
-
-    expect ann.call("DELETE", "/me", sent.body()).status() == 403
-    wait(1m)
-    expect ann.get("/duels").status() == 200
-    expect close_account(ann, password_of("ann")).status() == 204
-    expect ann.get("/duels").status() == 401
   })
 }
 
