@@ -154,6 +154,8 @@ pub fn Table.estimate(self, misstatement: Money) {
   expect @auditor.post("{@path}/estimate", body).status() == 204
 }
 
+pub fn Table.schedule(self) -> Reply { @auditor.get("{@path}/differences") }
+
 pub fn Table.must_have_paid_for_one_invoice(self) {
   tests = @auditor.get("{@path}/tests")
   expect tests.int_at("tests.size") == 1 and tests.int_at("minutes_left") == 1790
