@@ -100,40 +100,6 @@ test "whatever fails, an acknowledged test is kept, and a retry isn't paid for t
   })
 }
 
-test "the estimate ends the duel, and opens the report to both players" with scenarios {
-  with_server(() => {
-    duel = set_up_duel()
-    Table { trainer, planter, auditor, path } = duel
-    DealSeen { order, net, .. } = duel.midyear_sale()
-    (estimate, guess) = ("{path}/estimate", `{"misstatement":-N}`.replace("N", net.text()))
-    _ = planter.put("{path}/errors/{order}", omitted)
-    expect auditor.post(estimate, guess).text_at("error") == "wrong_stage"
-    duel.hand_over()
-    _ = auditor.post("{path}/tests", `{"source":"ledger","random":30,"papers":["invoice"]}`)
-    duel.request(sample_of("orders", [order], ["delivery_note"]))
-    expect auditor.post(estimate, guess).text_at("error") == "papers_on_their_way"
-
-    wait(day)
-    expect trainer.get("{path}/report").json_at("estimate") == "null"
-    for player in [planter, auditor] { expect player.get("{path}/report").status() == 403 }
-    for other in [trainer, planter] { expect other.post(estimate, guess).status() == 403 }
-    expect auditor.post(estimate, `{"misstatement":0.001}`).status() == 400
-    expect auditor.post(estimate, guess).status() == 204
-    expect auditor.post(estimate, guess).status() == 409
-    expect auditor.post("{path}/tests", one_invoice).status() == 409
-
-    kill()
-    start([])
-    report = trainer.get("{path}/report")
-    expect report.text_at("stage") == "finished" and report.json_at("off_by") == "0.00"
-    expect report.text_at("tests.0.outcomes.0.verdict") == "not_in_source"
-    expect report.text_at("tests.1.outcomes.0.verdict") == "caught"
-    expect report.int_at("found") == 1 and report.int_at("missed") == 0
-    for player in [planter, auditor] { expect player.get("{path}/report").body == report.body }
-    expect planter.get("{path}/tests").status() == 200
-  })
-}
-
 // The auditor's reply from each of a duel's routes.
 fn auditors_replies(duel: Table, order: Int) -> List<Text> {
   Table { auditor, path, .. } = duel
@@ -311,87 +277,6 @@ test "each route keeps duels apart" with scenarios {
 // This fails if a request breaks a rule in state.stet, causes a panic or gets a 500.
 test "no sequence of requests breaks a rule" (seed: request_search.Seed) with scenarios {
   request_search.run(with_server, seed, set_up_customer)
-}
-
-fn result_in(reply: Reply, prefix: Str = "") -> Text {
-  "{reply.json_at("{prefix}winner")} {reply.json_at("{prefix}why")}".replace(`"`, "")
-}
-
-// The winner and why, as all three people are shown it. It has to be their newest duel.
-fn Table.result(self) -> Text {
-  shown = result_in(@trainer.get("{@path}/report"))
-  is_over = @trainer.get(@path).text_at("stage") == "finished"
-  for client in @people() {
-    expect result_in(client.get(@path)) == shown
-    expect result_in(client.get("/duels"), "duels.0.") == shown
-    if is_over { expect result_in(client.get("{@path}/report")) == shown }
-  }
-
-  shown
-}
-
-test "an estimate wins if it's off by less than materiality" with scenarios {
-  with_server(() => {
-    cases: List<(Money?, Text)> = [
-      (4000.01, "auditor close_enough"),
-      (13_999.99, "auditor close_enough"),
-      (4000, "planter too_far_off"),
-      (14_000, "planter too_far_off"),
-      (none, "planter no_estimate"),
-    ]
-
-    (estimate, expected) = each(cases)
-    duel = set_up_duel(Terms { materiality: 5000 })
-    expect duel.result() == "null null"
-    a = duel.sales_and_purchase().0
-    _ = duel.book_too_high(a, 9000)
-    duel.hand_over()
-    duel.request(sample_of("orders", [a.order]))
-    wait(day)
-    expect duel.schedule().json_at("is_material") == "true" and duel.result() == "null null"
-
-    if estimate is some(amount) { duel.estimate(amount) } else { wait(6 * day + 1m) }
-    expect duel.result() == expected
-    kill()
-    start([])
-    expect duel.result() == expected
-  })
-}
-
-test "with no discovery, she wins only if the misstatement isn't material" with scenarios {
-  with_server(() => {
-    people = set_up_duel()
-    cases: List<(Money, Money, Money, Text)> = [
-      (0, 0, 0, "auditor close_enough"),
-      (4999.99, 0, 0, "auditor close_enough"),
-      (5000, 0, 0, "planter too_far_off"),
-      (5000, 0, 5000, "planter no_evidence"),
-      (0, 6000, -6000, "planter no_evidence"),
-    ]
-
-    for (sale_excess, purchase_excess, estimate, expected) in cases {
-      duel = people.another(Terms { materiality: 5000 })
-      (a, _, p) = duel.sales_and_purchase()
-      for (deal, excess) in [(a, sale_excess), (p, purchase_excess)] {
-        if excess > 0 { expect duel.book_too_high(deal, excess).status() == 200 }
-      }
-
-      duel.hand_over()
-      duel.estimate(estimate)
-      expect duel.result() == expected
-    }
-  })
-}
-
-test "a new duel has no winner, and one without materiality never has" with scenarios {
-  with_server(() => {
-    duel = set_up_duel()
-    duel.hand_over()
-    if each(false, true) { duel.estimate(0) } else { wait(7 * day + 1m) }
-    expect duel.auditor.get(duel.path).text_at("stage") == "finished"
-    expect duel.result() == "null null"
-    expect result_in(post_duel(duel.trainer, Terms { materiality: 5000 })) == "null null"
-  })
 }
 
 fn Table.parts_seen_by(self, client: TestClient) -> List<Text> {

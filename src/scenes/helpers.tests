@@ -161,6 +161,25 @@ pub fn Table.must_have_paid_for_one_invoice(self) {
   expect tests.int_at("tests.size") == 1 and tests.int_at("minutes_left") == 1790
 }
 
+// The winner
+
+pub fn result_in(reply: Reply, prefix: Str = "") -> Text {
+  "{reply.json_at("{prefix}winner")} {reply.json_at("{prefix}why")}".replace(`"`, "")
+}
+
+// The winner and why, as all three people are shown it. It has to be their newest duel.
+pub fn Table.result(self) -> Text {
+  shown = result_in(@trainer.get("{@path}/report"))
+  is_over = @trainer.get(@path).text_at("stage") == "finished"
+  for client in @people() {
+    expect result_in(client.get(@path)) == shown
+    expect result_in(client.get("/duels"), "duels.0.") == shown
+    if is_over { expect result_in(client.get("{@path}/report")) == shown }
+  }
+
+  shown
+}
+
 // Seats
 
 pub fn Table.give_seat(self, role: Str, name: Str, by: TestClient? = none) -> Reply {
