@@ -1,10 +1,25 @@
 // Joining, logging in and closing an account.
 import json
-import server/scenarios { TestClient, becomes_true, kill, start, wait }
+import server/scenarios { TestClient, as_user, becomes_true, kill, start, wait }
 import ../main { with_server }
-import ./helpers { Table, close_account, password_of, set_up_duel, sign_up }
+import ./helpers { Table, close_account, password_of, post_login, set_up_duel, sign_up }
 
 with scenarios
+
+test "logging out ends only that session, and a restart doesn't bring it back" {
+  with_server(() => {
+    first = sign_up("ada")
+    second = as_user("ada").with_login(post_login("/login", "ada", password_of("ada")))
+    expect post_login("/login", "ada", "not her password").status() == 401
+    expect second.get("/duels").status() == 200
+
+    expect second.post("/logout", "").status() == 204
+    expect second.get("/duels").status() == 401 and first.get("/duels").status() == 200
+    kill()
+    start([])
+    expect second.get("/duels").status() == 401 and first.get("/duels").status() == 200
+  })
+}
 
 test "a duel outlasts a player's account, but not its trainer's" {
   with_server(() => {

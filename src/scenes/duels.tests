@@ -2,7 +2,7 @@
 import unicode
 import server/scenarios
 import ../main { with_server }
-import ./helpers { Table, Terms, path_of, post_duel, sample_of, set_up_duel, sign_up }
+import ./helpers { Table, Terms, is_refused, path_of, post_duel, sample_of, set_up_duel, sign_up }
 
 with scenarios
 
@@ -54,6 +54,29 @@ test "a member can be named for either seat, in either case, whatever their name
   })
 }
 
+test "a duel has 1 to 168 hours, and days of 1 to 86,400 seconds" {
+  with_server(() => {
+    trainer = set_up_duel().trainer
+    for hours in [1, 168] {
+      made = post_duel(trainer, Terms { hours })
+      expect made.status() == 201 and made.int_at("hours") == hours
+    }
+
+    for day_seconds in [1, 86_400] {
+      made = post_duel(trainer, Terms { day_seconds })
+      expect made.status() == 201 and made.int_at("day_seconds") == day_seconds
+    }
+
+    for hours in [0, 169] {
+      expect is_refused(post_duel(trainer, Terms { hours }), "bad_request", 400)
+    }
+
+    for day_seconds in [0, 86_401] {
+      expect is_refused(post_duel(trainer, Terms { day_seconds }), "bad_request", 400)
+    }
+  })
+}
+
 test "a duel may have a materiality, which all three people see" {
   with_server(() => {
     duel = set_up_duel()
@@ -70,7 +93,7 @@ test "a duel may have a materiality, which all three people see" {
 
     for amount in [99.99, 1_000_000.01, 5000.005, 0.0, -5000.0] {
       refused = post_duel(trainer, Terms { materiality: amount })
-      expect refused.status() == 400 and refused.text_at("error") == "bad_request"
+      expect is_refused(refused, "bad_request", 400)
     }
   })
 }
@@ -122,5 +145,21 @@ test "duels are listed in pages, newest first" {
     expect first.int_at("duels.size") == 1 and first.text_at("duels.0.your_role") == "planter"
     second = auditor.get("/duels?limit=1&from={first.text_at("next")}")
     expect "/duels/{second.text_at("duels.0.id")}" == path
+  })
+}
+
+test "a trainer has at most 500 duels, and a page has 50 of them, or up to 200" {
+  with_server(() => {
+    Table { trainer, path, .. } = set_up_duel()
+    for _ in 1..500 { expect post_duel(trainer).status() == 201 }
+    expect is_refused(post_duel(trainer), "conflict")
+
+    expect trainer.get("/duels").int_at("duels.size") == 50
+    expect trainer.get("/duels?limit=200").int_at("duels.size") == 200
+    for limit in [0, 201] {
+      expect is_refused(trainer.get("/duels?limit={limit}"), "bad_request", 400)
+    }
+
+    expect trainer.delete(path).status() == 204 and post_duel(trainer).status() == 201
   })
 }

@@ -3,7 +3,8 @@ import server/scenarios { day, kill, start, wait }
 import ../ledger { Money }
 import ../main { with_server }
 import ./helpers {
-  DealSeen, Table, Terms, omitted, one_invoice, post_duel, result_in, sample_of, set_up_duel,
+  DealSeen, Table, Terms, is_refused, omitted, one_invoice, post_duel, result_in, sample_of,
+  set_up_duel,
 }
 
 with scenarios
@@ -39,6 +40,36 @@ test "the estimate ends the duel, and opens the report to both players" {
     expect report.int_at("found") == 1 and report.int_at("missed") == 0
     for player in [planter, auditor] { expect player.get("{path}/report").body == report.body }
     expect planter.get("{path}/tests").status() == 200
+  })
+}
+
+test "the report leaves out a test's outcomes until its papers arrive" {
+  with_server(() => {
+    duel = set_up_duel()
+    duel.hand_over()
+    duel.request(one_invoice)
+    waiting = duel.trainer.get("{duel.path}/report")
+    expect waiting.int_at("tests.size") == 1 and not waiting.contains("outcomes")
+    wait(day)
+    expect duel.trainer.get("{duel.path}/report").json_at("tests.0.outcomes") == "[]"
+  })
+}
+
+test "the last day is too late for papers, but not for an estimate of up to a billion" {
+  with_server(() => {
+    duel = set_up_duel()
+    duel.hand_over()
+    duel.request(one_invoice)
+    wait(6 * day)
+    expect duel.auditor.get(duel.path).int_at("day") == 7
+    expect is_refused(duel.try_request(one_invoice), "last_day")
+    duel.must_have_paid_for_one_invoice()
+
+    for body in [`{"misstatement":1000000000.01}`, `{"misstatement":-1000000000.01}`] {
+      expect is_refused(duel.auditor.post("{duel.path}/estimate", body), "bad_request", 400)
+    }
+
+    duel.estimate(1_000_000_000)
   })
 }
 

@@ -11,9 +11,12 @@ import ../samples { date }
 
 pub fn password_of(name: Str) -> Text { "{name} picked this one" }
 
+pub fn post_login(path: Str, name: Str, password: Str) -> Reply {
+  anonymous().post(path, "name={name}&password={password}", :form)
+}
+
 pub fn sign_up(name: Str) -> TestClient {
-  login = "name={name}&password={password_of(name)}"
-  as_user(name).with_login(anonymous().post("/join", login, :form))
+  as_user(name).with_login(post_login("/join", name, password_of(name)))
 }
 
 pub fn close_account(client: TestClient, password: Str) -> Reply {
@@ -26,8 +29,8 @@ pub fn with_key(client: TestClient, key: Str) -> TestClient {
 
 // Replies and the clock
 
-pub fn is_refused(reply: Reply, code: Str) -> Bool {
-  reply.status() == 409 and reply.text_at("error") == code
+pub fn is_refused(reply: Reply, code: Str, status: Int = 409) -> Bool {
+  reply.status() == status and reply.text_at("error") == code
 }
 
 pub fn cents(reply: Reply, path: Str) -> Int {
@@ -116,15 +119,18 @@ pub fn Table.sales_and_purchase(self) -> (DealSeen, DealSeen, DealSeen) {
 pub const omitted = `{"kind":"omitted"}`
 pub const duplicate = `{"kind":"duplicate","date":"2026-07-01"}`
 
+pub fn Table.try_plant(self, order: Int, mistake: Mistake) -> Reply {
+  @planter.put("{@path}/errors/{order}", json.encode(mistake))
+}
+
 pub fn Table.plant(self, order: Int, mistake: Mistake) -> Reply {
-  reply = @planter.put("{@path}/errors/{order}", json.encode(mistake))
+  reply = @try_plant(order, mistake)
   expect reply.status() == 200
   reply
 }
 
 pub fn Table.book_too_high(self, deal: DealSeen, excess: Money) -> Reply {
-  mistake: Mistake = :wrong_amount(Booked { net: deal.net + excess })
-  @planter.put("{@path}/errors/{deal.order}", json.encode(mistake))
+  @try_plant(deal.order, :wrong_amount(Booked { net: deal.net + excess }))
 }
 
 pub fn Table.try_handover(self, by: TestClient? = none) -> Reply {

@@ -33,6 +33,20 @@ test "the planter can change her errors until she hands over" {
   })
 }
 
+test "an error has to suit its deal and the books, and a sixth can only replace one" {
+  with_server(() => {
+    duel = set_up_duel()
+    orders = duel.deals_of_the_year().map(deal => deal.order)
+    (first, june) = (orders[0], on("2026-06-01"))
+    expect is_refused(duel.try_plant(first, :fictitious(june)), "delivered", 400)
+    expect is_refused(duel.try_plant(first, :duplicate(on("2027-02-01"))), "outside_books", 400)
+
+    for order in orders[..5] { _ = duel.plant(order, :omitted) }
+    expect is_refused(duel.try_plant(orders[5], :omitted), "too_many")
+    expect duel.plant(first, :duplicate(june)).int_at("errors.size") == 5
+  })
+}
+
 test "an error may be dated on a day that no honest entry has" {
   with_server(() => {
     duel = set_up_duel()
@@ -57,7 +71,7 @@ test "the sizes of the errors may total three times materiality, and no more" {
     expect is_refused(duel.book_too_high(b, 0.01), "over_limit")
     expect is_refused(duel.book_too_high(a, 9000.01), "over_limit")
     canceled = duel.book_too_high(duel.canceled_deals()[0], 1)
-    expect canceled.status() == 400 and canceled.text_at("error") == "canceled"
+    expect is_refused(canceled, "canceled", 400)
     expect trainer.get(errors).body == full.body
     expect full.json_at("errors.{if a.order < p.order { 0 } else { 1 }}.effect") == "9000.00"
 

@@ -101,6 +101,20 @@ test "an auditor who gets her seat back days later still has her key" {
   })
 }
 
+test "once a duel is deleted, a repeat gets its first reply, and another request gets 404" {
+  with_server(() => {
+    duel = set_up_duel()
+    duel.hand_over()
+    first = duel.try_request(one_invoice, key: "k1")
+    expect duel.trainer.delete(duel.path).status() == 204
+
+    repeat = duel.try_request(one_invoice, key: "k1")
+    expect repeat.status() == 201 and repeat.body == first.body
+    other = duel.try_request(second_invoice, key: "k1")
+    expect is_refused(other, "not_found", 404) and other.body == duel.auditor.get(duel.path).body
+  })
+}
+
 // A write that has been made, under the name of its route as its key.
 data KeyedWrite { route: Text, client: TestClient, call: Call, reply: Reply }
 

@@ -137,7 +137,7 @@ test "a replacement that's refused, or names the same person, changes nothing" {
       (trainer, "Auditor", "sam", 404, "not_found"),
     ] {
       refused = duel.give_seat(role, name, by)
-      expect refused.status() == status and refused.text_at("error") == code
+      expect is_refused(refused, code, status)
       expect trainer.get(path).body == was
     }
 
@@ -174,7 +174,7 @@ test "a replaced player can't bring secrets to the other seat, even after a rest
     start([])
     for (role, name) in [("auditor", "pia"), ("planter", "ada")] {
       refused = duel.give_seat(role, name)
-      expect refused.status() == 400 and refused.text_at("error") == "same_person"
+      expect is_refused(refused, "same_person", 400)
     }
 
     for client in [was.planter, was.auditor] { duel.must_shut_out(client) }

@@ -93,7 +93,7 @@ test "a stored member with an email address can replace a player" {
       (duel.give_seat("auditor", "nobody@example.com"), "bad_request"),
       (post_duel(duel.trainer, Terms { auditor: "nobody@example.com" }), "bad_request"),
     ] {
-      expect refused.status() == 400 and refused.text_at("error") == code
+      expect is_refused(refused, code, 400)
     }
   })
 }
