@@ -13,12 +13,13 @@ import ./books { Books, Source }
 import ./books_routes { EntryView, entry_view }
 import ./duel { Duel }
 import ./evidence { Disagreement, Paper }
+import ./fair_play { is_fair_move }
 import ./findings { Examined }
 import ./paperwork { DeliveryNote, Invoice, Order }
 import ./refusals
 import ./sampling { Sample }
 import ./schedule { Schedule }
-import ./state { database, is_fair_move, State }
+import ./state { database, State }
 
 pub fn add_routes(edit router: http.Router<Text>) {
   router.write("POST /duels/:id/tests", request_papers)
