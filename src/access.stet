@@ -48,8 +48,7 @@ pub fn viewer_for(state: State, member_id: Str, duel_id: Str, now: Moment) -> Vi
   }
 
   reader = private_rows.read_as(duel_id)
-  stored = error.found(state.duels.get(duel_id))
-  duel = stored.read(reader) else panic("a duel's row is owned by its id")
+  duel = error.found(state.open_duel(reader))
   role = error.found(duel.seats.role_of(member_id))
   Viewer { reader, role, duel, now }
 }

@@ -1,5 +1,5 @@
 // The stored data, and the rules that every change to it has to pass.
-import server/private_rows { Private }
+import server/private_rows { Private, Reader }
 import server/saved_state { Tx }
 import server/store
 import ./duel { Duel, Seats }
@@ -21,7 +21,8 @@ pub DuelIndexes is store.Indexes<Text, Private<Duel>> {
   }
 }
 
-// A row's key is its duel's id, and so is its owner. Only access.stet can look inside one.
+// A row's key is its duel's id, and so is its owner. Looking inside one takes a `Reader` for that
+// id, and a claim in main.stet lists the functions that may make one.
 pub type State {
   pub duels: store.Table<Text, Private<Duel>, store.InMemory, DuelIndexes> = store.Table(),
   pub firms: store.Table<Text, Private<Firm>> = store.Table(),
@@ -31,12 +32,17 @@ pub State is store.Tables
 
 pub const database = saved_state.Database<State>.new()
 
+// The duel whose id the reader has, or none if there's no such duel.
+pub fn State.open_duel(self, reader: Reader) -> Duel? {
+  @duels.read(reader.owner, stored => {
+    copy (stored.read(reader) else panic("a duel's row is owned by its id"))
+  })
+}
+
 // The job that runs at a duel's deadline.
 pub fn State.pass_deadline(edit self, edit tx: Tx, id: Str) {
   tx.allow_when_full()  // Reads wait for this, and they should go on when the disk is full.
-  stored = @duels.get(id) else panic("a row that's due is there")
-  saved = stored.read(private_rows.read_as(id)) else panic("a duel's row is owned by its id")
-  var duel = copy saved
+  var duel = @open_duel(private_rows.read_as(id)) else panic("a row that's due is there")
   duel.catch_up(tx.now)
   @duels.put(id, Private(id, duel))
 }
@@ -54,8 +60,7 @@ pub fn State.remove_member(edit self, edit tx: Tx, _member_id: Str) {
       @duels.row(key) is none or identical(@duels.row(key), (old self).duels.row(key))
     }
 
-    duel =
-      @duels.get(id)?.read(private_rows.read_as(id)) else panic("a duel's row is owned by its id")
+    duel = @open_duel(private_rows.read_as(id)) else panic("a row that's in the index is there")
     if duel.seats.trainer != tx.user_id { panic("the index lists a duel under its own trainer") }
     @remove_duel(id)
   }
