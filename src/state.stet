@@ -66,75 +66,34 @@ pub fn State.remove_member(edit self, edit tx: Tx, _member_id: Str) {
   }
 }
 
-// Whether a change that added or removed either of a duel's rows left it with both, or neither.
-fn stay_together(before: State, after: State, id: Str) -> Bool {
-  (has_duel, has_firm) = (after.duels.has(id), after.firms.has(id))
-  has_duel == has_firm or (has_duel == before.duels.has(id) and has_firm == before.firms.has(id))
-}
-
 pub State is saved_state.Stored {
   keeps_members = true
 
   // This runs after every change, whichever route or job made it. If a rule is broken, nothing is
   // saved. Those with a `proved require` are also proved for every route and job.
   fn rules(before: State, after: State, edit tx: Tx) {
-    State { duels, firms } = after  // A new table won't compile until it's listed here.
+    State { duels, firms: _ } = after  // A new table won't compile until it's listed here.
 
-    duels_follow_play = duels.all_changes(before.duels, (id, old_row, new_row) => {
-      reader = private_rows.read_as(id)
-      match (old_row?.read(reader), new_row?.read(reader)) {
-        (none, some(duel)) =>
-          old_row is none and duel.seats.trainer == tx.user_id and is_unplayed(duel)
-        (some(duel), none) => new_row is none and duel.seats.trainer == tx.user_id
-        (some(was), some(duel)) => is_fair_move(was, duel, was.seats.role_of(tx.user_id), tx.now)
-        (none, none) => false
-      }
-    })
-
-    kept_fair_play =
-      tx.keeps_rule("a duel changes only by a fair move, or its trainer's hand", duels_follow_play)
+    kept_fair_play = tx.keeps_rule(
+      "a duel changes only by a fair move, or its trainer's hand",
+      duels_change_fairly(before, after, tx.user_id, tx.now),
+    )
     proved require kept_fair_play
 
-    together = duels.all_changes(before.duels, (id, _, _) => stay_together(before, after, id))
-      and firms.all_changes(before.firms, (id, _, _) => stay_together(before, after, id))
-    kept_together = tx.keeps_rule("a duel and its firm come and go together", together)
+    kept_together =
+      tx.keeps_rule("a duel and its firm come and go together", rows_stay_together(before, after))
     proved require kept_together
-
-    only_planted = firms.all_changes(before.firms, (id, old_row, new_row) => {
-      if new_row is none { return true }
-      reader = private_rows.read_as(id)
-      match (before.duels.get(id)?.read(reader), old_row?.read(reader), new_row?.read(reader)) {
-        (_, none, some(firm)) => old_row is none and firm.errors.is_empty()
-        (some(duel), some(was), some(firm)) => {
-          duel.seats.planter == tx.user_id
-            and duel.stage_at(tx.now) is :planting
-            and firm.name == was.name
-            and firm.year == was.year
-            and firm.deals == was.deals
-        }
-        _ => false
-      }
-    })
 
     kept_books = tx.keeps_rule(
       "only the planter changes the books, and only before the handover",
-      only_planted,
+      only_the_planter_plants(before, after, tx.user_id, tx.now),
     )
     proved require kept_books
 
-    // A firm starts with no errors, and its duel's materiality never changes, by the rules above.
-    within_limit = firms.all_changes(before.firms, (id, old_row, new_row) => {
-      reader = private_rows.read_as(id)
-      match (before.duels.get(id)?.read(reader), old_row?.read(reader), new_row?.read(reader)) {
-        (some(duel), some(was), some(firm)) => {
-          limit = planting_limit(duel.materiality)
-          firm.is_within(limit) or not was.is_within(limit)
-        }
-        _ => true
-      }
-    })
-
-    kept_limit = tx.keeps_rule("the errors never go over the planter's limit", within_limit)
+    kept_limit = tx.keeps_rule(
+      "the errors never go over the planter's limit",
+      errors_stay_within_limit(before, after),
+    )
     proved require kept_limit
 
     tx.guard_rule(
@@ -143,4 +102,71 @@ pub State is saved_state.Stored {
       message: "You have too many duels. Delete an old one first.",
     )
   }
+}
+
+fn duels_change_fairly(before: State, after: State, user_id: Str, now: Moment) -> Bool {
+  after.duels.all_changes(before.duels, (id, old_row, new_row) => {
+    reader = private_rows.read_as(id)
+    match (old_row?.read(reader), new_row?.read(reader)) {
+      (none, some(duel)) => old_row is none and duel.seats.trainer == user_id and is_unplayed(duel)
+      (some(duel), none) => new_row is none and duel.seats.trainer == user_id
+      (some(was), some(duel)) => is_fair_move(was, duel, was.seats.role_of(user_id), now)
+      (none, none) => false
+    }
+  })
+}
+
+fn rows_stay_together(before: State, after: State) -> Bool {
+  after.duels.all_changes(before.duels, (id, _, _) => has_both_or_neither(before, after, id))
+    and after.firms.all_changes(before.firms, (id, _, _) => has_both_or_neither(before, after, id))
+}
+
+// Whether a change that added or removed either of a duel's rows left it with both, or neither.
+fn has_both_or_neither(before: State, after: State, id: Str) -> Bool {
+  (has_duel, has_firm) = (after.duels.has(id), after.firms.has(id))
+  has_duel == has_firm or (has_duel == before.duels.has(id) and has_firm == before.firms.has(id))
+}
+
+fn only_the_planter_plants(before: State, after: State, user_id: Str, now: Moment) -> Bool {
+  all_firm_changes(before, after, change => match change {
+    :added(firm) => firm.errors.is_empty()
+    :edited(duel, was, firm) => {
+      duel.seats.planter == user_id
+        and duel.stage_at(now) is :planting
+        and firm.name == was.name
+        and firm.year == was.year
+        and firm.deals == was.deals
+    }
+    :removed => true
+    :misfiled => false
+  })
+}
+
+// A firm starts with no errors, and its duel's materiality never changes, by the rules above.
+// This is `inline` because the proof that `withdraw` keeps it isn't found through a call.
+inline fn errors_stay_within_limit(before: State, after: State) -> Bool {
+  all_firm_changes(before, after, change => {
+    :edited(duel, was, firm) = change else return true
+    limit = planting_limit(duel.materiality)
+    firm.is_within(limit) or not was.is_within(limit)
+  })
+}
+
+// What a change did to one firm. An edit has the firm's duel, as it was before.
+type FirmChange =
+  | added(read Firm)
+  | edited(duel: read Duel, was: read Firm, firm: read Firm)
+  | removed
+  | misfiled  // It has no duel, or one of the rows has the wrong owner.
+
+fn all_firm_changes(before: State, after: State, is_allowed: fn(FirmChange) -> Bool) -> Bool {
+  after.firms.all_changes(before.firms, (id, old_row, new_row) => {
+    if new_row is none { return is_allowed(:removed) }
+    reader = private_rows.read_as(id)
+    match (before.duels.get(id)?.read(reader), old_row?.read(reader), new_row?.read(reader)) {
+      (_, none, some(firm)) if old_row is none => is_allowed(:added(firm))
+      (some(duel), some(was), some(firm)) => is_allowed(:edited(duel, was, firm))
+      _ => is_allowed(:misfiled)
+    }
+  })
 }
