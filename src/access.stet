@@ -47,14 +47,38 @@ pub fn viewer_for(state: State, member_id: Str, duel_id: Str, now: Moment) -> Vi
     }
   }
 
+  error.found(find_viewer(state, member_id, duel_id, now))
+}
+
+// Returns none if there's no such duel, or the member has no seat in it.
+fn find_viewer(state: State, member_id: Str, duel_id: Str, now: Moment) -> Viewer? {
   reader = private_rows.read_as(duel_id)
-  duel = error.found(state.open_duel(reader))
-  role = error.found(duel.seats.role_of(member_id))
+  duel = try state.open_duel(reader)
+  role = try duel.seats.role_of(member_id)
   Viewer { reader, role, duel, now }
 }
 
-// Use this for a player's write. A request under a used idempotency key is answered without running
-// `make_move`, so nothing else would turn away a player who has since been replaced.
+// What the store says to a write whose idempotency key has been used.
+type KeyAnswer = first_reply | key_reused
+
+// Fails with 404 unless the member may have that answer. While the duel exists, they need a seat.
+fn check_answer(answer: KeyAnswer, member_id: Str, duel_id: Str) {
+  state = database.state()
+  is_allowed = match (state.duels.has(duel_id), answer) {
+    (true, _) => find_viewer(state, member_id, duel_id, Clock.now()) is not none
+
+    // The duel has been deleted, but the write was made, and its sender may not have heard yet.
+    (false, :first_reply) => true
+
+    // A 409 would let an outsider tell a deleted duel from one that she has no seat in.
+    (false, :key_reused) => false
+  }
+
+  if not is_allowed { fail error.not_found() }
+}
+
+// Use this for a player's write. The store answers a used key without running `make_move`, so
+// nothing else would turn away a player who has since been replaced.
 pub fn write_move(
   request: Request,
   caller: SignedIn<Text>,
@@ -62,18 +86,11 @@ pub fn write_move(
   make_move: saved_state.Edit<State, Response>,
 ) -> Response {
   response = database.write(request, caller, make_move) catch refusal {
-    if refusal.client_code() == "key_reused" {
-      _ = viewer_for(database.state(), caller.id, duel_id, Clock.now())
-    }
-
+    if refusal.client_code() == "key_reused" { check_answer(:key_reused, caller.id, duel_id) }
     fail refusal
   }
 
-  if response.is_repeat {
-    state = database.state()
-    if state.duels.has(duel_id) { _ = viewer_for(state, caller.id, duel_id, Clock.now()) }
-  }
-
+  if response.is_repeat { check_answer(:first_reply, caller.id, duel_id) }
   response
 }
 

@@ -171,6 +171,8 @@ fn replace_player(
     viewer = access.viewer_for(state, tx.user_id, id, tx.now)
     viewer.must_be(:trainer)
     var duel = viewer.duel
+
+    // `give_seat` tests this too, but `wrong_stage` has to come before a refusal of the name.
     duel.must_not_be_over(tx.now) catch refusal { fail refusals.of_seating(refusal) }
     member = member_named(tx.members, new.name, field: "name")
     duel.give_seat(role, member.id, tx.now) catch refusal { fail refusals.of_seating(refusal) }

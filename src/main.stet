@@ -23,7 +23,7 @@ import ./state { database }
 // A duel's rows can only be read for someone who has a seat in it, apart from by the store's rules
 // and the jobs for deadlines and closed accounts, which show them to nobody.
 claim never uses private_rows.read_as except [
-  access.viewer_for,
+  access.find_viewer,
   state.State.rules,
   state.State.pass_deadline,
   state.State.remove_member,
