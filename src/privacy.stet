@@ -11,7 +11,7 @@ import ./books { Books }
 import ./books_routes { BooksView, LedgerView }
 import ./duel { Duel }
 import ./duel_routes { DuelView }
-import ./fieldwork_routes { NewTest, TestView, TestsView }
+import ./fieldwork_routes { NewTest }
 import ./findings
 import ./firm { Firm }
 import ./planting_routes { DealsView, ErrorsView }
@@ -19,6 +19,7 @@ import ./report { Report }
 import ./report_routes
 import ./schedule { Schedule }
 import ./state { State }
+import ./test_views { TestView, TestsView }
 
 // Every GET route under /duels/:id, and a request for papers.
 pub type Route =
@@ -135,7 +136,7 @@ pub fn auditor_learns_only_what_she_paid_for(
   }
 
   prove if are_alike and route is :tests { identical(first, second) } by {
-    fieldwork_routes.tests_view_keeps_secrets(a, b, duel, now)
+    test_views.tests_view_keeps_secrets(a, b, duel, now)
   }
 
   prove if are_alike and route is :schedule { identical(first, second) } by {

@@ -1,7 +1,7 @@
 // Why the list of tests tells the auditor nothing of papers that she hasn't been sent. A view's
 // claims leave only one value for each of its fields, so a field that's added without one fails
 // here.
-part of fieldwork_routes
+part of test_views
 
 proof fn same_item_view(
   a: Books,
