@@ -1,17 +1,12 @@
 // The auditor's routes.
-import error
-import json { Json }
-import random
 import server/http { Created, Reply, Request, Response, SignedIn }
 import server/private_rows { Private }
 import server/verbs { Verbs }
 import ./access
-import ./books { Source }
 import ./duel { Duel }
-import ./evidence { Paper }
 import ./fair_play { is_fair_move }
 import ./refusals
-import ./sampling { Sample }
+import ./sampling { NewTest, Sample, chosen_items }
 import ./schedule { Schedule }
 import ./state { database, State }
 import ./test_views { TestView, TestsView, test_view, tests_view }
@@ -42,42 +37,6 @@ pub fn schedule_reply(state: State, member_id: Str, id: Str, now: Moment) -> Sch
   viewer = access.viewer_for(state, member_id, id, now)
   viewer.must_see_tests()
   Schedule(viewer.duel, access.books(state, viewer), now)
-}
-
-// `random` is a number of items to draw, in place of naming them.
-pub data NewTest is Json {
-  source: Source,
-  items: List<Int>?,
-  random: Size?,
-  papers: List<Paper> = [],
-}
-
-fn chosen_items(new: NewTest, count: Size, seed: u64) -> List<Int> {
-  claim succeeds
-    == if new.random is some(size) {
-      new.items is none and size <= count
-    } else {
-      new.items is not none
-    }
-
-  claim if succeeds and new.items is some(items) { result == items }
-
-  // A draw has as many different items as were asked for. That it's even is only tested.
-  claim if succeeds and new.random is some(size) {
-    result.size == size and (every item in result { 1 <= item <= count }) and every j in 0..size {
-      every i in 0..j { result[i] != result[j] }
-    }
-  }
-
-  match (new.items, new.random) {
-    (some(items), none) => items
-    (none, some(size)) => {
-      error.check(size <= count, "that source has only {count} items", code: "too_many")
-      var rng = random.new(seed)
-      rng.sample(List.filled_by(count, at => at + 1), size)
-    }
-    _ => fail error.bad_request("send either items or random", code: "items_or_random")
-  }
 }
 
 fn request_papers(caller: SignedIn<Text>, request: Request, id: Str, new: NewTest) -> Response {
@@ -126,8 +85,7 @@ fn requested(take duel: Duel, new: NewTest, count: Size, seed: u64, now: Moment)
       and result.tests.last()?.sample == asked
   }
 
-  items = chosen_items(new, count, seed)
-  sample = Sample(new.source, count, items, new.papers) catch refusal {
+  sample = Sample(new.source, count, chosen_items(new, count, seed), new.papers) catch refusal {
     fail refusals.of_sample(refusal)
   }
 

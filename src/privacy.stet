@@ -11,12 +11,13 @@ import ./books { Books }
 import ./books_routes { BooksView, LedgerView }
 import ./duel { Duel }
 import ./duel_routes { DuelView }
-import ./fieldwork_routes { NewTest }
+import ./fieldwork_routes
 import ./findings
 import ./firm { Firm }
 import ./planting_routes { DealsView, ErrorsView }
 import ./report { Report }
 import ./report_routes
+import ./sampling { NewTest }
 import ./schedule { Schedule }
 import ./state { State }
 import ./test_views { TestView, TestsView }

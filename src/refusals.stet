@@ -42,11 +42,15 @@ pub fn of_planting(refusal: PlantRefusal) -> Error {
 }
 
 pub fn of_sample(refusal: SampleRefusal) -> Error {
-  reason: error.Sentence = match refusal {
-    :no_items => "a sample needs at least one item"
-    :no_such_item => "an item's number is from 1 to the count of its source"
-    :no_papers => "a sample from the ledger needs at least one paper"
+  match refusal {
+    :items_or_random => error.bad_request("send either items or random", code: "items_or_random")
+    :too_many(count) => error.bad_request("that source has only {count} items", code: "too_many")
+    :no_items => error.bad_request("a sample needs at least one item", code: "no_items")
+    :no_such_item => error.bad_request(
+      "an item's number is from 1 to the count of its source",
+      code: "no_such_item",
+    )
+    :no_papers =>
+      error.bad_request("a sample from the ledger needs at least one paper", code: "no_papers")
   }
-
-  error.bad_request(reason, code: "{refusal}")
 }

@@ -1,4 +1,6 @@
 // A test is a sample from one source, and the papers that are requested for each item in it.
+import json { Json }
+import random
 import ./books { Source }
 import ./evidence { Paper }
 import ./week { Day }
@@ -14,7 +16,49 @@ table own_paper(source: Source) -> Paper? {
   :invoices       => :invoice
 }
 
-pub type SampleRefusal = no_items | no_such_item | no_papers
+pub type SampleRefusal =
+  | items_or_random
+  | too_many(count: Size)
+  | no_items
+  | no_such_item
+  | no_papers
+
+// What the auditor asks for. `random` is a number of items to draw, in place of naming them.
+pub data NewTest is Json {
+  source: Source,
+  items: List<Int>?,
+  random: Size?,
+  papers: List<Paper> = [],
+}
+
+// The items that were named, or else a draw from the `count` that the source has.
+pub fn chosen_items(new: NewTest, count: Size, seed: u64) -> List<Int> {
+  claim succeeds
+    == if new.random is some(size) {
+      new.items is none and size <= count
+    } else {
+      new.items is not none
+    }
+
+  claim if succeeds and new.items is some(items) { result == items }
+
+  // A draw has as many different items as were asked for. That it's even is only tested.
+  claim if succeeds and new.random is some(size) {
+    result.size == size and (every item in result { 1 <= item <= count }) and every j in 0..size {
+      every i in 0..j { result[i] != result[j] }
+    }
+  }
+
+  match (new.items, new.random) {
+    (some(items), none) => items
+    (none, some(size)) => {
+      if size > count { fail SampleRefusal.too_many(count) }
+      var rng = random.new(seed)
+      rng.sample(List.filled_by(count, at => at + 1), size)
+    }
+    _ => fail SampleRefusal.items_or_random
+  }
+}
 
 spec fn asks_for(sample: Sample, paper: Paper) -> Int {
   if sample.papers.has(paper) { 1 } else { 0 }
