@@ -1,9 +1,10 @@
-// The auditor's routes.
+// The auditor's routes: her tests, her schedule of differences and her estimate.
+import json { Json }
 import server/http { Created, Reply, Request, Response, SignedIn }
 import server/private_rows { Private }
 import server/verbs { Verbs }
 import ./access
-import ./duel { Duel }
+import ./duel { Duel, Estimate }
 import ./fair_play { is_fair_move }
 import ./refusals
 import ./sampling { NewTest, Sample, chosen_items }
@@ -15,6 +16,7 @@ pub fn add_routes(edit router: http.Router<Text>) {
   router.write("POST /duels/:id/tests", request_papers)
   router.read("GET /duels/:id/tests", list_tests)
   router.read("GET /duels/:id/differences", show_schedule)
+  router.write("POST /duels/:id/estimate", submit)
 }
 
 fn list_tests(caller: SignedIn<Text>, request: Request, id: Str) -> TestsView {
@@ -91,4 +93,17 @@ fn requested(take duel: Duel, new: NewTest, count: Size, seed: u64, now: Moment)
 
   duel.request(sample, now) catch refusal { fail refusals.of_move(refusal) }
   duel
+}
+
+data NewEstimate is Json { misstatement: Estimate }
+
+fn submit(caller: SignedIn<Text>, request: Request, id: Str, new: NewEstimate) -> Response {
+  access.write_move(request, caller, id, (state, tx) => {
+    viewer = access.viewer_for(state, tx.user_id, id, tx.now)
+    viewer.must_be(:auditor)
+    var duel = viewer.duel
+    duel.submit(new.misstatement, tx.now) catch refusal { fail refusals.of_move(refusal) }
+    state.duels.put(id, Private(id, duel))
+    http.empty(204)
+  })
 }

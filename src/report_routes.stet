@@ -1,30 +1,12 @@
-// The end of a duel.
-import json { Json }
-import server/http { Request, Response, SignedIn }
-import server/private_rows { Private }
+// The route for the report.
+import server/http { Request, SignedIn }
 import server/verbs { Verbs }
 import ./access
-import ./duel { Estimate }
-import ./refusals
 import ./report { Report }
 import ./state { database, State }
 
 pub fn add_routes(edit router: http.Router<Text>) {
-  router.write("POST /duels/:id/estimate", submit)
   router.read("GET /duels/:id/report", show_report)
-}
-
-data NewEstimate is Json { misstatement: Estimate }
-
-fn submit(caller: SignedIn<Text>, request: Request, id: Str, new: NewEstimate) -> Response {
-  access.write_move(request, caller, id, (state, tx) => {
-    viewer = access.viewer_for(state, tx.user_id, id, tx.now)
-    viewer.must_be(:auditor)
-    var duel = viewer.duel
-    duel.submit(new.misstatement, tx.now) catch refusal { fail refusals.of_move(refusal) }
-    state.duels.put(id, Private(id, duel))
-    http.empty(204)
-  })
 }
 
 fn show_report(caller: SignedIn<Text>, request: Request, id: Str) -> Report {
