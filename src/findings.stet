@@ -59,43 +59,25 @@ pub fn examined_by(duel: Duel, books: Books, test: Test, now: Moment) -> List<Ex
   if duel.has_arrived(test, now) { examine(books, test.sample) } else { none }
 }
 
-// The orders whose papers disagree, in the order that they were found. An order has at most one
-// error, so each of these is one discovery, however many papers or tests gave it away.
-pub fn discoveries(seen: [Examined]) -> List<Int> {
-  claim every order in result { result.count(other => other == order) == 1 }
-  claim every order in result {
-    any it in seen { it.order == order and it.disagrees() }
-  }
-
-  claim every it in seen {
-    if it.disagrees() { result.has(it.order) }
-  }
-
-  var found = List<Int>()
-  for examined in seen {
-    if examined.disagrees() { found.push_unique(examined.order) }
-  }
-
-  found
-}
-
 pub spec fn is_discovered(duel: Duel, books: Books, order: Int, now: Moment) -> Bool {
   any test in duel.tests {
     duel.has_arrived(test, now) and exposes(books, test.sample, order)
   }
 }
 
+// The orders that have been exposed by the tests whose papers have arrived.
 pub fn discoveries_so_far(duel: Duel, books: Books, now: Moment) -> List<Int> {
   claim every order: Int { result.has(order) == is_discovered(duel, books, order, now) }
-
   claim every order in result { result.count(other => other == order) == 1 }
+
+  // Only a planted error is ever discovered.
   claim every firm: Firm {
     every order in result {
       if books.are_those_of(firm) { firm.errors.has(order) }
     }
   }
 
-  discoveries_in(arrivals(duel, books, now))
+  disagreeing_orders(arrivals(duel, books, now))
 }
 
 pub spec fn are_arrivals_of(
@@ -126,29 +108,23 @@ pub fn arrivals(duel: Duel, books: Books, now: Moment) -> List<List<Examined>> {
   duel.tests.map(test => examined_by(duel, books, test, now) else [])
 }
 
-pub fn discoveries_in(arrived: [List<Examined>]) -> List<Int> {
+// The orders whose papers disagree, in the order that they were found. An order has at most one
+// error, so each of these is one discovery, however many papers or tests gave it away.
+pub fn disagreeing_orders(arrived: [List<Examined>]) -> List<Int> {
   claim every order: Int {
     result.has(order) == any it in arrived { has_exposed(it, order) }
   }
 
   claim every order in result { result.count(other => other == order) == 1 }
 
-  var seen = List<Examined>()
-  for at, examined in arrived {
-    invariant every order: Int {
-      has_exposed(seen, order) == any it in arrived[..at] { has_exposed(it, order) }
+  var found = List<Int>()
+  for seen in arrived {
+    for examined in seen {
+      if examined.disagrees() { found.push_unique(examined.order) }
     }
-
-    seen.extend(examined)
   }
 
-  discoveries(seen)
-}
-
-pub proof fn only_planted_errors_are_discovered(duel: Duel, firm: Firm, now: Moment) {
-  claim if Books.new(firm) returns books {
-    every order in discoveries_so_far(duel, books, now) { firm.errors.has(order) }
-  }
+  found
 }
 
 // Whatever is said to be exposed, no honest deal could have left the papers that the test asked

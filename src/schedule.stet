@@ -163,7 +163,7 @@ pub fn Schedule.new(duel: Duel, books: Books, now: Moment) -> Schedule {
 
   arrived = findings.arrivals(duel, books, now)
   differences =
-    findings.discoveries_in(arrived).map(order => difference(arrived, order, books.year))
+    findings.disagreeing_orders(arrived).map(order => difference(arrived, order, books.year))
   net = differences.sum(line => line.measured())
   Schedule {
     differences,
