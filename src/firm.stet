@@ -60,7 +60,7 @@ pub fn Firm.plant(edit self, order: Int, mistake: Mistake, limit: Money? = none)
 
   claim identical(self, Firm { ..old self, errors: @errors })
   claim if (old self).errors_all_count() { @errors_all_count() }
-  claim if succeeds and limit is some(most) { @total_wrong() <= most }
+  claim if succeeds and limit is some(most) { @gross_misstatement_spec() <= most }
 
   if not 1 <= order <= @deals.size { fail PlantRefusal.no_such_order }
   if @errors.size == max_errors and not @errors.has(order) { fail PlantRefusal.too_many }
@@ -87,7 +87,7 @@ pub fn Firm.plant(edit self, order: Int, mistake: Mistake, limit: Money? = none)
 pub fn Firm.withdraw(edit self, order: Int) -> Bool {
   claim identical(self, Firm { ..old self, errors: @errors })
   claim if (old self).errors_all_count() { @errors_all_count() }
-  claim @total_wrong() <= (old self).total_wrong()
+  claim @gross_misstatement_spec() <= (old self).gross_misstatement_spec()
 
   @errors.swap_remove(order) is not none
 }
@@ -143,36 +143,39 @@ pub spec fn Firm.booked_profit(self) -> Money {
   range_list(0, @deals.size).sum(at => @booked_gain(at + 1))
 }
 
+// How much an order's entries overstate what it really adds to the year's profit.
+spec fn Firm.misstatement_in(self, order: Int) -> Money {
+  deal = @deals.get(order - 1) else return 0
+  @booked_gain(order) - deal.true_gain(@year)
+}
+
 // How much the books overstate the year's profit.
 pub fn Firm.misstatement(self) -> Money {
   claim result == @booked_profit() - @honest_profit()
 
   planted = @planted()
-  proof effects_add_up(self, planted, @deals.size)
+  proof errors_add_up(self, planted, :with_sign, @deals.size)
+  proof orders_add_up(self, @deals.size)
   planted.sum(error => error.effect)
 }
 
-// How far an order's entries are from what it really adds to the year's profit, either way.
-pub spec fn Firm.wrong_by(self, order: Int) -> Money {
-  deal = @deals.get(order - 1) else return 0
-  ledger.size_of(@booked_gain(order) - deal.true_gain(@year))
-}
-
-pub spec fn Firm.total_wrong(self) -> Money {
-  range_list(0, @deals.size).sum(at => @wrong_by(at + 1))
+// What `gross_misstatement` has to come to, going by every order's entries and not by the errors.
+pub spec fn Firm.gross_misstatement_spec(self) -> Money {
+  range_list(0, @deals.size).sum(at => ledger.size_of(@misstatement_in(at + 1)))
 }
 
 // The total of the effects' sizes, in which an overstatement and an understatement don't cancel.
 pub fn Firm.gross_misstatement(self) -> Money {
-  claim result == @total_wrong()
+  claim result == @gross_misstatement_spec()
 
   planted = @planted()
-  proof sizes_add_up(self, planted, @deals.size)
+  proof errors_add_up(self, planted, :by_size, @deals.size)
   planted.sum(error => error.effect.abs())
 }
 
 pub fn Firm.is_within(self, limit: Money?) -> Bool {
-  claim result == if limit is some(most) { @total_wrong() <= most }
+  claim result == if limit is some(most) { @gross_misstatement_spec() <= most }
 
-  @gross_misstatement() <= (limit else return true)
+  most = limit else return true
+  @gross_misstatement() <= most
 }

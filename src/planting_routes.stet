@@ -53,7 +53,7 @@ pub ErrorsView is Json { writes_null = true }
 fn errors_view(viewer: Viewer, firm: Firm) -> ErrorsView {
   claim (result.limit_left is none) == (viewer.duel.materiality is none)
   claim if viewer.duel.materiality is some(threshold) and result.limit_left is some(left) {
-    left == threshold * 3 - firm.total_wrong()
+    left == threshold * 3 - firm.gross_misstatement_spec()
   }
 
   limit = planting_limit(viewer.duel.materiality)
