@@ -14,7 +14,7 @@ pub data Item { order: Int, date: Date }
 data Line { order: Int, entry: Entry }
 
 pub type Books {
-  pub readonly firm: Text,
+  pub readonly firm_name: Text,
   pub readonly year: Int,
   pub readonly entries: List<Entry>,  // The ledger, whose entries are numbered from 1.
   files: List<Paperwork>,
@@ -28,17 +28,17 @@ pub spec fn Books.are_those_of(self, firm: Firm) -> Bool {
 // All that's on file about an order, whether or not anyone has asked for it.
 pub spec fn Books.file(self, order: Int) -> Paperwork? { @files.get(order - 1) }
 
+// The order that the source's item with this number is filed under.
+pub spec fn Books.order_of(self, source: Source, item: Int) -> Int? {
+  (try @sources.get(Int(source))).get(item - 1)?.order
+}
+
 // Whether the source's item with this number is filed under this order.
 pub spec fn Books.leads_to(self, source: Source, item: Int, order: Int) -> Bool {
   @sources.get(Int(source)) is some(items) and items.get(item - 1)?.order == order
 }
 
-// The order that it's filed under.
-pub spec fn Books.order_of(self, source: Source, item: Int) -> Int? {
-  (try @sources.get(Int(source))).get(item - 1)?.order
-}
-
-// The numbers of all such items.
+// The numbers of all the source's items that are filed under this order.
 pub spec fn Books.numbering(self, source: Source, order: Int) -> [Int] {
   items = @sources.get(Int(source)) else return []
   range_list(1, items.size + 1).filter(item => @leads_to(source, item, order))
@@ -79,7 +79,7 @@ pub spec fn Books.reaches(self, source: Source, order: Int) -> Bool {
 pub spec fn Books.look_like(self, other: Books) -> Bool {
   opaque
 
-  @firm == other.firm
+  @firm_name == other.firm_name
     and @year == other.year
     and identical(@entries, other.entries)
     and every source: Source {
@@ -92,7 +92,7 @@ pub spec fn Books.look_like(self, other: Books) -> Bool {
 }
 
 pub fn Books.new(firm: Firm) -> Books {
-  claim result.are_those_of(firm) and result.firm == firm.name and result.year == firm.year
+  claim result.are_those_of(firm) and result.firm_name == firm.name and result.year == firm.year
 
   // Every paper and entry can be sampled, and no item leads to an order that has none.
   claim every source: Source {
@@ -148,7 +148,7 @@ pub fn Books.new(firm: Firm) -> Books {
     :invoices => filed_by(files, file => file.invoice?.date)
   })
 
-  Books { firm: firm.name, year: firm.year, entries, files, sources }
+  Books { firm_name: firm.name, year: firm.year, entries, files, sources }
 }
 
 proof fn entries_add_up(lines: [Line], entries: [Entry], year: Int) {

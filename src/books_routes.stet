@@ -33,7 +33,7 @@ pub fn books_reply(state: State, member_id: Str, id: Str, now: Moment) -> BooksV
 }
 
 fn books_view(books: Books) -> BooksView {
-  claim result.firm == books.firm and result.year == books.year
+  claim result.firm == books.firm_name and result.year == books.year
   claim result.profit == ledger.profit(books.entries, books.year)
   claim result.trial_balance == ledger.trial_balance(books.entries, books.year)
   claim result.sources.map(it => it.source) == Source.all
@@ -49,7 +49,7 @@ fn books_view(books: Books) -> BooksView {
   })
 
   BooksView {
-    firm: books.firm,
+    firm: books.firm_name,
     year,
     profit: ledger.profit(entries, year),
     trial_balance: ledger.trial_balance(entries, year),

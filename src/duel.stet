@@ -9,7 +9,7 @@ import ./week { Week }
 
 pub type Role = trainer | planter | auditor
 
-// The seats that can change hands.
+// The two sides. Either may win, and either seat can change hands.
 pub type Player = planter | auditor
 pub Player is Json
 

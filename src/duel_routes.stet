@@ -13,7 +13,7 @@ import ./firm { Firm, Year }
 import ./invent
 import ./materiality { Materiality }
 import ./refusals
-import ./scoring { Why, Winner }
+import ./scoring { Why }
 import ./state { database, State }
 import ./week { DaySeconds, Week }
 
@@ -42,7 +42,7 @@ pub data DuelView {
   day: Int?,
   stage: Stage,
   stage_ends_at: Moment?,
-  winner: Winner?,
+  winner: Player?,
   why: Why?,
 }
 

@@ -1,5 +1,9 @@
-// The errors that can be planted, and what each does to a deal's paperwork. Orders and delivery
-// notes are signed by the other party, so an error only ever touches invoices and the ledger.
+// The mistakes that can be planted, and what each does to a deal's paperwork. Orders and delivery
+// notes are signed by the other party, so a mistake only ever touches invoices and the ledger.
+//
+// A *mistake* is what the clerk did, and could be made in any deal. An *error* is a mistake that's
+// been planted in one order of a firm. Replies use both words that way, as in `errors[0].mistake`.
+// The library's `error` and `Error` are something else: a refusal of a request.
 import json { Json }
 import time { Date }
 import ./ledger { Entry, Money, Net }
@@ -36,7 +40,7 @@ pub spec fn Mistake.counts_in(self, deal: Deal, year: Int) -> Bool {
     and (@date()?.year else year) >= year
 }
 
-// The deal's paperwork with this error in it. An error that doesn't suit the deal changes nothing.
+// The deal's paperwork with this mistake in it. One that doesn't suit the deal changes nothing.
 pub fn Mistake.applied_to(self, deal: Deal) -> Paperwork {
   var file = paperwork.honest(deal)
   order = deal.order
@@ -58,7 +62,7 @@ pub fn Mistake.applied_to(self, deal: Deal) -> Paperwork {
   file
 }
 
-// How much this error overstates the profit of `year`. It's negative for an understatement.
+// How much this mistake overstates the profit of `year`. It's negative for an understatement.
 pub fn Mistake.effect(self, deal: Deal, year: Int) -> Money {
   claim result == ledger.total_gain(@applied_to(deal).entries, year) - deal.true_gain(year)
 

@@ -1,14 +1,14 @@
 // The debrief: what was planted, and what each test could and couldn't have caught.
 import json { Json }
 import ./books { Books, Source }
-import ./duel { Duel, Stage }
+import ./duel { Duel, Player, Stage }
 import ./evidence { Paper }
 import ./findings { Examined }
 import ./firm { Firm, Planted }
 import ./ledger { Money }
 import ./mistake { Mistake }
 import ./sampling { Sample }
-import ./scoring { Why, Winner }
+import ./scoring { Why }
 
 // How one test fared against one error. The last two couldn't have caught it with any sample.
 type Verdict =
@@ -68,7 +68,7 @@ fn outcome(books: Books, sample: Sample, examined: [Examined], order: Int) -> Ou
   Outcome { order, was_sampled: examined.any(it => it.order == order), verdict }
 }
 
-// `outcomes` is null until the papers arrive.
+// `outcomes` is left out until the papers arrive.
 data TestReport {
   number: Int,
   source: Source,
@@ -144,7 +144,7 @@ pub data Report {
   misstatement: Money,
   estimate: Money?,
   off_by: Money?,
-  winner: Winner?,
+  winner: Player?,
   why: Why?,
   found: Int,
   missed: Int,

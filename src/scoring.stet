@@ -1,14 +1,12 @@
 // Who won a duel, and why.
 import ./books { Books }
-import ./duel { Duel }
+import ./duel { Duel, Player }
 import ./findings
 import ./firm { Firm }
 import ./ledger { size_of }
 import ./materiality { is_material }
 
-pub type Winner = planter | auditor
-
-pub table Why  | winner: Winner {
+pub table Why  | winner: Player {
   no_estimate  | :planter
   too_far_off  | :planter
   no_evidence  | :planter

@@ -1,4 +1,4 @@
-// Neither player can learn the other's secret from any route.
+// What each player can and can't learn of the other's secret, from any route.
 import server/scenarios { TestClient, day, wait }
 import server/two_worlds
 import ../main { with_server }

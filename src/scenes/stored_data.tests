@@ -14,8 +14,8 @@ fn with_token(name: Str, token: Str) -> TestClient {
 
 fn hash_of(reply: Reply) -> Text { codec.hex(sha256.sha256(reply.body)) }
 
-// From a build before materiality. It has a duel that starts on 30 January, whose firm has
-// the old fixed prices, and whose auditor has already requested one order.
+// From a build before materiality. It has a duel that starts on 30 January, whose firm has the
+// old fixed prices, and whose auditor has already requested one order.
 const test_before_the_start = embed "stored/test_before_the_start/"
 
 test "a stored duel keeps its firm, and a test that was requested before the start" {
