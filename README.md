@@ -1,49 +1,84 @@
 # The Audit Duel
 
-An HTTP service for training auditors. A trainer pairs two players for a week, and the service
-invents a wholesaler's orders, delivery notes, invoices and ledger. The *planter* hides up to five
-errors in them. The *auditor* spends limited hours on samples, whose papers arrive the next day, and
-then estimates how far profit is misstated. The report says what each test could and couldn't have
-caught, and who won.
+This is an HTTP service for training junior auditors. A trainer pairs two players for a week, and
+the service invents a wholesaler's orders, delivery notes, invoices and ledger.
 
-## Running it
+One player, the *planter*, hides up to five errors in those books. The other, the *auditor*, spends
+limited hours on samples, whose papers arrive the next day, and then estimates how far profit is
+misstated. To win, she has to be off by less than the duel's *materiality*, which is the amount that
+the trainer says is large enough to matter. The report then says who won, and what each test could
+and couldn't have caught.
+
+## A first duel
+
+Build the service and start it. It listens on 127.0.0.1:8080 and keeps its data in data/, and
+`HOST`, `PORT` and `DATA` change those.
 
     stet build
     tmp/main
 
-It listens on 127.0.0.1:8080 and keeps its data in data/. `HOST`, `PORT` and `DATA` change those.
+Then paste all of this at once into a second terminal. It needs curl and jq, and a service that
+these three names haven't joined yet. It plays a whole duel, whose days last five seconds.
+
+```sh
+# Tess will train, Pia will plant and Ada will audit. Each joins, and gets a token.
+join() { curl -s 127.0.0.1:8080/join -d "name=$1&password=a+long+password" | jq -r .token; }
+call() {
+  curl -s -X "$2" "127.0.0.1:8080$3" -H "Authorization: Bearer $1" \
+    -H 'Content-Type: application/json' -d "${4-}"
+}
+tess=$(join tess) pia=$(join pia) ada=$(join ada)
+
+# Tess sets up the duel.
+terms='{"planter":"pia","auditor":"ada","materiality":5000,"day_seconds":5}'
+duel=/duels/$(call $tess POST /duels "$terms" | jq -r .id)
+
+# Pia books the first sale that was delivered 6,000 too high, and hands the books over.
+sale=$(call $pia GET $duel/deals |
+  jq 'first(.deals[] | select(.ordered.side == "sale" and .delivered_on))')
+mistake=$(echo "$sale" | jq '{kind: "wrong_amount", net: ((.net + 6000) * 100 | round / 100)}')
+call $pia PUT $duel/errors/$(echo "$sale" | jq .order) "$mistake" | jq -c '{misstatement}'
+call $pia POST $duel/handover
+
+# Ada spends all of her 30 hours on the first 120 orders, which arrive the next day.
+sample=$(jq -n '{source: "orders", items: [range(1; 121)]}')
+call $ada POST $duel/tests "$sample" | jq -c '{minutes}'
+sleep 5
+call $ada GET $duel/tests | jq -c '{disagreements: [.tests[].examined[].disagreements[]]}'
+call $ada GET $duel/differences | jq -c '{net, is_material}'
+
+# She allows for errors in the orders that she didn't see. Her estimate ends the duel.
+call $ada POST $duel/estimate '{"misstatement":7500}'
+call $tess GET $duel/report | jq -c '{misstatement, estimate, off_by, found, winner, why}'
+```
+
+Every duel has a different firm, but these parts of the replies are always the same. Your jq may
+print 6000 as 6000.00.
+
+```
+{"misstatement":6000}
+{"minutes":1800}
+{"disagreements":["ledger_differs_from_order"]}
+{"net":6000,"is_material":true}
+{"misstatement":6000,"estimate":7500,"off_by":1500,"found":1,"winner":"auditor","why":"close_enough"}
+```
+
+Ada wins, because she found an error and was off by 1,500, which is less than the materiality of
+5,000. Leave out a `| jq …` to see a whole reply.
+
+## Before you use it with a class
 
 **The service is for a training team's own network.** Anyone who can reach it can join, and fill its
-memory with duels. Any member may be a trainer, and names the players without asking them. They
+memory with duels. Any member may be a trainer, and names the players without asking them. Players
 can't decline or remove a duel, and nobody can remove another member or their duels.
 
 **Trainers,** name a player as they joined, in upper or lower case. An email address is a name like
 any other, and **the service doesn't check whose it is.** Anyone could have joined as
 `bea@example.com`, so ask Bea which name is hers.
 
-This plays a duel whose days last five seconds:
-
-```sh
-call() { curl -s -X "$2" "127.0.0.1:8080$3" -H "Authorization: Bearer $1" ${4:+--json "$4"}; echo; }
-field() { sed "s/.*\"$1\":\"\([^\"]*\)\".*/\1/"; }
-join() { curl -s 127.0.0.1:8080/join -d "name=$1&password=a+long+password" | field token; }
-tess=$(join tess) pia=$(join pia) ada=$(join ada)
-
-terms='{"planter":"pia","auditor":"ada","materiality":5000,"day_seconds":5}'
-duel=/duels/$(call $tess POST /duels $terms | field id)
-
-# This is refused if order 7 was canceled, or is over the limit. GET $duel/deals shows them all.
-call $pia PUT $duel/errors/7 '{"kind":"duplicate","date":"'$(($(date +%Y) - 1))'-09-15"}'
-call $pia POST $duel/handover
-
-call $ada GET $duel/books
-call $ada POST $duel/tests '{"source":"orders","items":[7],"papers":["invoice"]}'
-sleep 5
-call $ada GET $duel/tests
-call $ada GET $duel/differences
-call $ada POST $duel/estimate '{"misstatement":1500.00}'
-call $tess GET $duel/report
-```
+**The rules about seats and secrets go by account, and not by person.** Someone who opens a second
+account, or closes theirs and joins again under the same name, counts as someone new. So it's up to
+the trainer to know who is behind a name.
 
 ## Routes
 
@@ -59,8 +94,8 @@ the first reply, and isn't made or charged again, and a different request under 
 
 | Route | Who | What |
 |-|-|-|
-| `POST /duels` | any member, as trainer | Names the `planter` and `auditor`. May set `hours` (30, up to 168), `materiality` (none, or 100.00 to 1,000,000.00), `starts_at` (now) and `day_seconds` (86400, or fewer) |
-| `GET /duels` | any member | Their duels, newest first, each with its `winner` and `why`. Pass a page's `next` as `?from=` |
+| `POST /duels` | any member, as trainer | Names the `planter` and `auditor`. May set `hours` (30, up to 168), `materiality` (none, or 100.00 to 1,000,000.00), `starts_at` (now) and `day_seconds` (86400, or fewer). A trainer may have 500 duels |
+| `GET /duels` | any member | Their duels, newest first, each with its `winner` and `why`. A page has 50, or a `?limit=` of up to 200. Pass its `next` as `?from=` |
 | `GET /duels/:id` | all three | The terms, the day, the stage (`planting`, `fieldwork` or `finished`), `winner` and `why` |
 | `DELETE /duels/:id` | trainer | Deletes the duel |
 | `PUT /duels/:id/players/:role` | trainer | Gives the `planter` or `auditor` seat to the member with that `name` |
@@ -71,52 +106,36 @@ the first reply, and isn't made or charged again, and a different request under 
 | `GET /duels/:id/books` | all three | Profit, the trial balance, and how many items each source has |
 | `GET /duels/:id/ledger` | all three | The entries |
 | `POST /duels/:id/tests` | auditor | Requests papers for a sample, from `starts_at` to the end of day 6 |
-| `GET /duels/:id/tests` | auditor, trainer | The papers that have arrived, where they disagree, and the discoveries |
+| `GET /duels/:id/tests` | auditor, trainer | The papers that have arrived, with their disagreements marked, and the discoveries |
 | `GET /duels/:id/differences` | auditor, trainer | The schedule of what those discoveries do to profit |
-| `POST /duels/:id/estimate` | auditor | Gives the `misstatement` and ends the duel, as the end of day 7 does |
+| `POST /duels/:id/estimate` | auditor | Gives the `misstatement`, once all her papers have arrived. That ends the duel, as the end of day 7 does |
 | `GET /duels/:id/report` | trainer | The debrief so far |
 
 The auditor gets the books and the ledger at the handover, even if that's before `starts_at`. But
 until `starts_at`, a request for papers or an estimate gets 409 `not_started`, and costs nothing.
 Once the duel is over, all three can read everything.
 
-### Replacing a player
+## The rules of play
 
-**Trainers,** if a player drops out, give their seat to another member. The role is `planter` or
-`auditor`, and the reply is the duel as it now stands.
+### Errors
 
-    call $tess PUT $duel/players/auditor '{"name":"bea"}'
+| `kind` | With | What the clerk did | One paper that exposes it |
+|-|-|-|-|
+| `duplicate` | `date` | Booked the invoice again | any |
+| `omitted` | | Never booked the invoice | delivery note or invoice, but no sample from the ledger reaches it |
+| `wrong_amount` | `net` | Booked the invoice at another amount | order or invoice |
+| `wrong_year` | `date` | Invoiced and booked the goods across the year's end | delivery note |
+| `wrong_price` | `unit_price` | Invoiced and booked them at another price | order |
+| `wrong_quantity` | `quantity` | Invoiced and booked another quantity | order, or delivery note and invoice together |
+| `fictitious` | `date` | Invoiced and booked a canceled order | the missing delivery note |
 
-You can do that at any time until the duel is over, even before `starts_at`, or after the old player
-has closed their account. The newcomer takes over the seat as it is, with its errors or tests, the
-minutes left and the papers on their way. No deadline moves, so don't leave it long.
+An entry that's dated before its order is also exposed by that order.
 
-The old player becomes an outsider at once: the duel leaves their list, and its routes give them
-404, even after the end. If they come back to work, name them again for the same seat. Naming the
-person who already has it changes nothing, and nor does a refusal:
-
-| Refusal | When |
-|-|-|
-| 403 `wrong_role` | A player asks. An outsider gets 404 |
-| 409 `wrong_stage` | The duel is over |
-| 400 `bad_request` | The name isn't a member's |
-| 400 `same_person` | It's you, the other player, or someone who could know the other side's secrets |
-
-**Players can't take their secrets across the table.** Anyone who has been this duel's planter could
-read the real deals, so they can never be its auditor. Anyone who has been its auditor while it had
-a test can never be its planter. To swap the two sides, set up a new duel.
-
-### Closing an account
-
-`DELETE /me` always needs your own password, even just after a login:
-
-    call $tess DELETE /me '{"password":"a long password"}'
-
-A wrong or missing one gets 403 `bad_password`, and changes nothing. With the right one, the account
-is gone for good, and anyone may join under its name.
-
-**Trainers, take care: all your duels go with your account, even those in play.** Their players get
-404, and nothing can bring them back. If a player closes their account, the duel runs on.
+An amount's *size* ignores its sign. **The sizes of the errors' effects may total at most three
+times the duel's `materiality`,** so errors that cancel out still use up the limit. One that would
+go over gets 409 `over_limit`, unless it's refused for another reason, and changes nothing. An error
+that's being replaced doesn't count. Each reply from `/errors` has `limit_left`, which is null in a
+duel without materiality, where there's no limit.
 
 ### Prices and quantities
 
@@ -148,26 +167,6 @@ that has one stands out in the ledger. To blend in, choose a weekday among the h
 invoices with different counts, which the auditor sees for free, and their numbers drift apart from
 the error's date on. She can usually follow that to the error with two tests of invoices, in about a
 third of the usual 30 hours. That's part of her job, so don't count on such an error staying hidden.
-
-### Errors
-
-| `kind` | With | What the clerk did | One paper that exposes it |
-|-|-|-|-|
-| `duplicate` | `date` | Booked the invoice again | any |
-| `omitted` | | Never booked the invoice | delivery note or invoice, but no sample from the ledger reaches it |
-| `wrong_amount` | `net` | Booked the invoice at another amount | order or invoice |
-| `wrong_year` | `date` | Invoiced and booked the goods across the year's end | delivery note |
-| `wrong_price` | `unit_price` | Invoiced and booked them at another price | order |
-| `wrong_quantity` | `quantity` | Invoiced and booked another quantity | order, or delivery note and invoice together |
-| `fictitious` | `date` | Invoiced and booked a canceled order | the missing delivery note |
-
-An entry that's dated before its order is also exposed by that order.
-
-An amount's *size* ignores its sign. **The sizes of the errors' effects may total at most three
-times the duel's `materiality`,** so errors that cancel out still use up the limit. One that would
-go over gets 409 `over_limit`, unless it's refused for another reason, and changes nothing. An error
-that's being replaced doesn't count. Each reply from `/errors` has `limit_left`, which is null in a
-duel without materiality, where there's no limit.
 
 ### Tests
 
@@ -223,6 +222,46 @@ what you've found and measured, and `untested` is how much of the ledger you hav
 
 **Planters,** aim to leave a material amount that she neither finds nor guesses, within your limit.
 If your errors net to less than materiality, an estimate of 0 beats you.
+
+## Seats and accounts
+
+### Replacing a player
+
+**Trainers,** if a player drops out, give their seat to another member. The role is `planter` or
+`auditor`, and the reply is the duel as it now stands.
+
+    call $tess PUT $duel/players/auditor '{"name":"bea"}'
+
+You can do that at any time until the duel is over, even before `starts_at`, or after the old player
+has closed their account. The newcomer takes over the seat as it is, with its errors or tests, the
+minutes left and the papers on their way. No deadline moves, so don't leave it long.
+
+The old player becomes an outsider at once: the duel leaves their list, and its routes give them
+404, even after the end. If they come back to work, name them again for the same seat. Naming the
+person who already has it changes nothing, and nor does a refusal:
+
+| Refusal | When |
+|-|-|
+| 403 `wrong_role` | A player asks. An outsider gets 404 |
+| 409 `wrong_stage` | The duel is over |
+| 400 `bad_request` | The name isn't a member's |
+| 400 `same_person` | It's you, the other player, or someone who could know the other side's secrets |
+
+**Players can't take their secrets across the table.** Anyone who has been this duel's planter could
+read the real deals, so they can never be its auditor. Anyone who has been its auditor while it had
+a test can never be its planter. To swap the two sides, set up a new duel.
+
+### Closing an account
+
+`DELETE /me` always needs your own password, even just after a login:
+
+    call $tess DELETE /me '{"password":"a long password"}'
+
+A wrong or missing one gets 403 `bad_password`, and changes nothing. With the right one, the account
+is gone for good, and anyone may join under its name.
+
+**Trainers, take care: all your duels go with your account, even those in play.** Their players get
+404, and nothing can bring them back. If a player closes their account, the duel runs on.
 
 ## What's proved
 
@@ -294,10 +333,6 @@ stage that's shown is the saved one.
   keeps theirs. A refusal, or naming the seat's own player, changes nothing.
 - That the route finds the member by name, that the lists follow the seats, and that a replaced
   player can't repeat an old write to get its reply, are only tested.
-
-All that's proved about seats and secrets goes by account, and not by person. Someone who opens a
-second account, or closes theirs and joins again under the same name, counts as someone new. So it's
-up to the trainer to know who is behind a name.
 
 **Every route and background job** keeps these rules, which are also checked on each write:
 - A duel starts at planting, with no errors, tests or estimate.
