@@ -9,6 +9,9 @@ misstated. To win, she has to be off by less than the duel's *materiality*, whic
 the trainer says is large enough to matter. The report then says who won, and what each test could
 and couldn't have caught.
 
+The last two sections list [what's proved](#whats-proved) and
+[what's only tested](#whats-only-tested).
+
 ## A first duel
 
 Build the service and start it. It listens on 127.0.0.1:8080 and keeps its data in data/, and
@@ -265,97 +268,64 @@ is gone for good, and anyone may join under its name.
 
 ## What's proved
 
-The proofs cover the code that works out each answer. They don't rule out a request failing, and
-they trust the libraries that store the data. Sign-in and the JSON are only tested, and so is that
-each route gives the proved code the right caller, time, duel and input.
+`stet prove` shows these for every input, in the code that works out each answer. It doesn't rule
+out a request failing, and it trusts the libraries that store the data.
 
-**The books**
-- Every ledger entry has equal debits and credits, whatever was planted, and so has the trial
-  balance. Each account's balance is the total of its postings in the year. Which accounts an entry
-  posts to, and its tax, are only tested.
-- Every paper on file is in its source once, and each source is in order of its papers' own dates.
-- Every entry in the ledger was booked for some order, and the ledger's profit is the total of what
-  was booked for all the orders.
+- **The books balance.** Every entry has equal debits and credits, whatever was planted, and so has
+  the trial balance, whose figures are the totals of the year's postings. The ledger's profit is the
+  total of what was booked for the orders. Every paper is in its source once, in order of date.
+- **A test shows what was paid for.** Those are the papers that it asked for and no others, as they
+  are on file. They cost the minutes given above, and never more than the duel's hours. A random
+  sample has as many different items as were asked for.
+- **Papers arrive on time.** They're withheld until the end of the duel's day on which they were
+  requested, unless the duel is over. An estimate is refused until all are due.
+- **Every discovery is a planted error, and counts once.** An order is discovered just when a test
+  that has arrived sampled it, and that test's papers disagree. Any error that changes profit is
+  exposed by its order and delivery note together.
+- **The report is true.** Each verdict means what the table of verdicts says. The misstatement is
+  the booked profit less the honest profit, and an error's effect is that difference for its order.
+- **The schedule agrees with the report.** It has one line for each discovery, with the report's
+  effect to the cent, or null in just the case given above. Its other fields are as described.
+- **The winner goes by the table,** in the duel and the report alike. An auditor whose estimate is
+  exact, and who has a discovery if anything was planted, never loses.
+- **Secrets are kept until the duel is saved as over,** in each `GET` under `/duels/:id` and in a
+  request for papers. Anyone without a seat is refused, and the planter is told nothing about the
+  tests. The auditor is told nothing about the firm before the handover. After it, she learns only
+  its name and year, the ledger, the sources' counts in all and in the year, and the papers that
+  have arrived, with their numbers. She may still spot an error from those.
+- **A member can be given a seat** just when the duel isn't over, they have no other seat in it, and
+  their account couldn't have read the other side's secrets. A refusal changes nothing.
+- **No route or background job makes an unfair move.** Each write is also checked for these:
+  - A duel starts with no errors, tests or estimate, and its trainer and terms never change.
+  - Only the planter changes the books, within the limit, and before a handover that's never undone.
+  - Only the auditor adds a test or an estimate, never before `starts_at`, and none is changed or
+    taken back unless the trainer deletes the duel.
+  - Only the trainer gives a seat to someone, never once the duel is over, and never to an account
+    that has had the other side's secrets. That changes nothing but who has the seat.
 
-**Tests and discoveries**
-- A test shows the papers that were paid for and no others, as they are on file, each under its
-  number in its own source.
-- An order is discovered just when a test that has arrived sampled it, and the papers that this test
-  asked for disagree. No honest deal could have left those papers, so every discovery is a planted
-  error.
-- Any error that changes profit is exposed by its order and delivery note together. That any other
-  choice of papers exposes what the table of errors says it does is only tested, and so is the name
-  that each disagreement gets. The report's verdicts, the schedule and the winner all rely on that
-  table.
-- No error is listed twice among the discoveries, however many papers or tests exposed it.
-- A sample costs the minutes given above, and a duel's tests never come to more than its hours.
-- A random sample has as many different items as were asked for. That every sample is equally
-  likely is only tested.
-- Papers are due at the end of the duel's day on which they're requested, so a new request waits one
-  such day at most. They're withheld until then, unless the duel is over, and an estimate is refused
-  until all are due. Just when each day ends is only tested, and so is which code a refusal has.
+The compiler also checks that nothing but `DELETE /me` closes an account.
 
-**The report**
-- Every verdict matches what the test does. `caught` means that it exposed the error, and
-  `not_sampled` that it would have with the right item. After `wrong_papers` no choice of items
-  would have, and after `not_in_source` no choice of papers would have either.
-- The misstatement is the booked profit less the honest profit, which is worked out from the deals
-  alone. Each error's effect is that difference for its own order. The report's other numbers are
-  those of the duel and its books. What each kind of error does to the paperwork is only tested.
+## What's only tested
 
-**The schedule and the winner**
-- The schedule has one line for each discovery, in order, with just the arrived tests that exposed
-  it. So no error is counted twice.
-- Each effect in it is that error's effect in the report, to the cent, for any error that the
-  planter can plant. It's null just for an `omitted` error whose order and invoice have both yet to
-  reach the auditor.
-- Its totals, `unmeasured`, `is_material` and `untested` are as described above.
-- There's a winner just when a duel with materiality is saved as over, and it goes by the table in
-  "Who wins". The duel and the report name the same one. That `GET /duels` does too is only tested.
-- An auditor whose estimate is exact, and who has a discovery if anything was planted, never loses.
+`stet test --scripts` tries these on examples and generated inputs, mostly by running the service on
+a simulated network, disk and clock.
 
-**Secrets**
-- Anyone without a seat in a duel is refused it.
-- Before the handover, the auditor is told nothing about the firm. From then until the duel is over,
-  all that she's told of it comes from its name and year, the ledger, the sources' counts in all and
-  in the year, and the papers that she paid for and that have arrived, with their numbers. She may
-  still spot an error in the ledger, as when it's the only entry that's dated on a weekend.
-- Until the duel is over, the planter is told nothing about the auditor's tests.
+- **Requests:** signing in, the JSON, which code a refusal has, and that each route gives the proved
+  code the right caller, time, duel and input, and saves a valid move.
+- **The firm:** how it's invented, which accounts an entry posts to, its tax, and that an error
+  inside the ranges leaves an amount that an honest order could have had.
+- **Errors:** which may be planted where, that one within the limit is accepted, and what each kind
+  does to the paperwork.
+- **Which papers expose which error,** apart from the order and delivery note together, and the name
+  that each disagreement gets. The verdicts, the schedule and the winner all rely on that.
+- **Random samples:** that each is as likely as any other.
+- **The clock:** just when each day ends, and that a deadline gets saved.
+- **The other replies:** that `GET /duels` names the right winner and follows the seats, and that it
+  and the other writes keep the secrets.
+- **Members:** that a player is found by name, that `DELETE /me` takes the member's own password,
+  and that a trainer has at most 500 duels, which is checked on each write.
+- **Races, crashes and retries** within eight days: that they neither lose a test, charge for one
+  twice, nor change books that the auditor has seen, and that a replaced player can't repeat an old
+  write to get its reply.
 
-Those last two cover the replies and refusals of each `GET` under `/duels/:id`, and of a request for
-papers. `GET /duels` and the other writes are only tested, and nothing checks what a reply's speed
-gives away. Secrets stay hidden until the duel is saved as over, whatever the clock says, and the
-stage that's shown is the saved one.
-
-**Replacements**
-- A member can be given a seat just when the duel isn't over, they have no other seat in it, and
-  they couldn't have read the other side's secrets. They then have that seat, and the other player
-  keeps theirs. A refusal, or naming the seat's own player, changes nothing.
-- That the route finds the member by name, that the lists follow the seats, and that a replaced
-  player can't repeat an old write to get its reply, are only tested.
-
-**Every route and background job** keeps these rules, which are also checked on each write:
-- A duel starts at planting, with no errors, tests or estimate.
-- Its trainer and its terms, including materiality, never change.
-- Nobody has two seats in it at once.
-- Only the trainer gives a seat to someone, and never once the duel is over. That leaves the other
-  seat, the books, the tests, the hours, the stage and the deadlines as they were.
-- No account that has been the planter becomes the auditor, and none that has been the auditor while
-  there was a test becomes the planter.
-- Only the planter changes the books, and only before the handover, which is never undone.
-- The sizes of the planted effects never come to more than three times materiality. That an error
-  within the limit is accepted is only tested.
-- Only the auditor adds a test or an estimate, never before `starts_at`, and none is changed or
-  taken back. The trainer can delete the whole duel.
-
-The limit of 500 duels for a trainer is checked on each write, and isn't proved.
-
-**These are only tested too:**
-- The invented firms, and that an error inside the ranges leaves an amount that an honest order
-  could have had.
-- Which errors may be planted where, that a valid move is accepted and saved, and that a deadline
-  gets saved.
-- That `DELETE /me` takes the member's own password. The compiler does check that no other route or
-  job closes an account.
-- That races, crashes and retries within eight days neither lose a test, charge for one twice, nor
-  change books that the auditor has seen.
+Nothing checks what a reply's speed gives away.
