@@ -20,8 +20,8 @@ Build the service and start it. It listens on 127.0.0.1:8080 and keeps its data 
     stet build
     tmp/main
 
-Then paste all of this at once into a second terminal. It needs curl and jq, and a service that
-these three names haven't joined yet. It plays a whole duel, whose days last five seconds.
+Then paste all of this at once into bash, in a second terminal. It needs curl and jq, and a service
+that these three names haven't joined yet. It plays a whole duel, whose days last five seconds.
 
 ```sh
 # Tess will train, Pia will plant and Ada will audit. Each joins, and gets a token.
@@ -275,8 +275,8 @@ out a request failing, and it trusts the libraries that store the data.
   the trial balance, whose figures are the totals of the year's postings. The ledger's profit is the
   total of what was booked for the orders. Every paper is in its source once, in order of date.
 - **A test shows what was paid for.** Those are the papers that it asked for and no others, as they
-  are on file. They cost the minutes given above, and never more than the duel's hours. A random
-  sample has as many different items as were asked for.
+  are on file. They cost the minutes given above, and a duel's tests never come to more than its
+  hours. A random sample has as many different items as were asked for.
 - **Papers arrive on time.** They're withheld until the end of the duel's day on which they were
   requested, unless the duel is over. An estimate is refused until all are due.
 - **Every discovery is a planted error, and counts once.** An order is discovered just when a test
@@ -288,9 +288,9 @@ out a request failing, and it trusts the libraries that store the data.
   effect to the cent, or null in just the case given above. Its other fields are as described.
 - **The winner goes by the table,** in the duel and the report alike. An auditor whose estimate is
   exact, and who has a discovery if anything was planted, never loses.
-- **Secrets are kept until the duel is saved as over,** in each `GET` under `/duels/:id` and in a
-  request for papers. Anyone without a seat is refused, and the planter is told nothing about the
-  tests. The auditor is told nothing about the firm before the handover. After it, she learns only
+- **Secrets are kept,** in each `GET` under `/duels/:id` and in a request for papers. Anyone without
+  a seat is refused. Until the duel is saved as over, the planter is told nothing about the tests.
+  The auditor is told nothing about the firm before the handover, and from then until the end only
   its name and year, the ledger, the sources' counts in all and in the year, and the papers that
   have arrived, with their numbers. She may still spot an error from those.
 - **A member can be given a seat** just when the duel isn't over, they have no other seat in it, and
